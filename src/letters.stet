@@ -1,0 +1,65 @@
+// Splits text into the letters that a reader sees, and says what kind each one is.
+import unicode
+
+pub type Kind =
+  | kana
+  | kanji
+  // A digit, a letter of another script, or a symbol that's read aloud, such as %.
+  | sign
+  // Anything that has no sound, including spaces and emoji.
+  | punctuation
+
+// Two letters are the same if their keys are. So カ, ｶ and か share a key, and so do the variant
+// forms of one kanji. `start` and `end` are byte offsets in the text.
+pub data Letter { kind: Kind, key: Char, start: Size, end: Size }
+
+// A letter includes any marks that combine with it, so that no annotation comes between them.
+pub fn split(text: Str) -> List<Letter> {
+  var letters = List<Letter>(), start = 0
+  for grapheme in unicode.graphemes(text) {
+    (kind, key) = classify(grapheme)
+    end = start + grapheme.size
+    letters.push(Letter { kind, key, start, end })
+    start = end
+  }
+
+  letters
+}
+
+fn classify(grapheme: Str) -> (Kind, Char) {
+  normal = unicode.nfkc(grapheme)
+  base = first_char(normal)
+  if unicode.grapheme_count(normal) == 1 {
+    key = to_hiragana(base)
+    return (kind_of(key), key)
+  }
+
+  // One character stands for several, as in ㌔, ℃ and …, and none of them can be its key.
+  is_silent = normal.char_list().all(char => kind_of(char) == :punctuation)
+  (if is_silent { :punctuation } else { :sign }, first_char(grapheme))
+}
+
+fn first_char(text: Str) -> Char {
+  var rest = text
+  rest.next_char() else panic("a grapheme is never empty")
+}
+
+fn to_hiragana(char: Char) -> Char {
+  if char is not 'ァ'..='ヶ' { return char }
+  Char.of(u32(char) - u32('ァ') + u32('ぁ')) else panic("each of these katakana has a hiragana")
+}
+
+fn kind_of(key: Char) -> Kind {
+  match key {
+    'ぁ'..='ゔ' | 'ヷ'..='ヺ' | 'ㇰ'..='ㇿ' | 'ー' => :kana
+    // The small ヵ and ヶ look like kana, but they abbreviate 箇, and their shapes don't give their
+    // sounds.
+    'ゕ' | 'ゖ' | '〆' => :kanji
+    '%' | '&' | '+' | '=' | '@' | '#' | '×' | '÷' | '°' | '〒' => :sign
+    _ if unicode.script(key) == :han => :kanji
+    _ if unicode.is_letter(key) or unicode.is_digit(key) => :sign
+    // Fonts put rare kanji, such as those in names, at private-use code points.
+    _ if unicode.category(key) is :currency_symbol | :private_use => :sign
+    else => :punctuation
+  }
+}
