@@ -1,0 +1,151 @@
+// Finds where a phrase's anchors stand in its reading, which leaves each run with its part.
+//
+// The anchors may fit in a great many ways, so those are never listed. The search takes one run at
+// a time, and keeps one stop for each position that the run can end at. A stop links to the last
+// stop that all the best ways of reaching it went through. So the links from the final stop give
+// exactly what the best ways agree on.
+import ./letters { Letter }
+import ./outline { Outline, Run }
+
+// The runs from `first_run` to `last_run` are read as the letters from `start` up to `end`. If
+// that's several runs, the anchors between them fit equally well in more than one way.
+pub data Placement { first_run: Size, last_run: Size, start: Size, end: Size }
+
+// What's unlikely about a way of placing the runs so far. Less is better.
+data Cost { odd_starts: Size = 0 }
+
+Cost is Ordered
+
+// The best ways of reaching a position. `through` is the index of the last stop that they share.
+data Route { cost: Cost, through: Size }
+
+// The first `runs_placed` runs are behind us. The last of them ended at `run_end` in the reading,
+// and its anchor ended at `next_start`.
+data Stop { runs_placed: Size, run_end: Size, next_start: Size, route: Route }
+
+// Returns none if the anchors don't fit the reading at all.
+pub fn place(outline: Outline, reading: [Letter]) -> List<Placement>? {
+  if not stands_at(outline.opening, reading, 0) { return none }
+  latest_ends = try find_latest_ends(outline.runs, reading)
+  origin = Route { cost: Cost {}, through: 0 }
+  var stops: List<Stop> = [
+    Stop { runs_placed: 0, run_end: 0, next_start: outline.opening.size, route: origin },
+  ]
+
+  var first_open = 0
+  for at, run in outline.runs {
+    reached = stops_after(run, latest_ends[at], stops, first_open, reading)
+    if reached.is_empty() { return none }
+    first_open = stops.size
+    stops.append(reached)
+  }
+
+  last = stops.size - 1
+  if stops[last].next_start != reading.size { return none }
+  trace_back(stops, last)
+}
+
+fn stands_at(anchor: [Char], reading: [Letter], start: Int) -> Bool {
+  if start > reading.size - anchor.size { return false }
+  for at, key in anchor {
+    if reading[start + at].key != key { return false }
+  }
+
+  true
+}
+
+// Returns how late each run can end and still leave room for the rest. Without that limit, each run
+// of a long text would be tried against all of the reading that's left.
+fn find_latest_ends(runs: [Run], reading: [Letter]) -> List<Int>? {
+  var ends = List<Int>(), limit = reading.size
+  for run in reverse runs {
+    var end = limit - run.anchor.size
+    while end > 0 and not stands_at(run.anchor, reading, end) {
+      decreases end
+
+      end -= 1
+    }
+
+    if end <= 0 { return none }
+    ends.push(end)
+    limit = end - 1
+  }
+
+  ends.reversed()
+}
+
+// Returns the stops that a run leads to, in order, when it starts from any of those from
+// `first_open` on.
+fn stops_after(
+  run: Run,
+  latest_end: Int,
+  stops: [Stop],
+  first_open: Size,
+  reading: [Letter],
+) -> List<Stop> {
+  runs_placed = stops[first_open].runs_placed + 1
+  var reached = List<Stop>(), next = first_open
+  var best: Route? = none
+  for at in stops[first_open].next_start..latest_end {
+    if stops.get(next) is some(stop) and stop.next_start == at {
+      route = Route { cost: cost_of_start(stop.route.cost, reading[at]), through: next }
+      best = better(route, best, stops)
+      next += 1
+    }
+
+    // A run is only ever read as kana.
+    if reading[at].kind != :kana { best = none }
+
+    run_end = at + 1
+    if best is some(route) and stands_at(run.anchor, reading, run_end) {
+      reached.push(Stop { runs_placed, run_end, next_start: run_end + run.anchor.size, route })
+    }
+  }
+
+  reached
+}
+
+fn cost_of_start(so_far: Cost, first: Letter) -> Cost {
+  Cost { odd_starts: so_far.odd_starts + if is_odd_start(first.key) { 1 } else { 0 } }
+}
+
+// These kana finish the sound before them, so a kanji's reading hardly ever begins with one.
+fn is_odd_start(key: Char) -> Bool {
+  key is 'ぁ' | 'ぃ' | 'ぅ' | 'ぇ' | 'ぉ' | 'ゃ' | 'ゅ' | 'ょ' | 'ゎ' | 'っ' | 'ん' | 'ー'
+}
+
+// If the two are equally good, the result stands for both.
+fn better(route: Route, rival: Route?, stops: [Stop]) -> Route {
+  other = rival else return route
+  if route.cost < other.cost { return route }
+  if other.cost < route.cost { return other }
+  Route { cost: route.cost, through: last_shared(route.through, other.through, stops) }
+}
+
+// A stop always links to an earlier one, so the later of the two can't be the one that they share.
+fn last_shared(first: Size, second: Size, stops: [Stop]) -> Size {
+  var a = first, b = second
+  while a != b {
+    if a > b { a = stops[a].route.through } else { b = stops[b].route.through }
+  }
+
+  a
+}
+
+fn trace_back(stops: [Stop], last: Size) -> List<Placement> {
+  var placements = List<Placement>(), at = last
+  while at > 0 {
+    stop = stops[at]
+    before = stops[stop.route.through]
+    placements.push(Placement {
+      first_run: before.runs_placed,
+      last_run: stop.runs_placed - 1,
+      start: before.next_start,
+      end: stop.run_end,
+    })
+
+    at = stop.route.through
+  }
+
+  placements.reversed()
+}

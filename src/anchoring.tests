@@ -1,0 +1,46 @@
+import ./letters
+
+// Returns each run's reading. One that several runs have to share ends with a question mark.
+fn parts(phrase: Str, reading: Str) -> Text? {
+  heard = letters.split(reading)
+  placements = try place(Outline(letters.split(phrase), heard), heard)
+  placements
+    .map(placement => {
+      text = reading[heard[placement.start].start..heard[placement.end - 1].end]
+      if placement.first_run == placement.last_run { "{text}" } else { "{text}?" }
+    })
+    .join(" ")
+}
+
+test "each run gets what's between its anchors" {
+  expect parts("", "") == ""
+  expect parts("すし", "スシ") == ""
+  expect parts("お弁当", "おべんとう") == "べんとう"
+  expect parts("食べ物", "たべもの") == "た もの"
+  expect parts("可愛い", "かわいい") == "かわい"
+  expect parts("言い訳", "いいわけ") == "い わけ"
+}
+
+test "a reading that lacks an anchor, or has too much or too little, doesn't fit" {
+  expect parts("食べる", "のむ") is none
+  expect parts("食べる", "べる") is none
+  expect parts("食べる", "たべるよ") is none
+  expect parts("お茶", "ちゃ") is none
+  expect parts("すし", "すしや") is none
+  expect parts("山", "") is none
+  expect parts("", "やま") is none
+}
+
+test "a run's reading doesn't reach across punctuation" {
+  expect parts("山、川", "や、ま、かわ") is none
+}
+
+test "only the runs that are in doubt share a reading" {
+  expect parts("物の怪", "もののけ") == "もののけ?"
+  expect parts("森で物の怪を見た", "もりでもののけをみた") == "もり もののけ? み"
+}
+
+test "a reading starts with a small kana or ん only if it has to" {
+  expect parts("話し写真", "はなししゃしん") == "はな しゃしん"
+  expect parts("あたし家", "あたしんち") == "んち"
+}
