@@ -1,0 +1,41 @@
+// Cuts a phrase and its reading into the pieces that go together.
+
+// A piece of the phrase, with the piece of the reading that belongs to it. Both are exactly as they
+// were given. `needs_annotation` is false for what the reader can sound out already, such as kana.
+pub data Segment { text: Text, reading: Text, needs_annotation: Bool }
+
+// A range of bytes.
+pub data Span { start: Size, end: Size }
+
+// Says that a span of the phrase is read as a span of the reading.
+pub data Pairing { text: Span, reading: Span }
+
+// Makes a segment of each pairing, and a plain one of whatever lies between them. The pairings have
+// to be in order.
+pub fn cut(phrase: Str, reading: Str, pairings: [Pairing]) -> List<Segment> {
+  var segments = List<Segment>(), text_at = 0, reading_at = 0
+  for pairing in pairings {
+    add_plain(
+      edit segments,
+      phrase[text_at..pairing.text.start],
+      reading[reading_at..pairing.reading.start],
+    )
+
+    segments.push(Segment {
+      text: phrase[pairing.text.start..pairing.text.end],
+      reading: reading[pairing.reading.start..pairing.reading.end],
+      needs_annotation: true,
+    })
+
+    text_at = pairing.text.end
+    reading_at = pairing.reading.end
+  }
+
+  add_plain(edit segments, phrase[text_at..], reading[reading_at..])
+  segments
+}
+
+fn add_plain(edit segments: List<Segment>, text: Str, reading: Str) {
+  if text.is_empty() and reading.is_empty() { return }
+  segments.push(Segment { text, reading, needs_annotation: false })
+}
