@@ -4,11 +4,13 @@
 pub module
 
 import ./src/anchoring
+import ./src/brackets
 import ./src/letters { Letter }
 import ./src/outline { Outline }
 import ./src/segments { Pairing, Span }
 
 pub type Segment = segments.Segment
+pub type Malformed = brackets.Malformed
 
 // A stretch of the phrase, and its part of the reading.
 pub data Stretch { text: Text, reading: Text }
@@ -31,6 +33,14 @@ AlignError is Shown {
     }
   }
 }
+
+// Returns the phrase with its annotations in brackets, as in [食|た]べ[物|もの].
+pub fn annotate(phrase: Str, reading: Str) -> Text fails AlignError {
+  brackets.write(align(phrase, reading))
+}
+
+// Takes away what `annotate` added, and returns the phrase.
+pub fn strip(annotated: Str) -> Text fails Malformed { brackets.strip(annotated) }
 
 // Splits a phrase into segments, each with its part of the reading.
 pub fn align(phrase: Str, reading: Str) -> List<Segment> fails AlignError {

@@ -36,3 +36,24 @@ test "each error explains itself" {
   expect "{AlignError.ambiguous(Stretch { text: "物の怪", reading: "もののけ" })}"
     == "the kana in 物の怪 fit もののけ in several ways"
 }
+
+test annotate {
+  "食べ物", "たべもの"                 => "[食|た]べ[物|もの]"
+  "今日は、晴れ。", "きょうは、はれ。" => "[今日|きょう]は、[晴|は]れ。"
+  "今日は、晴れ。", "きょうははれ"     => "[今日|きょう]は、[晴|は]れ。"
+  "山田 太郎", "やまだたろう"          => "[山田 太郎|やまだたろう]"
+  "Tシャツ", "ティーシャツ"            => "[T|ティー]シャツ"
+  "3月", "さんがつ"                    => "[3月|さんがつ]"
+  "３月", "3がつ"                      => "３[月|がつ]"
+  "一ヶ月", "いっかげつ"               => "[一ヶ月|いっかげつ]"
+  "いすゞ", "いすず"                   => "いす[ゞ|ず]"
+  "消しｺﾞﾑ", "けしごむ"                => "[消|け]しｺﾞﾑ"
+  "泳き\u{3099}", "およぎ"             => "[泳|およ]き\u{3099}"
+  "葛\u{e0100}の", "くずの"            => "[葛\u{e0100}|くず]の"
+}
+
+test "a phrase's own brackets survive" {
+  annotated = annotate(`[山|やま]\`, "やまやま")
+  expect annotated == `\[[山|やま]\|やま\]\\`
+  expect strip(annotated) == `[山|やま]\`
+}
