@@ -1,0 +1,53 @@
+// Holds the known readings of single kanji.
+import ./letters
+
+pub type Dictionary { readings: Map<Char, List<List<Char>>> }
+
+pub type EntryError =
+  // An entry is for one kanji, or for one sign such as a digit.
+  | not_one_kanji(Text)
+  // A reading is one or more kana, and nothing else.
+  | not_kana(Text)
+
+EntryError is Shown {
+  fn text(self) -> Text {
+    match self {
+      :not_one_kanji(text) => "\"{text}\" isn't a single kanji"
+      :not_kana(text) => "\"{text}\" isn't a reading in kana"
+    }
+  }
+}
+
+// A new dictionary knows only the small ヵ and ヶ, which lists of kanji leave out.
+pub fn Dictionary.new() -> Dictionary {
+  counter: List<List<Char>> = [['か'], ['が'], ['こ']]
+  Dictionary { readings: Map.of_pairs([('ゕ', counter), ('ゖ', counter)]) }
+}
+
+// Adds to a kanji's readings, which may be in hiragana or katakana. If it fails, it adds none.
+pub fn Dictionary.add(edit self, kanji: Str, readings: [Text]) fails EntryError {
+  key = key_of(kanji) else fail :not_one_kanji(kanji)
+  var checked = List<List<Char>>()
+  for reading in readings {
+    checked.push(sounds_of(reading) else fail :not_kana(reading))
+  }
+
+  edit known = @readings.get_or_insert(key, [])
+  for sounds in take checked { known.push_unique(sounds) }
+}
+
+fn key_of(kanji: Str) -> Char? {
+  [letter] = letters.split(kanji) else return none
+  if letter.kind is :kanji | :sign { letter.key } else { none }
+}
+
+fn sounds_of(reading: Str) -> List<Char>? {
+  kana = letters.split(reading)
+  if kana.is_empty() or kana.any(letter => letter.kind != :kana) { return none }
+  kana.map(letter => letter.key)
+}
+
+// Returns the readings of the letter that has this key, each as a list of keys.
+pub fn readings_of(dictionary: Dictionary, key: Char) -> [List<Char>] {
+  if dictionary.readings.get(key) is some(found) { found } else { [] }
+}

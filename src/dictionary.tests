@@ -1,0 +1,29 @@
+fn listed(dictionary: Dictionary, key: Char) -> Text {
+  readings_of(dictionary, key).map(sounds => Text.from_chars(sounds)).join(" ")
+}
+
+test "readings add up, in either script, and each is kept once" {
+  var dictionary = Dictionary()
+  dictionary.add("学", ["ガク"])
+  dictionary.add("学", ["がく", "まな"])
+  expect listed(dictionary, '学') == "がく まな"
+  expect listed(dictionary, '校') == ""
+}
+
+test "an entry is for one kanji" {
+  var dictionary = Dictionary()
+  text = each("", "学校", "あ", "。")
+  expect dictionary.add(text, ["がく"]) fails :not_one_kanji(text)
+}
+
+test "a bad reading is refused, along with the rest of its entry" {
+  var dictionary = Dictionary()
+  text = each("", "gaku", "まな.ぶ", "学")
+  expect dictionary.add("学", ["がく", text]) fails :not_kana(text)
+  expect listed(dictionary, '学') == ""
+}
+
+test "each error explains itself" {
+  expect "{EntryError.not_one_kanji("学校")}" == `"学校" isn't a single kanji`
+  expect "{EntryError.not_kana("gaku")}" == `"gaku" isn't a reading in kana`
+}
