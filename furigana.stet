@@ -5,11 +5,15 @@ pub module
 
 import ./src/anchoring
 import ./src/brackets
+import ./src/dictionary
+import ./src/division
 import ./src/letters { Letter }
 import ./src/outline { Outline }
 import ./src/segments { Pairing, Span }
 
 pub type Segment = segments.Segment
+pub type Dictionary = dictionary.Dictionary
+pub type EntryError = dictionary.EntryError
 pub type Malformed = brackets.Malformed
 
 // A stretch of the phrase, and its part of the reading.
@@ -35,15 +39,17 @@ AlignError is Shown {
 }
 
 // Returns the phrase with its annotations in brackets, as in [食|た]べ[物|もの].
-pub fn annotate(phrase: Str, reading: Str) -> Text fails AlignError {
-  brackets.write(align(phrase, reading))
+pub fn annotate(phrase: Str, reading: Str, readings: Dictionary = Dictionary()) -> Text
+    fails AlignError {
+  brackets.write(align(phrase, reading, readings))
 }
 
 // Takes away what `annotate` added, and returns the phrase.
 pub fn strip(annotated: Str) -> Text fails Malformed { brackets.strip(annotated) }
 
 // Splits a phrase into segments, each with its part of the reading.
-pub fn align(phrase: Str, reading: Str) -> List<Segment> fails AlignError {
+pub fn align(phrase: Str, reading: Str, readings: Dictionary = Dictionary()) -> List<Segment>
+    fails AlignError {
   written = letters.split(phrase)
   heard = letters.split(reading)
   if outline.first_stray(written, heard) is some(stray) {
@@ -54,19 +60,29 @@ pub fn align(phrase: Str, reading: Str) -> List<Segment> fails AlignError {
   placements = anchoring.place(plan, heard) else fail :mismatch
   var pairings = List<Pairing>()
   for placement in placements {
-    text = span_of(written[plan.runs[placement.first_run].start..plan.runs[placement.last_run].end])
-    sound = span_of(heard[placement.start..placement.end])
+    run = written[plan.runs[placement.first_run].start..plan.runs[placement.last_run].end]
+    whole = pair(run, heard[placement.start..placement.end])
     if placement.first_run != placement.last_run {
       fail :ambiguous(Stretch {
-        text: phrase[text.start..text.end],
-        reading: reading[sound.start..sound.end],
+        text: phrase[whole.text.start..whole.text.end],
+        reading: reading[whole.reading.start..whole.reading.end],
       })
     }
 
-    pairings.push(Pairing { text, reading: sound })
+    if division.divide(run, heard, placement.start, placement.end, readings) is some(shares) {
+      for share in shares {
+        pairings.push(pair(run[share.letter..share.letter + 1], heard[share.start..share.end]))
+      }
+    } else {
+      pairings.push(whole)
+    }
   }
 
   segments.cut(phrase, reading, pairings)
+}
+
+fn pair(written: [Letter], heard: [Letter]) -> Pairing {
+  Pairing { text: span_of(written), reading: span_of(heard) }
 }
 
 fn span_of(stretch: [Letter]) -> Span {

@@ -57,3 +57,47 @@ test "a phrase's own brackets survive" {
   expect annotated == `\[[山|やま]\|やま\]\\`
   expect strip(annotated) == `[山|やま]\`
 }
+
+// Each line is a kanji, followed by its readings.
+fn dictionary_of(lines: Str) -> Dictionary {
+  var readings = Dictionary()
+  for line in lines.lines() {
+    words = line.words().map(word => "{word}")
+    readings.add(words[0], words[1..]) catch _ { panic("a bad entry") }
+  }
+
+  readings
+}
+
+const common_kanji = """
+  一 イチ イツ ひと
+  今 コン キン いま
+  日 ニチ ジツ ひ か
+  山 サン やま
+  田 デン た
+  太 タイ タ ふと
+  郎 ロウ
+  弁 ベン
+  当 トウ あ
+  関 カン せき
+  霞 カ かすみ
+  葛 カツ くず
+  粉 フン こ こな
+  """
+
+fn with_common_kanji(phrase: Str, reading: Str) -> Text {
+  annotate(phrase, reading, dictionary_of(common_kanji))
+}
+
+test "known readings divide a run" {
+  expect with_common_kanji("お弁当", "おべんとう") == "お[弁|べん][当|とう]"
+  expect with_common_kanji("弁当", "ﾍﾞﾝﾄｳ") == "[弁|ﾍﾞﾝ][当|ﾄｳ]"
+  expect with_common_kanji("山々", "やまやま") == "[山|やま][々|やま]"
+  expect with_common_kanji("霞ヶ関", "かすみがせき") == "[霞|かすみ][ヶ|が][関|せき]"
+  expect with_common_kanji("葛\u{e0100}粉", "くずこ") == "[葛\u{e0100}|くず][粉|こ]"
+  expect with_common_kanji("山・太郎", "やまたろう") == "[山|やま]・[太|た][郎|ろう]"
+}
+
+test "a run that can't be divided shares one annotation, and its neighbors needn't" {
+  expect with_common_kanji("今日の弁当", "きょうのべんとう") == "[今日|きょう]の[弁|べん][当|とう]"
+}

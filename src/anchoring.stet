@@ -25,7 +25,7 @@ data Stop { runs_placed: Size, run_end: Size, next_start: Size, route: Route }
 
 // Returns none if the anchors don't fit the reading at all.
 pub fn place(outline: Outline, reading: [Letter]) -> List<Placement>? {
-  if not stands_at(outline.opening, reading, 0) { return none }
+  if not letters.stand_at(outline.opening, reading, 0) { return none }
   latest_ends = try find_latest_ends(outline.runs, reading)
   origin = Route { cost: Cost {}, through: 0 }
   var stops: List<Stop> = [
@@ -45,22 +45,13 @@ pub fn place(outline: Outline, reading: [Letter]) -> List<Placement>? {
   trace_back(stops, last)
 }
 
-fn stands_at(anchor: [Char], reading: [Letter], start: Int) -> Bool {
-  if start > reading.size - anchor.size { return false }
-  for at, key in anchor {
-    if reading[start + at].key != key { return false }
-  }
-
-  true
-}
-
 // Returns how late each run can end and still leave room for the rest. Without that limit, each run
 // of a long text would be tried against all of the reading that's left.
 fn find_latest_ends(runs: [Run], reading: [Letter]) -> List<Int>? {
   var ends = List<Int>(), limit = reading.size
   for run in reverse runs {
     var end = limit - run.anchor.size
-    while end > 0 and not stands_at(run.anchor, reading, end) {
+    while end > 0 and not letters.stand_at(run.anchor, reading, end) {
       decreases end
 
       end -= 1
@@ -97,7 +88,7 @@ fn stops_after(
     if reading[at].kind != :kana { best = none }
 
     run_end = at + 1
-    if best is some(route) and stands_at(run.anchor, reading, run_end) {
+    if best is some(route) and letters.stand_at(run.anchor, reading, run_end) {
       reached.push(Stop { runs_placed, run_end, next_start: run_end + run.anchor.size, route })
     }
   }

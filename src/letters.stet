@@ -13,6 +13,9 @@ pub type Kind =
 // forms of one kanji. `start` and `end` are byte offsets in the text.
 pub data Letter { kind: Kind, key: Char, start: Size, end: Size }
 
+// It stands for the kanji before it, as in 人々.
+pub const repeat_mark: Char = '々'
+
 // A letter includes any marks that combine with it, so that no annotation comes between them.
 pub fn split(text: Str) -> List<Letter> {
   var letters = List<Letter>(), start = 0
@@ -24,6 +27,16 @@ pub fn split(text: Str) -> List<Letter> {
   }
 
   letters
+}
+
+// Says whether the letters from `start` on begin with these keys.
+pub fn stand_at(keys: [Char], letters: [Letter], start: Int) -> Bool {
+  if start > letters.size - keys.size { return false }
+  for at, key in keys {
+    if letters[start + at].key != key { return false }
+  }
+
+  true
 }
 
 fn classify(grapheme: Str) -> (Kind, Char) {

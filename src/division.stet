@@ -1,0 +1,75 @@
+// Divides a run's reading among its kanji, by their known readings.
+import ./dictionary { Dictionary }
+import ./letters { Letter }
+
+// The run's letter at `letter` is read as the reading's letters from `start` up to `end`.
+pub data Share { letter: Size, start: Size, end: Size }
+
+// How the kanji so far can be read up to some position. `start` is where the last of them begins,
+// and `is_only_way` says that no other division gets there.
+data Arrival { start: Size, is_only_way: Bool }
+
+// The positions in the reading where the kanji so far can end.
+type Arrivals = Map<Size, Arrival>
+
+// Returns each kanji's share of the reading from `start` up to `end`, or none if there are several
+// ways to divide it, or no way. Punctuation inside the run gets no share.
+pub fn divide(
+  run: [Letter],
+  reading: [Letter],
+  start: Size,
+  end: Size,
+  known: Dictionary,
+) -> List<Share>? {
+  var steps = List<(Size, Arrivals)>(), arrivals = starting_at(start)
+  for (letter, key) in spoken_keys(run) {
+    arrivals = advance(arrivals, dictionary.readings_of(known, key), reading)
+    steps.push((letter, arrivals))
+  }
+
+  if not (try arrivals.get(end)).is_only_way { return none }
+  var shares = List<Share>(), at = end
+  for (letter, reached) in reverse steps {
+    arrival = reached.get(at) else panic("each arrival starts from an earlier one")
+    shares.push(Share { letter, start: arrival.start, end: at })
+    at = arrival.start
+  }
+
+  shares.reversed()
+}
+
+// Returns the index of each letter that has a sound, with the key to look its readings up by.
+fn spoken_keys(run: [Letter]) -> List<(Size, Char)> {
+  var keys = List<(Size, Char)>()
+  for at, letter in run {
+    if letter.kind == :punctuation { continue }
+    if letter.key == letters.repeat_mark and keys.last() is some((_, repeated)) {
+      keys.push((at, repeated))
+    } else {
+      keys.push((at, letter.key))
+    }
+  }
+
+  keys
+}
+
+fn starting_at(start: Size) -> Arrivals {
+  Map.of_pairs([(start, Arrival { start, is_only_way: true })])
+}
+
+// Takes one more kanji, which has these readings.
+fn advance(arrivals: Arrivals, readings: [List<Char>], reading: [Letter]) -> Arrivals {
+  var reached = Map<Size, Arrival>()
+  for start, before in arrivals {
+    for sounds in readings {
+      end = end_of(sounds, reading, start) else continue
+      reached[end] = Arrival { start, is_only_way: before.is_only_way and not reached.has(end) }
+    }
+  }
+
+  reached
+}
+
+fn end_of(sounds: [Char], reading: [Letter], start: Size) -> Size? {
+  if letters.stand_at(sounds, reading, start) { start + sounds.size } else { none }
+}

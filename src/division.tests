@@ -1,0 +1,33 @@
+fn divided(run: Str, reading: Str, entries: [(Text, Text)]) -> Text? {
+  var known = Dictionary()
+  for (kanji, readings) in entries {
+    known.add(kanji, readings.words().map(word => "{word}")) catch _ { panic("a bad entry") }
+  }
+
+  heard = letters.split(reading)
+  shares = try divide(letters.split(run), heard, 0, heard.size, known)
+  shares.map(share => reading[heard[share.start].start..heard[share.end - 1].end]).join(" ")
+}
+
+test "a run that divides one way is divided" {
+  expect divided("漢字", "かんじ", [("漢", "かん"), ("字", "じ あざ")]) == "かん じ"
+  expect divided("大人気", "だいにんき", [("大", "だ だい"), ("人", "に にん"), ("気", "き け")])
+    == "だい にん き"
+}
+
+test "a run that divides several ways isn't divided, even where they agree" {
+  entries: List<(Text, Text)> = [("小", "こ こう"), ("牛", "うし し"), ("肉", "にく")]
+  expect divided("小牛", "こうし", entries) is none
+  expect divided("小牛肉", "こうしにく", entries) is none
+}
+
+test "a run that the known readings don't account for isn't divided" {
+  expect divided("今日", "きょう", [("今", "いま こん"), ("日", "ひ にち")]) is none
+  expect divided("漢字", "かんじ", [("漢", "かん")]) is none
+  expect divided("漢字", "かんじる", [("漢", "かん"), ("字", "じ")]) is none
+}
+
+test "々 takes the readings of the kanji before it" {
+  expect divided("山々", "やまやま", [("山", "やま さん")]) == "やま やま"
+  expect divided("々山", "やまやま", [("山", "やま さん")]) is none
+}
