@@ -83,6 +83,14 @@ const common_kanji = """
   霞 カ かすみ
   葛 カツ くず
   粉 フン こ こな
+  学 ガク まな
+  校 コウ
+  人 ジン ニン ひと
+  出 シュツ で だ
+  発 ハツ ホツ
+  反 ハン タン
+  応 オウ
+  月 ゲツ ガツ つき
   """
 
 fn with_common_kanji(phrase: Str, reading: Str) -> Text {
@@ -100,4 +108,12 @@ test "known readings divide a run" {
 
 test "a run that can't be divided shares one annotation, and its neighbors needn't" {
   expect with_common_kanji("今日の弁当", "きょうのべんとう") == "[今日|きょう]の[弁|べん][当|とう]"
+}
+
+test "sounds may change inside a compound" {
+  expect with_common_kanji("学校", "がっこう") == "[学|がっ][校|こう]"
+  expect with_common_kanji("人々", "ひとびと") == "[人|ひと][々|びと]"
+  expect with_common_kanji("出発", "しゅっぱつ") == "[出|しゅっ][発|ぱつ]"
+  expect with_common_kanji("反応", "はんのう") == "[反|はん][応|のう]"
+  expect with_common_kanji("一ヶ月", "いっかげつ") == "[一|いっ][ヶ|か][月|げつ]"
 }

@@ -1,6 +1,7 @@
 // Divides a run's reading among its kanji, by their known readings.
 import ./dictionary { Dictionary }
 import ./letters { Letter }
+import ./sound_changes
 
 // The run's letter at `letter` is read as the reading's letters from `start` up to `end`.
 pub data Share { letter: Size, start: Size, end: Size }
@@ -61,15 +62,12 @@ fn starting_at(start: Size) -> Arrivals {
 fn advance(arrivals: Arrivals, readings: [List<Char>], reading: [Letter]) -> Arrivals {
   var reached = Map<Size, Arrival>()
   for start, before in arrivals {
-    for sounds in readings {
-      end = end_of(sounds, reading, start) else continue
+    // Two readings may take the same form, as ほん and ぼん do, and that's still one division.
+    ends = Set.of(readings.filter_map(sounds => sound_changes.end_of(sounds, reading, start)))
+    for end in ends {
       reached[end] = Arrival { start, is_only_way: before.is_only_way and not reached.has(end) }
     }
   }
 
   reached
-}
-
-fn end_of(sounds: [Char], reading: [Letter], start: Size) -> Size? {
-  if letters.stand_at(sounds, reading, start) { start + sounds.size } else { none }
 }

@@ -31,3 +31,7 @@ test "々 takes the readings of the kanji before it" {
   expect divided("山々", "やまやま", [("山", "やま さん")]) == "やま やま"
   expect divided("々山", "やまやま", [("山", "やま さん")]) is none
 }
+
+test "two readings that take the same form are one division" {
+  expect divided("三本", "さんぼん", [("三", "さん"), ("本", "ほん ぼん")]) == "さん ぼん"
+}

@@ -1,0 +1,48 @@
+// Returns the form that a known reading takes between `before` and the rest of the reading.
+fn form(known: Str, before: Str, rest: Str) -> Text? {
+  start = before.char_count()
+  end = try end_of(known.char_list(), letters.split("{before}{rest}"), start)
+  rest.first_chars(end - start)
+}
+
+test "a reading may stay as it is" {
+  expect form("かみ", "", "かみさま") == "かみ"
+  expect form("かみ", "", "か") is none
+  expect form("かみ", "", "かめ") is none
+}
+
+test "a first sound may be voiced" {
+  expect form("かみ", "て", "がみ") == "がみ"
+  expect form("はし", "いし", "ばし") == "ばし"
+  expect form("ほ", "さん", "ぽ") == "ぽ"
+  expect form("ほん", "3", "ぼん") == "ぼん"
+  expect form("ち", "はな", "ぢ") == "ぢ"
+  expect form("つま", "いな", "ずま") == "ずま"
+}
+
+test "voicing needs a word before it, and changes only the first sound, and only one way" {
+  expect form("かみ", each("", "て、"), "がみ") is none
+  expect form("たか", "て", "たが") is none
+  expect form("がみ", "て", "かみ") is none
+  expect form("なみ", "て", "にみ") is none
+}
+
+test "a vowel may take on the ん before it" {
+  expect form("おう", "はん", "のう") == "のう"
+  expect form("おう", "はな", "のう") is none
+}
+
+test "a last sound may double the consonant after it" {
+  expect form("がく", "", "がっこう") == "がっ"
+  expect form("いち", "", "いっぽん") == "いっ"
+  expect form("じゅう", "", "じゅっかい") == "じゅっ"
+  expect form("じゅう", "", "じっかい") == "じっ"
+  expect form("はつ", "しゅっ", "ぱっしん") == "ぱっ"
+}
+
+test "doubling needs a consonant to double, and a sound that can be cut short" {
+  expect form("がく", "", each("がっ", "がっもん")) is none
+  expect form("じゅう", "", "じっ") is none
+  expect form("こう", "", "こっか") is none
+  expect form("く", "", "っか") is none
+}
