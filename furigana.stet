@@ -25,7 +25,8 @@ pub type AlignError =
   // The reading isn't this phrase's: it lacks some of the phrase's kana, or leaves a kanji with no
   // sound, or has sounds left over.
   | mismatch
-  // The kana inside this stretch fit its reading in several ways.
+  // The kana inside this stretch fit its reading in several ways, and the known readings don't say
+  // which.
   | ambiguous(Stretch)
 
 AlignError is Shown {
@@ -57,7 +58,7 @@ pub fn align(phrase: Str, reading: Str, readings: Dictionary = Dictionary()) -> 
   }
 
   plan = Outline(written, heard)
-  placements = anchoring.place(plan, heard) else fail :mismatch
+  placements = anchoring.place(plan, written, heard, readings) else fail :mismatch
   var pairings = List<Pairing>()
   for placement in placements {
     run = written[plan.runs[placement.first_run].start..plan.runs[placement.last_run].end]

@@ -117,3 +117,8 @@ test "sounds may change inside a compound" {
   expect with_common_kanji("反応", "はんのう") == "[反|はん][応|のう]"
   expect with_common_kanji("一ヶ月", "いっかげつ") == "[一|いっ][ヶ|か][月|げつ]"
 }
+
+test "known readings settle where the kana stand" {
+  expect annotate("好き嫌い", "すききらい") fails :ambiguous(_)
+  expect annotate("好き嫌い", "すききらい", dictionary_of("嫌 きら いや")) == "[好|す]き[嫌|きら]い"
+}

@@ -4,6 +4,8 @@
 // a time, and keeps one stop for each position that the run can end at. A stop links to the last
 // stop that all the best ways of reaching it went through. So the links from the final stop give
 // exactly what the best ways agree on.
+import ./dictionary { Dictionary }
+import ./division
 import ./letters { Letter }
 import ./outline { Outline, Run }
 
@@ -11,8 +13,9 @@ import ./outline { Outline, Run }
 // that's several runs, the anchors between them fit equally well in more than one way.
 pub data Placement { first_run: Size, last_run: Size, start: Size, end: Size }
 
-// What's unlikely about a way of placing the runs so far. Less is better.
-data Cost { odd_starts: Size = 0 }
+// What's unlikely about a way of placing the runs so far. It counts the runs that their known
+// readings don't account for, and first of all those of them that start with an odd sound.
+data Cost { odd_starts: Size = 0, unknown_runs: Size = 0 }
 
 Cost is Ordered
 
@@ -24,7 +27,12 @@ data Route { cost: Cost, through: Size }
 data Stop { runs_placed: Size, run_end: Size, next_start: Size, route: Route }
 
 // Returns none if the anchors don't fit the reading at all.
-pub fn place(outline: Outline, reading: [Letter]) -> List<Placement>? {
+pub fn place(
+  outline: Outline,
+  phrase: [Letter],
+  reading: [Letter],
+  known: Dictionary,
+) -> List<Placement>? {
   if not letters.stand_at(outline.opening, reading, 0) { return none }
   latest_ends = try find_latest_ends(outline.runs, reading)
   origin = Route { cost: Cost {}, through: 0 }
@@ -34,7 +42,8 @@ pub fn place(outline: Outline, reading: [Letter]) -> List<Placement>? {
 
   var first_open = 0
   for at, run in outline.runs {
-    reached = stops_after(run, latest_ends[at], stops, first_open, reading)
+    routes = known_routes(phrase[run.start..run.end], stops, first_open, reading, known)
+    reached = stops_after(run, latest_ends[at], routes, stops, first_open, reading)
     if reached.is_empty() { return none }
     first_open = stops.size
     stops.append(reached)
@@ -65,30 +74,54 @@ fn find_latest_ends(runs: [Run], reading: [Letter]) -> List<Int>? {
   ends.reversed()
 }
 
+// Returns the best route to each position where a run's known readings let it end, when it starts
+// from any of the stops from `first_open` on.
+fn known_routes(
+  run: [Letter],
+  stops: [Stop],
+  first_open: Size,
+  reading: [Letter],
+  known: Dictionary,
+) -> Map<Size, Route> {
+  var routes = Map<Size, Route>()
+  for through in first_open..stops.size {
+    stop = stops[through]
+    for end in division.known_ends(run, reading, stop.next_start, known) {
+      routes[end] = better(Route { cost: stop.route.cost, through }, routes.get(end), stops)
+    }
+  }
+
+  routes
+}
+
 // Returns the stops that a run leads to, in order, when it starts from any of those from
 // `first_open` on.
 fn stops_after(
   run: Run,
   latest_end: Int,
+  by_known_readings: Map<Size, Route>,
   stops: [Stop],
   first_open: Size,
   reading: [Letter],
 ) -> List<Stop> {
   runs_placed = stops[first_open].runs_placed + 1
   var reached = List<Stop>(), next = first_open
-  var best: Route? = none
+
+  // The best route if the run is read as whatever kana come next.
+  var by_any_kana: Route? = none
   for at in stops[first_open].next_start..latest_end {
     if stops.get(next) is some(stop) and stop.next_start == at {
-      route = Route { cost: cost_of_start(stop.route.cost, reading[at]), through: next }
-      best = better(route, best, stops)
+      route = Route { cost: with_unknown_run(stop.route.cost, reading[at]), through: next }
+      by_any_kana = better(route, by_any_kana, stops)
       next += 1
     }
 
     // A run is only ever read as kana.
-    if reading[at].kind != :kana { best = none }
+    if reading[at].kind != :kana { by_any_kana = none }
 
     run_end = at + 1
-    if best is some(route) and letters.stand_at(run.anchor, reading, run_end) {
+    if by_any_kana is some(fallback) and letters.stand_at(run.anchor, reading, run_end) {
+      route = better(fallback, by_known_readings.get(run_end), stops)
       reached.push(Stop { runs_placed, run_end, next_start: run_end + run.anchor.size, route })
     }
   }
@@ -96,8 +129,11 @@ fn stops_after(
   reached
 }
 
-fn cost_of_start(so_far: Cost, first: Letter) -> Cost {
-  Cost { odd_starts: so_far.odd_starts + if is_odd_start(first.key) { 1 } else { 0 } }
+fn with_unknown_run(so_far: Cost, first: Letter) -> Cost {
+  Cost {
+    odd_starts: so_far.odd_starts + if is_odd_start(first.key) { 1 } else { 0 },
+    unknown_runs: so_far.unknown_runs + 1,
+  }
 }
 
 // These kana finish the sound before them, so a kanji's reading hardly ever begins with one.

@@ -1,9 +1,10 @@
 import ./letters
 
 // Returns each run's reading. One that several runs have to share ends with a question mark.
-fn parts(phrase: Str, reading: Str) -> Text? {
+fn parts(phrase: Str, reading: Str, known: Dictionary = Dictionary()) -> Text? {
   heard = letters.split(reading)
-  placements = try place(Outline(letters.split(phrase), heard), heard)
+  written = letters.split(phrase)
+  placements = try place(Outline(written, heard), written, heard, known)
   placements
     .map(placement => {
       text = reading[heard[placement.start].start..heard[placement.end - 1].end]
@@ -43,4 +44,24 @@ test "only the runs that are in doubt share a reading" {
 test "a reading starts with a small kana or ん only if it has to" {
   expect parts("話し写真", "はなししゃしん") == "はな しゃしん"
   expect parts("あたし家", "あたしんち") == "んち"
+}
+
+test "a known reading on either side settles where an anchor stands" {
+  var known = Dictionary()
+  (kanji, reading) = each(("物", "もの"), ("怪", "け"))
+  known.add(kanji, [reading])
+  expect parts("物の怪", "もののけ", known) == "もの け"
+}
+
+test "known readings that support both places leave the doubt" {
+  var known = Dictionary()
+  known.add("物", ["も", "もの"])
+  expect parts("物の怪", "もののけ", known) == "もののけ?"
+}
+
+test "the place that more runs support wins" {
+  var known = Dictionary()
+  known.add("物", ["も", "もの"])
+  known.add("怪", ["け"])
+  expect parts("物の怪", "もののけ", known) == "もの け"
 }

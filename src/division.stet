@@ -39,6 +39,16 @@ pub fn divide(
   shares.reversed()
 }
 
+// Returns the positions where the known readings let a run end, if it begins at `start`.
+pub fn known_ends(run: [Letter], reading: [Letter], start: Size, known: Dictionary) -> List<Size> {
+  var arrivals = starting_at(start)
+  for (_, key) in spoken_keys(run) {
+    arrivals = advance(arrivals, dictionary.readings_of(known, key), reading)
+  }
+
+  arrivals.keys()
+}
+
 // Returns the index of each letter that has a sound, with the key to look its readings up by.
 fn spoken_keys(run: [Letter]) -> List<(Size, Char)> {
   var keys = List<(Size, Char)>()
