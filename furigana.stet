@@ -5,15 +5,15 @@ pub module
 
 import ./src/anchoring
 import ./src/brackets
-import ./src/dictionary
+import ./src/dictionaries
 import ./src/division
 import ./src/letters { Letter }
 import ./src/outline { Outline }
 import ./src/segments { Pairing, Span }
 
 pub type Segment = segments.Segment
-pub type Dictionary = dictionary.Dictionary
-pub type EntryError = dictionary.EntryError
+pub type Dictionary = dictionaries.Dictionary
+pub type EntryError = dictionaries.EntryError
 pub type Malformed = brackets.Malformed
 
 // A stretch of the phrase, and its part of the reading.
@@ -40,16 +40,16 @@ AlignError is Shown {
 }
 
 // Returns the phrase with its annotations in brackets, as in [食|た]べ[物|もの].
-pub fn annotate(phrase: Str, reading: Str, readings: Dictionary = Dictionary()) -> Text
+pub fn annotate(phrase: Str, reading: Str, dictionary: Dictionary = Dictionary()) -> Text
     fails AlignError {
-  brackets.write(align(phrase, reading, readings))
+  brackets.write(align(phrase, reading, dictionary))
 }
 
 // Takes away what `annotate` added, and returns the phrase.
 pub fn strip(annotated: Str) -> Text fails Malformed { brackets.strip(annotated) }
 
 // Splits a phrase into segments, each with its part of the reading.
-pub fn align(phrase: Str, reading: Str, readings: Dictionary = Dictionary()) -> List<Segment>
+pub fn align(phrase: Str, reading: Str, dictionary: Dictionary = Dictionary()) -> List<Segment>
     fails AlignError {
   written = letters.split(phrase)
   heard = letters.split(reading)
@@ -58,7 +58,7 @@ pub fn align(phrase: Str, reading: Str, readings: Dictionary = Dictionary()) -> 
   }
 
   plan = Outline(written, heard)
-  placements = anchoring.place(plan, written, heard, readings) else fail :mismatch
+  placements = anchoring.place(plan, written, heard, dictionary) else fail :mismatch
   var pairings = List<Pairing>()
   for placement in placements {
     run = written[plan.runs[placement.first_run].start..plan.runs[placement.last_run].end]
@@ -70,7 +70,7 @@ pub fn align(phrase: Str, reading: Str, readings: Dictionary = Dictionary()) -> 
       })
     }
 
-    if division.divide(run, heard, placement.start, placement.end, readings) is some(shares) {
+    if division.divide(run, heard, placement.start, placement.end, dictionary) is some(shares) {
       for share in shares {
         pairings.push(pair(run[share.letter..share.letter + 1], heard[share.start..share.end]))
       }

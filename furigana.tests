@@ -60,13 +60,13 @@ test "a phrase's own brackets survive" {
 
 // Each line is a kanji, followed by its readings.
 fn dictionary_of(lines: Str) -> Dictionary {
-  var readings = Dictionary()
+  var dictionary = Dictionary()
   for line in lines.lines() {
     words = line.words().map(word => "{word}")
-    readings.add(words[0], words[1..]) catch _ { panic("a bad entry") }
+    dictionary.add(words[0], words[1..]) catch _ { panic("a bad entry") }
   }
 
-  readings
+  dictionary
 }
 
 const common_kanji = """

@@ -4,7 +4,7 @@
 // a time, and keeps one stop for each position that the run can end at. A stop links to the last
 // stop that all the best ways of reaching it went through. So the links from the final stop give
 // exactly what the best ways agree on.
-import ./dictionary { Dictionary }
+import ./dictionaries { Dictionary }
 import ./division
 import ./letters { Letter }
 import ./outline { Outline, Run }
@@ -31,7 +31,7 @@ pub fn place(
   outline: Outline,
   phrase: [Letter],
   reading: [Letter],
-  known: Dictionary,
+  dictionary: Dictionary,
 ) -> List<Placement>? {
   if not letters.stand_at(outline.opening, reading, 0) { return none }
   latest_ends = try find_latest_ends(outline.runs, reading)
@@ -42,7 +42,7 @@ pub fn place(
 
   var first_open = 0
   for at, run in outline.runs {
-    routes = known_routes(phrase[run.start..run.end], stops, first_open, reading, known)
+    routes = known_routes(phrase[run.start..run.end], stops, first_open, reading, dictionary)
     reached = stops_after(run, latest_ends[at], routes, stops, first_open, reading)
     if reached.is_empty() { return none }
     first_open = stops.size
@@ -81,12 +81,12 @@ fn known_routes(
   stops: [Stop],
   first_open: Size,
   reading: [Letter],
-  known: Dictionary,
+  dictionary: Dictionary,
 ) -> Map<Size, Route> {
   var routes = Map<Size, Route>()
   for through in first_open..stops.size {
     stop = stops[through]
-    for end in division.known_ends(run, reading, stop.next_start, known) {
+    for end in division.known_ends(run, reading, stop.next_start, dictionary) {
       routes[end] = better(Route { cost: stop.route.cost, through }, routes.get(end), stops)
     }
   }

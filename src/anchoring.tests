@@ -1,10 +1,10 @@
 import ./letters
 
 // Returns each run's reading. One that several runs have to share ends with a question mark.
-fn parts(phrase: Str, reading: Str, known: Dictionary = Dictionary()) -> Text? {
+fn parts(phrase: Str, reading: Str, dictionary: Dictionary = Dictionary()) -> Text? {
   heard = letters.split(reading)
   written = letters.split(phrase)
-  placements = try place(Outline(written, heard), written, heard, known)
+  placements = try place(Outline(written, heard), written, heard, dictionary)
   placements
     .map(placement => {
       text = reading[heard[placement.start].start..heard[placement.end - 1].end]
@@ -47,21 +47,21 @@ test "a reading starts with a small kana or ん only if it has to" {
 }
 
 test "a known reading on either side settles where an anchor stands" {
-  var known = Dictionary()
+  var dictionary = Dictionary()
   (kanji, reading) = each(("物", "もの"), ("怪", "け"))
-  known.add(kanji, [reading])
-  expect parts("物の怪", "もののけ", known) == "もの け"
+  dictionary.add(kanji, [reading])
+  expect parts("物の怪", "もののけ", dictionary) == "もの け"
 }
 
 test "known readings that support both places leave the doubt" {
-  var known = Dictionary()
-  known.add("物", ["も", "もの"])
-  expect parts("物の怪", "もののけ", known) == "もののけ?"
+  var dictionary = Dictionary()
+  dictionary.add("物", ["も", "もの"])
+  expect parts("物の怪", "もののけ", dictionary) == "もののけ?"
 }
 
 test "the place that more runs support wins" {
-  var known = Dictionary()
-  known.add("物", ["も", "もの"])
-  known.add("怪", ["け"])
-  expect parts("物の怪", "もののけ", known) == "もの け"
+  var dictionary = Dictionary()
+  dictionary.add("物", ["も", "もの"])
+  dictionary.add("怪", ["け"])
+  expect parts("物の怪", "もののけ", dictionary) == "もの け"
 }

@@ -1,5 +1,5 @@
 // Divides a run's reading among its kanji, by their known readings.
-import ./dictionary { Dictionary }
+import ./dictionaries { Dictionary }
 import ./letters { Letter }
 import ./sound_changes
 
@@ -20,11 +20,11 @@ pub fn divide(
   reading: [Letter],
   start: Size,
   end: Size,
-  known: Dictionary,
+  dictionary: Dictionary,
 ) -> List<Share>? {
   var steps = List<(Size, Arrivals)>(), arrivals = starting_at(start)
   for (letter, key) in spoken_keys(run) {
-    arrivals = advance(arrivals, dictionary.readings_of(known, key), reading)
+    arrivals = advance(arrivals, dictionaries.readings_of(dictionary, key), reading)
     steps.push((letter, arrivals))
   }
 
@@ -40,10 +40,15 @@ pub fn divide(
 }
 
 // Returns the positions where the known readings let a run end, if it begins at `start`.
-pub fn known_ends(run: [Letter], reading: [Letter], start: Size, known: Dictionary) -> List<Size> {
+pub fn known_ends(
+  run: [Letter],
+  reading: [Letter],
+  start: Size,
+  dictionary: Dictionary,
+) -> List<Size> {
   var arrivals = starting_at(start)
   for (_, key) in spoken_keys(run) {
-    arrivals = advance(arrivals, dictionary.readings_of(known, key), reading)
+    arrivals = advance(arrivals, dictionaries.readings_of(dictionary, key), reading)
   }
 
   arrivals.keys()

@@ -1,11 +1,11 @@
 fn divided(run: Str, reading: Str, entries: [(Text, Text)]) -> Text? {
-  var known = Dictionary()
+  var dictionary = Dictionary()
   for (kanji, readings) in entries {
-    known.add(kanji, readings.words().map(word => "{word}")) catch _ { panic("a bad entry") }
+    dictionary.add(kanji, readings.words().map(word => "{word}")) catch _ { panic("a bad entry") }
   }
 
   heard = letters.split(reading)
-  shares = try divide(letters.split(run), heard, 0, heard.size, known)
+  shares = try divide(letters.split(run), heard, 0, heard.size, dictionary)
   shares.map(share => reading[heard[share.start].start..heard[share.end - 1].end]).join(" ")
 }
 
