@@ -23,9 +23,10 @@ pub fn divide(
   dictionary: Dictionary,
 ) -> List<Share>? {
   var steps = List<(Size, Arrivals)>(), arrivals = starting_at(start)
-  for (letter, key) in spoken_keys(run) {
-    arrivals = advance(arrivals, dictionaries.readings_of(dictionary, key), reading)
-    steps.push((letter, arrivals))
+  for at, letter in run {
+    if letter.kind == :punctuation { continue }
+    arrivals = advance(arrivals, dictionaries.readings_of(dictionary, letter.key), reading)
+    steps.push((at, arrivals))
   }
 
   if not (try arrivals.get(end)).is_only_way { return none }
@@ -47,26 +48,13 @@ pub fn known_ends(
   dictionary: Dictionary,
 ) -> List<Size> {
   var arrivals = starting_at(start)
-  for (_, key) in spoken_keys(run) {
-    arrivals = advance(arrivals, dictionaries.readings_of(dictionary, key), reading)
+  for letter in run {
+    if letter.kind == :punctuation { continue }
+    arrivals = advance(arrivals, dictionaries.readings_of(dictionary, letter.key), reading)
+    if arrivals.is_empty() { break }
   }
 
   arrivals.keys()
-}
-
-// Returns the index of each letter that has a sound, with the key to look its readings up by.
-fn spoken_keys(run: [Letter]) -> List<(Size, Char)> {
-  var keys = List<(Size, Char)>()
-  for at, letter in run {
-    if letter.kind == :punctuation { continue }
-    if letter.key == letters.repeat_mark and keys.last() is some((_, repeated)) {
-      keys.push((at, repeated))
-    } else {
-      keys.push((at, letter.key))
-    }
-  }
-
-  keys
 }
 
 fn starting_at(start: Size) -> Arrivals {

@@ -10,17 +10,21 @@ pub type Kind =
   | punctuation
 
 // Two letters are the same if their keys are. So カ, ｶ and か share a key, and so do the variant
-// forms of one kanji. `start` and `end` are byte offsets in the text.
+// forms of one kanji. 々 has the key of the kanji that it repeats. `start` and `end` are byte
+// offsets in the text.
 pub data Letter { kind: Kind, key: Char, start: Size, end: Size }
-
-// It stands for the kanji before it, as in 人々.
-pub const repeat_mark: Char = '々'
 
 // A letter includes any marks that combine with it, so that no annotation comes between them.
 pub fn split(text: Str) -> List<Letter> {
   var letters = List<Letter>(), start = 0
   for grapheme in unicode.graphemes(text) {
-    (kind, key) = classify(grapheme)
+    (kind, own_key) = classify(grapheme)
+    key = if own_key == '々' and letters.last() is some(before) and before.kind == :kanji {
+      before.key
+    } else {
+      own_key
+    }
+
     end = start + grapheme.size
     letters.push(Letter { kind, key, start, end })
     start = end

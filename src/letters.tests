@@ -9,6 +9,7 @@ test "each letter has its kind" {
 }
 
 test keys {
+  "人々、々"    => "人人、々"
   "カタカナ"    => "かたかな"
   "ｶﾞｯｺｰ"       => "がっこー"
   "か\u{3099}"  => "が"
