@@ -7,6 +7,7 @@ import ./src/anchoring
 import ./src/brackets
 import ./src/dictionaries
 import ./src/division
+import ./src/learner
 import ./src/letters { Letter }
 import ./src/outline { Outline }
 import ./src/segments { Pairing, Span }
@@ -14,6 +15,7 @@ import ./src/segments { Pairing, Span }
 pub type Segment = segments.Segment
 pub type Dictionary = dictionaries.Dictionary
 pub type EntryError = dictionaries.EntryError
+pub type KnownKanji = learner.KnownKanji
 pub type Malformed = brackets.Malformed
 
 // A stretch of the phrase, and its part of the reading.
@@ -40,17 +42,25 @@ AlignError is Shown {
 }
 
 // Returns the phrase with its annotations in brackets, as in [食|た]べ[物|もの].
-pub fn annotate(phrase: Str, reading: Str, dictionary: Dictionary = Dictionary()) -> Text
-    fails AlignError {
-  brackets.write(align(phrase, reading, dictionary))
+pub fn annotate(
+  phrase: Str,
+  reading: Str,
+  dictionary: Dictionary = Dictionary(),
+  known: KnownKanji = KnownKanji(),
+) -> Text fails AlignError {
+  brackets.write(align(phrase, reading, dictionary, known))
 }
 
 // Takes away what `annotate` added, and returns the phrase.
 pub fn strip(annotated: Str) -> Text fails Malformed { brackets.strip(annotated) }
 
 // Splits a phrase into segments, each with its part of the reading.
-pub fn align(phrase: Str, reading: Str, dictionary: Dictionary = Dictionary()) -> List<Segment>
-    fails AlignError {
+pub fn align(
+  phrase: Str,
+  reading: Str,
+  dictionary: Dictionary = Dictionary(),
+  known: KnownKanji = KnownKanji(),
+) -> List<Segment> fails AlignError {
   written = letters.split(phrase)
   heard = letters.split(reading)
   if outline.first_stray(written, heard) is some(stray) {
@@ -62,7 +72,7 @@ pub fn align(phrase: Str, reading: Str, dictionary: Dictionary = Dictionary()) -
   var pairings = List<Pairing>()
   for placement in placements {
     run = written[plan.runs[placement.first_run].start..plan.runs[placement.last_run].end]
-    whole = pair(run, heard[placement.start..placement.end])
+    whole = pair(run, heard[placement.start..placement.end], known)
     if placement.first_run != placement.last_run {
       fail :ambiguous(Stretch {
         text: phrase[whole.text.start..whole.text.end],
@@ -72,7 +82,9 @@ pub fn align(phrase: Str, reading: Str, dictionary: Dictionary = Dictionary()) -
 
     if division.divide(run, heard, placement.start, placement.end, dictionary) is some(shares) {
       for share in shares {
-        pairings.push(pair(run[share.letter..share.letter + 1], heard[share.start..share.end]))
+        pairings.push(
+          pair(run[share.letter..share.letter + 1], heard[share.start..share.end], known)
+        )
       }
     } else {
       pairings.push(whole)
@@ -82,8 +94,12 @@ pub fn align(phrase: Str, reading: Str, dictionary: Dictionary = Dictionary()) -
   segments.cut(phrase, reading, pairings)
 }
 
-fn pair(written: [Letter], heard: [Letter]) -> Pairing {
-  Pairing { text: span_of(written), reading: span_of(heard) }
+fn pair(written: [Letter], heard: [Letter], known: KnownKanji) -> Pairing {
+  Pairing {
+    text: span_of(written),
+    reading: span_of(heard),
+    needs_annotation: learner.needs_help(known, written),
+  }
 }
 
 fn span_of(stretch: [Letter]) -> Span {

@@ -122,3 +122,26 @@ test "known readings settle where the kana stand" {
   expect annotate("好き嫌い", "すききらい") fails :ambiguous(_)
   expect annotate("好き嫌い", "すききらい", dictionary_of("嫌 きら いや")) == "[好|す]き[嫌|きら]い"
 }
+
+fn for_learner(phrase: Str, reading: Str, known: Str) -> Text {
+  annotate(phrase, reading, dictionary_of(common_kanji), KnownKanji(known))
+}
+
+test "a kanji that the learner knows gets no annotation" {
+  expect for_learner("学校", "がっこう", "学") == "学[校|こう]"
+  expect for_learner("学校", "がっこう", "校学") == "学校"
+  expect for_learner("人々", "ひとびと", "人") == "人々"
+  expect for_learner("葛\u{e0100}粉", "くずこ", "葛") == "葛\u{e0100}[粉|こ]"
+}
+
+test "a shared annotation stays until the learner knows all that's under it" {
+  expect for_learner("今日", "きょう", "日") == "[今日|きょう]"
+  expect for_learner("今日", "きょう", "今日") == "今日"
+  expect for_learner("3月", "さんがつ", "月") == "[3月|さんがつ]"
+  expect for_learner("３月", "さんがつ", "月0123456789") == "３月"
+}
+
+test "a known kanji's segment still has its reading" {
+  expect align("山の", "やまの", known: KnownKanji("山"))
+    == [plain("山", "やま"), plain("の", "の")]
+}

@@ -1,14 +1,15 @@
 // Cuts a phrase and its reading into the pieces that go together.
 
 // A piece of the phrase, with the piece of the reading that belongs to it. Both are exactly as they
-// were given. `needs_annotation` is false for what the reader can sound out already, such as kana.
+// were given. `needs_annotation` is false for what the reader can sound out already, which is kana
+// and the kanji that they know.
 pub data Segment { text: Text, reading: Text, needs_annotation: Bool }
 
 // A range of bytes.
 pub data Span { start: Size, end: Size }
 
 // Says that a span of the phrase is read as a span of the reading.
-pub data Pairing { text: Span, reading: Span }
+pub data Pairing { text: Span, reading: Span, needs_annotation: Bool }
 
 // Makes a segment of each pairing, and a plain one of whatever lies between them. The pairings have
 // to be in order.
@@ -24,7 +25,7 @@ pub fn cut(phrase: Str, reading: Str, pairings: [Pairing]) -> List<Segment> {
     segments.push(Segment {
       text: phrase[pairing.text.start..pairing.text.end],
       reading: reading[pairing.reading.start..pairing.reading.end],
-      needs_annotation: true,
+      needs_annotation: pairing.needs_annotation,
     })
 
     text_at = pairing.text.end

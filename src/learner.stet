@@ -1,0 +1,14 @@
+// Decides which annotations a learner can do without.
+import ./letters { Letter }
+
+pub type KnownKanji { keys: Set<Char> }
+
+// The learner knows each kanji in this text, and each sign, such as a digit.
+pub fn KnownKanji.new(text: Str = "") -> KnownKanji {
+  KnownKanji { keys: Set.of(letters.split(text).map(letter => letter.key)) }
+}
+
+// Letters that share an annotation keep it if even one of them is new to the learner.
+pub fn needs_help(known: KnownKanji, written: [Letter]) -> Bool {
+  written.any(letter => letter.kind is :kanji | :sign and not known.keys.has(letter.key))
+}
