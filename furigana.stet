@@ -3,7 +3,7 @@
 
 pub module
 
-import ./src/anchoring
+import ./src/anchoring { Placement }
 import ./src/brackets
 import ./src/dictionaries
 import ./src/division
@@ -17,6 +17,13 @@ pub type Dictionary = dictionaries.Dictionary
 pub type EntryError = dictionaries.EntryError
 pub type KnownKanji = learner.KnownKanji
 pub type Malformed = brackets.Malformed
+
+// What to do if a phrase's kana fit its reading in several ways, as the の of 物の怪 does in
+// もののけ.
+pub type IfAmbiguous =
+  | refuse
+  // Put one annotation over the whole stretch. That's the only way that kana ever get one.
+  | share
 
 // A stretch of the phrase, and its part of the reading.
 pub data Stretch { text: Text, reading: Text }
@@ -47,8 +54,9 @@ pub fn annotate(
   reading: Str,
   dictionary: Dictionary = Dictionary(),
   known: KnownKanji = KnownKanji(),
+  if_ambiguous: IfAmbiguous = :refuse,
 ) -> Text fails AlignError {
-  brackets.write(align(phrase, reading, dictionary, known))
+  brackets.write(align(phrase, reading, dictionary, known, if_ambiguous))
 }
 
 // Takes away what `annotate` added, and returns the phrase.
@@ -60,6 +68,7 @@ pub fn align(
   reading: Str,
   dictionary: Dictionary = Dictionary(),
   known: KnownKanji = KnownKanji(),
+  if_ambiguous: IfAmbiguous = :refuse,
 ) -> List<Segment> fails AlignError {
   written = letters.split(phrase)
   heard = letters.split(reading)
@@ -73,25 +82,33 @@ pub fn align(
   for placement in placements {
     run = written[plan.runs[placement.first_run].start..plan.runs[placement.last_run].end]
     whole = pair(run, heard[placement.start..placement.end], known)
-    if placement.first_run != placement.last_run {
+    if placement.first_run == placement.last_run {
+      pairings.extend(divided(run, heard, placement, dictionary, known) else [whole])
+    } else if if_ambiguous == :share {
+      pairings.push(whole)
+    } else {
       fail :ambiguous(Stretch {
         text: phrase[whole.text.start..whole.text.end],
         reading: reading[whole.reading.start..whole.reading.end],
       })
     }
-
-    if division.divide(run, heard, placement.start, placement.end, dictionary) is some(shares) {
-      for share in shares {
-        pairings.push(
-          pair(run[share.letter..share.letter + 1], heard[share.start..share.end], known)
-        )
-      }
-    } else {
-      pairings.push(whole)
-    }
   }
 
   segments.cut(phrase, reading, pairings)
+}
+
+// Pairs each kanji of a run with its own part of the reading, if there's just one way to.
+fn divided(
+  run: [Letter],
+  heard: [Letter],
+  placement: Placement,
+  dictionary: Dictionary,
+  known: KnownKanji,
+) -> List<Pairing>? {
+  shares = try division.divide(run, heard, placement.start, placement.end, dictionary)
+  shares.map(
+    share => pair(run[share.letter..share.letter + 1], heard[share.start..share.end], known)
+  )
 }
 
 fn pair(written: [Letter], heard: [Letter], known: KnownKanji) -> Pairing {

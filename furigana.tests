@@ -145,3 +145,10 @@ test "a known kanji's segment still has its reading" {
   expect align("山の", "やまの", known: KnownKanji("山"))
     == [plain("山", "やま"), plain("の", "の")]
 }
+
+test "on request, an ambiguous stretch shares one annotation" {
+  expect annotate("森の中に物の怪", "もりのなかにもののけ", if_ambiguous: :share)
+    == "[森|もり]の[中|なか]に[物の怪|もののけ]"
+  expect annotate("物の怪", "もののけ", known: KnownKanji("物怪"), if_ambiguous: :share) == "物の怪"
+  expect annotate("食べる", "のむ", if_ambiguous: :share) fails :mismatch
+}
