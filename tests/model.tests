@@ -154,6 +154,8 @@ fn random_case(edit rng: random.Rng) -> Case {
     }
   }
 
+  if phrase.has(comma) and rng.below(8) == 0 { reading.insert(rng.below(reading.size + 1), comma) }
+
   Case { phrase, reading, entries, known: kanji.filter(_ => rng.below(4) == 0) }
 }
 
