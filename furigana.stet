@@ -70,6 +70,9 @@ pub fn align(
   known: KnownKanji = KnownKanji(),
   if_ambiguous: IfAmbiguous = :refuse,
 ) -> List<Segment> fails AlignError {
+  claim if succeeds { segments.joined_text(result) == phrase.bytes }
+  claim if succeeds { segments.joined_reading(result) == reading.bytes }
+
   written = letters.split(phrase)
   heard = letters.split(reading)
   if outline.first_stray(written, heard) is some(stray) {

@@ -5,6 +5,16 @@
 // and the kanji that they know.
 pub data Segment { text: Text, reading: Text, needs_annotation: Bool }
 
+// The segments' text, one after another.
+pub spec fn joined_text(segments: [Segment]) -> [u8] {
+  segments.flat_map(segment => segment.text.bytes)
+}
+
+// The segments' readings, one after another.
+pub spec fn joined_reading(segments: [Segment]) -> [u8] {
+  segments.flat_map(segment => segment.reading.bytes)
+}
+
 // A range of bytes.
 pub data Span { start: Size, end: Size }
 
@@ -14,8 +24,15 @@ pub data Pairing { text: Span, reading: Span, needs_annotation: Bool }
 // Makes a segment of each pairing, and a plain one of whatever lies between them. The pairings have
 // to be in order.
 pub fn cut(phrase: Str, reading: Str, pairings: [Pairing]) -> List<Segment> {
+  claim joined_text(result) == phrase.bytes
+  claim joined_reading(result) == reading.bytes
+
   var segments = List<Segment>(), text_at = 0, reading_at = 0
   for pairing in pairings {
+    invariant 0 <= text_at <= phrase.size and joined_text(segments) == phrase.bytes[..text_at]
+    invariant 0 <= reading_at <= reading.size
+      and joined_reading(segments) == reading.bytes[..reading_at]
+
     add_plain(
       edit segments,
       phrase[text_at..pairing.text.start],
