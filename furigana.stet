@@ -56,6 +56,8 @@ pub fn annotate(
   known: KnownKanji = KnownKanji(),
   if_ambiguous: IfAmbiguous = :refuse,
 ) -> Text fails AlignError {
+  claim if succeeds { brackets.strips_to(result.bytes, phrase.bytes) }
+
   brackets.write(align(phrase, reading, dictionary, known, if_ambiguous))
 }
 

@@ -2,7 +2,7 @@
 //
 // The phrase may have brackets, bars and backslashes of its own, so each of those is written with a
 // backslash before it.
-import ./segments { Segment }
+import ./segments { Segment, joined_text }
 
 // The text has a bracket, a bar or a backslash that isn't part of an annotation or an escape.
 pub data Malformed {}
@@ -12,8 +12,12 @@ Malformed is Shown {
 }
 
 pub fn write(segments: [Segment]) -> Text {
+  claim strips_to(result.bytes, joined_text(segments))
+
   var out = List<u8>()
-  for segment in segments {
+  for at, segment in segments {
+    invariant strips_to(out, joined_text(segments[..at]))
+
     if segment.needs_annotation {
       out.push('[')
       add_escaped(edit out, segment.text)
@@ -29,7 +33,15 @@ pub fn write(segments: [Segment]) -> Text {
 }
 
 fn add_escaped(edit out: List<u8>, text: [u8]) {
-  for byte in text {
+  spec before = scan(old out)
+
+  claim if before is some(start) and not start.is_escaped { scan(out) == after_text(start, text) }
+
+  for at, byte in text {
+    invariant if before is some(start) and not start.is_escaped {
+      scan(out) == after_text(start, text[..at])
+    }
+
     if byte is '[' | '|' | ']' | '\\' { out.push('\\') }
     out.push(byte)
   }
@@ -39,8 +51,15 @@ fn add_escaped(edit out: List<u8>, text: [u8]) {
 type Zone = outside | text | reading
 
 pub fn strip(annotated: Str) -> Text fails Malformed {
+  spec whole = scan(annotated.bytes)
+
+  claim succeeds == (whole is some(end) and end.zone == :outside and not end.is_escaped)
+  claim if succeeds { strips_to(annotated.bytes, result.bytes) }
+
   var phrase = List<u8>(), zone = Zone.outside, is_escaped = false
-  for byte in annotated.bytes {
+  for at, byte in annotated.bytes {
+    invariant scan(annotated.bytes[..at]) == Scan { zone, is_escaped, phrase }
+
     is_special = byte is '[' | '|' | ']' | '\\'
     if is_escaped and not is_special { fail Malformed {} }
     if is_escaped or not is_special {
@@ -62,4 +81,36 @@ table zone_after(zone: Zone, delimiter: u8) -> Zone? {
   :text    | '|' => :reading
   :reading | ']' => :outside
   _        | _   => none
+}
+
+// The claims above are written in terms of these definitions, which are never compiled.
+
+// Where a reader of the format stands, and what it has found of the phrase.
+spec data Scan { zone: Zone, is_escaped: Bool, phrase: List<u8> }
+
+// Whether the text is well formed, and this is what's left without its annotations.
+pub spec fn strips_to(annotated: [u8], phrase: [u8]) -> Bool {
+  scan(annotated) == Scan { zone: :outside, is_escaped: false, phrase }
+}
+
+// Returns none if no well-formed text starts with these bytes.
+spec fn scan(annotated: [u8]) -> Scan? {
+  byte = annotated.last() else return Scan { zone: :outside, is_escaped: false, phrase: [] }
+  before = try scan(annotated[..annotated.size - 1])
+  if before.is_escaped {
+    return if byte is '[' | '|' | ']' | '\\' { after_text(before, [byte]) } else { none }
+  }
+
+  match byte {
+    '\\' => Scan { ..before, is_escaped: true }
+    '[' => if before.zone == :outside { Scan { ..before, zone: :text } } else { none }
+    '|' => if before.zone == :text { Scan { ..before, zone: :reading } } else { none }
+    ']' => if before.zone == :reading { Scan { ..before, zone: :outside } } else { none }
+    else => after_text(before, [byte])
+  }
+}
+
+spec fn after_text(before: Scan, text: [u8]) -> Scan {
+  phrase = if before.zone == :reading { before.phrase } else { before.phrase + text }
+  Scan { zone: before.zone, is_escaped: false, phrase }
 }
