@@ -75,8 +75,8 @@ pub fn align(
   claim if succeeds { segments.joined_text(result) == phrase.bytes }
   claim if succeeds { segments.joined_reading(result) == reading.bytes }
 
-  written = letters.split(phrase)
   heard = letters.split(reading)
+  written = letters.split_phrase(phrase, heard)
   if outline.first_stray(written, heard) is some(stray) {
     fail :stray_character(reading[stray.start..stray.end])
   }

@@ -152,3 +152,10 @@ test "on request, an ambiguous stretch shares one annotation" {
   expect annotate("物の怪", "もののけ", known: KnownKanji("物怪"), if_ambiguous: :share) == "物の怪"
   expect annotate("食べる", "のむ", if_ambiguous: :share) fails :mismatch
 }
+
+test "a full-size ケ stands for ヶ if it isn't read as け" {
+  expect with_common_kanji("霞ケ関", "かすみがせき") == "[霞|かすみ][ケ|が][関|せき]"
+  expect annotate("3ケ月", "さんかげつ") == "[3ケ月|さんかげつ]"
+  expect annotate("負ケ戦", "まけいくさ") == "[負|ま]ケ[戦|いくさ]"
+  expect annotate("負け戦", "かちいくさ") fails :mismatch
+}

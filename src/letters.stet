@@ -33,6 +33,22 @@ pub fn split(text: Str) -> List<Letter> {
   letters
 }
 
+// Newspapers print ヶ at full size, as in 霞ケ関 and 3ケ月. Where that can't be the kana, since the
+// reading has no け, this takes it for the abbreviation.
+pub fn split_phrase(phrase: Str, reading: [Letter]) -> List<Letter> {
+  var letters = split(phrase)
+  if reading.any(letter => letter.key == 'け') { return letters }
+  for at in 1..letters.size {
+    if phrase[letters[at].start..letters[at].end] == "ケ"
+        and letters[at - 1].kind is :kanji | :sign {
+      letters[at].kind = :kanji
+      letters[at].key = 'ゖ'
+    }
+  }
+
+  letters
+}
+
 // Says whether the letters from `start` on begin with these keys.
 pub fn stand_at(keys: [Char], letters: [Letter], start: Int) -> Bool {
   if start > letters.size - keys.size { return false }
