@@ -158,4 +158,5 @@ test "a full-size ケ stands for ヶ if it isn't read as け" {
   expect annotate("3ケ月", "さんかげつ") == "[3ケ月|さんかげつ]"
   expect annotate("負ケ戦", "まけいくさ") == "[負|ま]ケ[戦|いくさ]"
   expect annotate("負け戦", "かちいくさ") fails :mismatch
+  expect annotate("紙ケース", "かみこーす") fails :mismatch
 }

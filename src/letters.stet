@@ -39,6 +39,7 @@ pub fn split_phrase(phrase: Str, reading: [Letter]) -> List<Letter> {
   var letters = split(phrase)
   if reading.any(letter => letter.key == 'け') { return letters }
   for at in 1..letters.size {
+    if letters.get(at + 1)?.kind == :kana { continue }  // It starts a word, as in 紙ケース.
     if phrase[letters[at].start..letters[at].end] == "ケ"
         and letters[at - 1].kind is :kanji | :sign {
       letters[at].kind = :kanji
