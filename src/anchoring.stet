@@ -153,25 +153,34 @@ fn better(route: Route, rival: Route?, stops: [Stop]) -> Route {
 fn last_shared(first: Size, second: Size, stops: [Stop]) -> Size {
   var a = first, b = second
   while a != b {
-    if a > b { a = stops[a].route.through } else { b = stops[b].route.through }
+    decreases a + b
+
+    if a > b { a = link_from(a, stops) } else { b = link_from(b, stops) }
   }
 
   a
 }
 
+fn link_from(at: Size, stops: [Stop]) -> Size {
+  through = stops[at].route.through
+  if through >= at { panic("a stop always links to an earlier one") }
+  through
+}
+
 fn trace_back(stops: [Stop], last: Size) -> List<Placement> {
   var placements = List<Placement>(), at = last
   while at > 0 {
+    decreases at
+
     stop = stops[at]
-    before = stops[stop.route.through]
+    at = link_from(at, stops)
+    before = stops[at]
     placements.push(Placement {
       first_run: before.runs_placed,
       last_run: stop.runs_placed - 1,
       start: before.next_start,
       end: stop.run_end,
     })
-
-    at = stop.route.through
   }
 
   placements.reversed()
