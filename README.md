@@ -56,7 +56,7 @@ It does have to list other forms, such as あま for 雨.
 | `:stray_character(text)` | The reading has a kanji, or something else that isn't kana and isn't in the phrase. |
 | `:ambiguous(stretch)` | The phrase's kana fit in several places, as the の of 物の怪 does in もののけ. A known reading for 物 or 怪 settles that. Or pass `if_ambiguous: :share` to get `[物の怪\|もののけ]`. |
 
-A book of 260,000 characters takes about 0.1 s. Time and memory are quadratic for text that fits its reading in very many ways, such as 亜あ亜あ… read as ああああ…, where 2,000 characters take about as long.
+A book of 260,000 characters takes about 0.1 s. Time and memory are about quadratic for text that fits its reading in very many ways, such as 亜あ亜あ… read as ああああ…, where 2,000 characters take 0.15 s and about 100 MB.
 
 ## What's proved
 These hold for every call that returns a result:

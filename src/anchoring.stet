@@ -4,6 +4,7 @@
 // a time, and keeps one stop for each position that the run can end at. A stop links to the last
 // stop that all the best ways of reaching it went through. So the links from the final stop give
 // exactly what the best ways agree on.
+import ./ancestry { Tree }
 import ./dictionaries { Dictionary }
 import ./division
 import ./letters { Letter }
@@ -40,18 +41,19 @@ pub fn place(
     Stop { runs_placed: 0, run_end: 0, next_start: outline.opening.size, route: origin },
   ]
 
-  var first_open = 0
+  var links = Tree(), first_open = 0
   for at, run in outline.runs {
-    routes = known_routes(phrase[run.start..run.end], stops, first_open, reading, dictionary)
-    reached = stops_after(run, latest_ends[at], routes, stops, first_open, reading)
+    routes = known_routes(phrase[run.start..run.end], stops, links, first_open, reading, dictionary)
+    reached = stops_after(run, latest_ends[at], routes, stops, links, first_open, reading)
     if reached.is_empty() { return none }
     first_open = stops.size
+    for stop in reached { links.add_child(stop.route.through) }
     stops.append(reached)
   }
 
   last = stops.size - 1
   if stops[last].next_start != reading.size { return none }
-  trace_back(stops, last)
+  trace_back(stops, links, last)
 }
 
 // Returns how late each run can end and still leave room for the rest. Without that limit, each run
@@ -79,6 +81,7 @@ fn find_latest_ends(runs: [Run], reading: [Letter]) -> List<Int>? {
 fn known_routes(
   run: [Letter],
   stops: [Stop],
+  links: Tree,
   first_open: Size,
   reading: [Letter],
   dictionary: Dictionary,
@@ -87,7 +90,7 @@ fn known_routes(
   for through in first_open..stops.size {
     stop = stops[through]
     for end in division.known_ends(run, reading, stop.next_start, dictionary) {
-      routes[end] = better(Route { cost: stop.route.cost, through }, routes.get(end), stops)
+      routes[end] = better(Route { cost: stop.route.cost, through }, routes.get(end), links)
     }
   }
 
@@ -101,6 +104,7 @@ fn stops_after(
   latest_end: Int,
   by_known_readings: Map<Size, Route>,
   stops: [Stop],
+  links: Tree,
   first_open: Size,
   reading: [Letter],
 ) -> List<Stop> {
@@ -112,7 +116,7 @@ fn stops_after(
   for at in stops[first_open].next_start..latest_end {
     if stops.get(next) is some(stop) and stop.next_start == at {
       route = Route { cost: with_unknown_run(stop.route.cost, reading[at]), through: next }
-      by_any_kana = better(route, by_any_kana, stops)
+      by_any_kana = better(route, by_any_kana, links)
       next += 1
     }
 
@@ -121,7 +125,7 @@ fn stops_after(
 
     run_end = at + 1
     if by_any_kana is some(fallback) and letters.stand_at(run.anchor, reading, run_end) {
-      route = better(fallback, by_known_readings.get(run_end), stops)
+      route = better(fallback, by_known_readings.get(run_end), links)
       reached.push(Stop { runs_placed, run_end, next_start: run_end + run.anchor.size, route })
     }
   }
@@ -142,38 +146,20 @@ fn is_odd_start(key: Char) -> Bool {
 }
 
 // If the two are equally good, the result stands for both.
-fn better(route: Route, rival: Route?, stops: [Stop]) -> Route {
+fn better(route: Route, rival: Route?, links: Tree) -> Route {
   other = rival else return route
   if route.cost < other.cost { return route }
   if other.cost < route.cost { return other }
-  Route { cost: route.cost, through: last_shared(route.through, other.through, stops) }
+  Route { cost: route.cost, through: links.common_ancestor(route.through, other.through) }
 }
 
-// A stop always links to an earlier one, so the later of the two can't be the one that they share.
-fn last_shared(first: Size, second: Size, stops: [Stop]) -> Size {
-  var a = first, b = second
-  while a != b {
-    decreases a + b
-
-    if a > b { a = link_from(a, stops) } else { b = link_from(b, stops) }
-  }
-
-  a
-}
-
-fn link_from(at: Size, stops: [Stop]) -> Size {
-  through = stops[at].route.through
-  if through >= at { panic("a stop always links to an earlier one") }
-  through
-}
-
-fn trace_back(stops: [Stop], last: Size) -> List<Placement> {
+fn trace_back(stops: [Stop], links: Tree, last: Size) -> List<Placement> {
   var placements = List<Placement>(), at = last
   while at > 0 {
     decreases at
 
     stop = stops[at]
-    at = link_from(at, stops)
+    at = links.climb(at)
     before = stops[at]
     placements.push(Placement {
       first_run: before.runs_placed,

@@ -34,4 +34,14 @@ fn main() {
 
   anchored = "亜あ".repeat(999) + "亜"
   check("countless placements", anchored, sounds, dictionary, "[{anchored}|{sounds}]")
+
+  // Here the rival placements part at the start and stay apart, which once took cubic time.
+  dictionary.add("山", ["さん"])
+  check(
+    "long rival placements",
+    "ヶ山ヶが".repeat(1_000),
+    "がざんがが".repeat(1_000),
+    dictionary,
+    "[ヶ|が][山|ざん][ヶ|が]が".repeat(1_000),
+  )
 }

@@ -33,6 +33,9 @@ fn is_phonetic(char: Char) -> Bool { "のまかｶﾞー\u{3099}".char_list().ha
 fn is_new_kanji(char: Char) -> Bool { char is '山' | '𠮷' | '\u{fa19}' }
 
 test "a phrase is never refused its own reading, and the rules hold" (picks: List<u8>) {
+  // A long search makes phrases of thousands of letters, which fit in very many ways.
+  set_time_limit(120s)
+
   chosen = picks.map(pick => pieces[Int(pick) % pieces.size])
   phrase = chosen.map(piece => piece.0).join("")
   reading = chosen.map(piece => piece.1).join("")
