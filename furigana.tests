@@ -160,3 +160,8 @@ test "a full-size ケ stands for ヶ if it isn't read as け" {
   expect annotate("負け戦", "かちいくさ") fails :mismatch
   expect annotate("紙ケース", "かみこーす") fails :mismatch
 }
+
+test "々 repeats a full-size ケ as it does a small one" {
+  counter = each("ヶ", "ケ")
+  expect with_common_kanji("山{counter}々", "やまがが") == "[山|やま][{counter}|が][々|が]"
+}

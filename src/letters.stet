@@ -14,17 +14,30 @@ pub type Kind =
 // offsets in the text.
 pub data Letter { kind: Kind, key: Char, start: Size, end: Size }
 
+pub fn split(text: Str) -> List<Letter> { with_repeats(each_letter(text)) }
+
+// Newspapers print ヶ at full size, as in 霞ケ関 and 3ケ月. Where that can't be the kana, since the
+// reading has no け, this takes it for the abbreviation.
+pub fn split_phrase(phrase: Str, reading: [Letter]) -> List<Letter> {
+  if reading.any(letter => letter.key == 'け') { return split(phrase) }
+  var letters = each_letter(phrase)
+  for at in 1..letters.size {
+    if letters.get(at + 1)?.kind == :kana { continue }  // It starts a word, as in 紙ケース.
+    if phrase[letters[at].start..letters[at].end] == "ケ"
+        and letters[at - 1].kind is :kanji | :sign {
+      letters[at].kind = :kanji
+      letters[at].key = 'ゖ'
+    }
+  }
+
+  with_repeats(letters)
+}
+
 // A letter includes any marks that combine with it, so that no annotation comes between them.
-pub fn split(text: Str) -> List<Letter> {
+fn each_letter(text: Str) -> List<Letter> {
   var letters = List<Letter>(), start = 0
   for grapheme in unicode.graphemes(text) {
-    (kind, own_key) = classify(grapheme)
-    key = if own_key == '々' and letters.last() is some(before) and before.kind == :kanji {
-      before.key
-    } else {
-      own_key
-    }
-
+    (kind, key) = classify(grapheme)
     end = start + grapheme.size
     letters.push(Letter { kind, key, start, end })
     start = end
@@ -33,17 +46,11 @@ pub fn split(text: Str) -> List<Letter> {
   letters
 }
 
-// Newspapers print ヶ at full size, as in 霞ケ関 and 3ケ月. Where that can't be the kana, since the
-// reading has no け, this takes it for the abbreviation.
-pub fn split_phrase(phrase: Str, reading: [Letter]) -> List<Letter> {
-  var letters = split(phrase)
-  if reading.any(letter => letter.key == 'け') { return letters }
+// Gives each 々 the key of the kanji before it.
+fn with_repeats(take letters: List<Letter>) -> List<Letter> {
   for at in 1..letters.size {
-    if letters.get(at + 1)?.kind == :kana { continue }  // It starts a word, as in 紙ケース.
-    if phrase[letters[at].start..letters[at].end] == "ケ"
-        and letters[at - 1].kind is :kanji | :sign {
-      letters[at].kind = :kanji
-      letters[at].key = 'ゖ'
+    if letters[at].key == '々' and letters[at - 1].kind == :kanji {
+      letters[at].key = letters[at - 1].key
     }
   }
 
