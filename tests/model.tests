@@ -3,11 +3,15 @@
 import furigana { Dictionary, KnownKanji, Stretch }
 import random
 
-const kanji = "一二三".char_list()
-const kana = "かがくっん".char_list()
-const comma: Char = '、'
+const kanji = "一二三々ヶヵ".char_list()
+const signs = "3%".char_list()
+const punctuation = "、・".char_list()
 
-// The phrase, the reading and the known kanji are made of the characters above.
+fn is_kana(character: Char) -> Bool {
+  not (kanji.has(character) or signs.has(character) or punctuation.has(character))
+}
+
+// A case is made of the characters above, hiragana and ケ.
 data Case {
   phrase: List<Char>,
   reading: List<Char>,
@@ -18,20 +22,58 @@ data Case {
 // The phrase from `from` up to `to` is read as the reading from `start` up to `end`.
 data Part { from: Int, to: Int, start: Int, end: Int }
 
-// Whether an entry for a kanji can be heard as the reading from `start` up to `end`.
-fn Case.sounds_like(self, character: Char, start: Int, end: Int) -> Bool {
-  @entries.any(((owner, sounds)) => {
-    var forms: List<List<Char>> = [sounds]
-    if sounds[0] == 'か' and start > 0 and @reading[start - 1] != comma {
-      forms.push(['が'] + sounds[1..])
+// The character that the phrase's one at `at` is a way of writing.
+fn Case.meaning(self, at: Int) -> Char {
+  match @phrase[at] {
+    '々' if at > 0 => {
+      before = @meaning(at - 1)
+      if kanji.has(before) { before } else { '々' }
     }
-
-    if sounds.size > 1 and sounds.last() == 'く' and @reading.get(end) is some('か' | 'く') {
-      forms = forms + forms.map(form => form[..form.size - 1] + ['っ'])
+    'ケ' => {
+      follows_kanji = at > 0 and (kanji + signs).has(@phrase[at - 1])
+      starts_word = @phrase.get(at + 1) is some(next) and is_kana(next)
+      if follows_kanji and not starts_word and not @reading.has('け') { 'ヶ' } else { 'け' }
     }
+    else => @phrase[at]
+  }
+}
 
-    owner == character and forms.any(form => form[..] == @reading[start..end])
-  })
+fn Case.readings(self, character: Char) -> List<List<Char>> {
+  listed = @entries.filter(entry => entry.0 == character).map(entry => entry.1)
+  built_in: List<List<Char>> = if character is 'ヶ' | 'ヵ' { [['か'], ['が'], ['こ']] } else { [] }
+  listed + built_in
+}
+
+// Each word is a first sound, and one that it can turn into.
+const voicings = "かが くぐ こご しじ ちぢ ちじ つづ つず はば はぱ"
+const linkings = "あな おの"
+
+fn with_first_changed(sounds: [Char], changes: Str) -> List<List<Char>> {
+  changes.words()
+    .map(word => word.char_list())
+    .filter(change => change[0] == sounds[0])
+    .map(change => [change[1]] + sounds[1..])
+}
+
+// The forms that a known reading can take between two characters of the reading.
+fn forms(sounds: [Char], before: Char?, after: Char?) -> List<List<Char>> {
+  var all: List<List<Char>> = [sounds]
+  if before is some(character) and not punctuation.has(character) {
+    all += with_first_changed(sounds, voicings)
+  }
+
+  if before == 'ん' { all += with_first_changed(sounds, linkings) }
+  if after is not some('か' | 'き' | 'く' | 'け' | 'こ' | 'し' | 'ち' | 'つ' | 'ぱ') { return all }
+  if Text.from_chars(sounds) == "じゅう" { return all + [['じ', 'ゅ', 'っ'], ['じ', 'っ']] }
+  if sounds.size == 1 or sounds.last() is not some('つ' | 'ち' | 'く' | 'き' | 'り') { return all }
+  all + all.map(form => form[..form.size - 1] + ['っ'])
+}
+
+// Whether the phrase's kanji at `at` can be heard as the reading from `start` up to `end`.
+fn Case.sounds_like(self, at: Int, start: Int, end: Int) -> Bool {
+  @readings(@meaning(at))
+    .flat_map(sounds => forms(sounds, @reading.get(start - 1), @reading.get(end)))
+    .any(form => form[..] == @reading[start..end])
 }
 
 // Every way of giving each kanji of a run one of its known readings.
@@ -40,10 +82,10 @@ fn Case.divisions(self, run: Part) -> List<List<Part>> {
     return if run.start == run.end { [[]] } else { [] }
   }
 
-  if @phrase[run.from] == comma { return @divisions(Part { ..run, from: run.from + 1 }) }
+  if @is_left_out(run.from) { return @divisions(Part { ..run, from: run.from + 1 }) }
   var ways = List<List<Part>>()
   for cut in run.start + 1..=run.end {
-    if not @sounds_like(@phrase[run.from], run.start, cut) { continue }
+    if not @sounds_like(run.from, run.start, cut) { continue }
     for rest in @divisions(Part { ..run, from: run.from + 1, start: cut }) {
       ways.push([Part { ..run, to: run.from + 1, end: cut }] + rest)
     }
@@ -52,26 +94,33 @@ fn Case.divisions(self, run: Part) -> List<List<Part>> {
   ways
 }
 
-fn Case.is_left_out(self, character: Char) -> Bool {
-  character == comma and not @reading.has(comma)
+fn Case.is_left_out(self, at: Int) -> Bool {
+  punctuation.has(@phrase[at]) and not @reading.has(@phrase[at])
+}
+
+fn Case.needs_reading(self, at: Int) -> Bool {
+  kanji.has(@meaning(at)) or (signs.has(@phrase[at]) and not @reading.has(@phrase[at]))
 }
 
 // Every way of reading the rest of the phrase as the rest of the reading, with a part for each run.
 fn Case.placements(self, from: Int, start: Int) -> List<List<Part>> {
-  character = @phrase.get(from) else return if start == @reading.size { [[]] } else { [] }
-  if @is_left_out(character) { return @placements(from + 1, start) }
-  if not kanji.has(character) {
-    return if @reading.get(start) == character { @placements(from + 1, start + 1) } else { [] }
+  if from == @phrase.size {
+    return if start == @reading.size { [[]] } else { [] }
+  }
+
+  if @is_left_out(from) { return @placements(from + 1, start) }
+  if not @needs_reading(from) {
+    return if @reading.get(start) == @meaning(from) { @placements(from + 1, start + 1) } else { [] }
   }
 
   var to = from + 1
   for at in from..@phrase.size {
-    if kanji.has(@phrase[at]) { to = at + 1 } else if not @is_left_out(@phrase[at]) { break }
+    if @needs_reading(at) { to = at + 1 } else if not @is_left_out(at) { break }
   }
 
   var ways = List<List<Part>>()
   for end in start + 1..=@reading.size {
-    if @reading[end - 1] == comma { break }
+    if not is_kana(@reading[end - 1]) { break }
     for rest in @placements(to, end) { ways.push([Part { from, to, start, end }] + rest) }
   }
 
@@ -80,7 +129,11 @@ fn Case.placements(self, from: Int, start: Int) -> List<List<Part>> {
 
 fn Case.doubts(self, runs: [Part]) -> (Int, Int) {
   unknown = runs.filter(run => @divisions(run).is_empty())
-  (unknown.count(run => @reading[run.start] is 'っ' | 'ん'), unknown.size)
+  (unknown.count(run => @reading[run.start] is 'っ' | 'ん' | 'ゅ'), unknown.size)
+}
+
+fn Case.has_new_kanji(self, part: Part) -> Bool {
+  any at in part.from..part.to { @needs_reading(at) and not @known.has(@meaning(at)) }
 }
 
 data Verdict { annotated: Text, first_ambiguous: Stretch? }
@@ -97,10 +150,7 @@ fn Case.verdict(self) -> Verdict? {
     divisions = @divisions(whole)
     parts: List<Part> = if first == at and divisions.size == 1 { divisions[0] } else { [whole] }
     for part in parts {
-      if @phrase[part.from..part.to].all(each => @known.has(each) or not kanji.has(each)) {
-        continue
-      }
-
+      if not @has_new_kanji(part) { continue }
       stretch = @stretch(part)
       verdict.annotated += Text.from_chars(@phrase[written..part.from])
       verdict.annotated += "[{stretch.text}|{stretch.reading}]"
@@ -123,51 +173,83 @@ fn Case.stretch(self, part: Part) -> Stretch {
 
 fn pick(edit rng: random.Rng, choices: [Char]) -> Char { choices[rng.below(choices.size)] }
 
-fn some_kana(edit rng: random.Rng) -> List<Char> {
-  common = kana[..1 + rng.below(kana.size)]
-  List.filled_by(1 + rng.below(2), _ => pick(edit rng, common))
+// A case takes all of its sounds from one line, so that they change each other and get confused.
+const vocabularies: List<Text> = [
+  "か かか かく く くか が かっ っ ん んか",
+  "は はつ つ ぱ ば はは つは",
+  "ち ちち し じ しち ぢ ちし",
+  "ん あん あ お おん の な んな",
+  "じゅう じ じゅ う か うか っか ゅう",
+  "こ き こき り きり か が け",
+]
+
+// And it takes its kanji, signs and punctuation from one of these.
+const alphabets: List<Text> = ["一一二二三三、", "一一二々々、", "一一ヶヵケケ々3", "一二33%、・"]
+
+fn some_word(edit rng: random.Rng, words: [List<Char>]) -> List<Char> {
+  words[rng.below(1 + rng.below(words.size))]
 }
 
-// Most readings are made by reading the phrase aloud, with now and then a slip.
 fn random_case(edit rng: random.Rng) -> Case {
-  entries = List.filled_by(rng.below(8), _ => (pick(edit rng, kanji), some_kana(edit rng)))
-  alphabet = kanji + kanji + ['か', 'か', 'く', comma]
-  phrase = List.filled_by(rng.below(9), _ => pick(edit rng, alphabet))
-  repeats_commas = rng.below(2) == 0
+  words = vocabularies[rng.below(vocabularies.size)].words().map(word => word.char_list())
+  alphabet = alphabets[rng.below(alphabets.size)].char_list()
+  spoken = alphabet.filter(character => (kanji + signs).has(character))
+  with_kana = alphabet + words[0] + some_word(edit rng, words)
+  var case = Case {
+    phrase: List.filled_by(rng.below(9), _ => pick(edit rng, with_kana)),
+    reading: [],
+    entries: List.filled_by(
+      rng.below(8),
+      _ => (pick(edit rng, spoken), some_word(edit rng, words)),
+    ),
+    known: spoken.filter(_ => rng.below(4) == 0),
+  }
+
+  case.reading = case.read_aloud(edit rng, words)
+  case
+}
+
+// Sounds are changed whether or not their neighbors allow it, and now and then there's a slip.
+fn Case.read_aloud(self, edit rng: random.Rng, words: [List<Char>]) -> List<Char> {
+  repeated = (signs + punctuation).filter(_ => rng.below(2) == 0)
   var reading = List<Char>()
-  for character in phrase {
-    if rng.choice(entries.filter(entry => entry.0 == character)) is some((_, sounds)) {
-      reading.extend(sounds)
-    } else if kanji.has(character) {
-      reading.extend(some_kana(edit rng))
-    } else if character != comma or repeats_commas {
+  for at, written in @phrase {
+    character: Char = if written == 'ケ' and rng.below(4) == 0 { 'け' } else { @meaning(at) }
+    if is_kana(character) or repeated.has(character) {
       reading.push(character)
+    } else if not punctuation.has(character) {
+      listed = @readings(character)
+      all = forms(some_word(edit rng, if listed.is_empty() { words } else { listed }), 'ん', 'か')
+      reading += some_word(edit rng, all)
     }
   }
 
-  if not reading.is_empty() and rng.below(2) == 0 {
-    at = rng.below(reading.size)
-    reading[at] = match reading[at] {
-      'か' => 'が'
-      'く' => 'っ'
-      else => 'か'
-    }
+  if rng.below(8) == 0 {
+    reading.insert(rng.below(reading.size + 1), pick(edit rng, ['、', '3', '一', 'っ', 'か']))
   }
 
-  if phrase.has(comma) and rng.below(8) == 0 { reading.insert(rng.below(reading.size + 1), comma) }
+  if not reading.is_empty() and rng.below(8) == 0 { reading.remove(rng.below(reading.size)) }
+  reading
+}
 
-  Case { phrase, reading, entries, known: kanji.filter(_ => rng.below(4) == 0) }
+fn Case.first_stray(self) -> Char? {
+  @reading.first_where(each => kanji.has(each) or not (is_kana(each) or @phrase.has(each)))
 }
 
 test "the package agrees with the model" (seed: u32) {
   var rng = random.new(seed)
-  for _ in 0..50 {
+  for _ in 0..100 {
     case = random_case(edit rng)
     phrase = Text.from_chars(case.phrase)
     reading = Text.from_chars(case.reading)
-    known = KnownKanji(Text.from_chars(case.known))
+    known = KnownKanji(case.known.map(character => "{character}").join(" "))
     var dictionary = Dictionary()
     for (owner, sounds) in case.entries { dictionary.add("{owner}", [Text.from_chars(sounds)]) }
+
+    if case.first_stray() is some(stray) {
+      expect furigana.annotate(phrase, reading, dictionary, known) fails :stray_character("{stray}")
+      continue
+    }
 
     verdict = case.verdict() else {
       expect furigana.annotate(phrase, reading, dictionary, known) fails :mismatch
