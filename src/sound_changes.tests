@@ -46,3 +46,35 @@ test "doubling needs a consonant to double, and a sound that can be cut short" {
   expect form("こう", "", "こっか") is none
   expect form("く", "", "っか") is none
 }
+
+fn hiragana() -> List<Char> {
+  List.filled_by(84, at => 0x3041 + at).filter_map(code => Char.of(u32(code)))
+}
+
+// Each word is a first sound, and another that it can turn into after `before`.
+fn first_sound_changes(before: Str) -> Text {
+  var changes = List<Text>()
+  for heard in hiragana() {
+    reading = letters.split("{before}{heard}")
+    for sound in hiragana() {
+      if sound != heard and end_of([sound], reading, 1) == 2 { changes.push("{sound}{heard}") }
+    }
+  }
+
+  changes.join(" ")
+}
+
+test "of all pairs of kana, only these are changes of a first sound" {
+  voiced = "かが きぎ くぐ けげ こご さざ しじ ちじ すず つず せぜ そぞ ただ ちぢ つづ てで とど"
+  linked = "あな いに うぬ えね おの"
+  from_h = "はば はぱ ひび ひぴ ふぶ ふぷ へべ へぺ ほぼ ほぽ"
+  expect first_sound_changes("て") == "{voiced} {from_h}"
+  expect first_sound_changes("ん") == "{voiced} {linked} {from_h}"
+}
+
+test "of all kana, only these are cut short, and only these are doubled" {
+  cut_short = hiragana().filter(last => last != 'っ' and form("が{last}", "", "がっか") == "がっ")
+  doubled = hiragana().filter(next => form("がく", "", "がっ{next}") == "がっ")
+  expect Text.from_chars(cut_short) == "きくちつり"
+  expect Text.from_chars(doubled) == "かきくけこさしすせそたちつてとぱぴぷぺぽ"
+}
