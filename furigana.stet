@@ -56,6 +56,13 @@ pub fn annotate(
   known: KnownKanji = KnownKanji(),
   if_ambiguous: IfAmbiguous = :refuse,
 ) -> Text fails AlignError {
+  spec aligned = align(phrase, reading, dictionary, known, if_ambiguous)
+
+  // It writes just what `align` returns, and refuses just what that refuses.
+  claim if aligned succeeds { succeeds and result.bytes == brackets.bracketed(aligned) }
+  claim if aligned fails error { fails error }
+
+  // Taking the annotations away leaves the phrase.
   claim if succeeds { brackets.strips_to(result.bytes, phrase.bytes) }
 
   brackets.write(align(phrase, reading, dictionary, known, if_ambiguous))

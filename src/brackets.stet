@@ -12,10 +12,12 @@ Malformed is Shown {
 }
 
 pub fn write(segments: [Segment]) -> Text {
+  claim result.bytes == bracketed(segments)
   claim strips_to(result.bytes, joined_text(segments))
 
   var out = List<u8>()
   for at, segment in segments {
+    invariant out == bracketed(segments[..at])
     invariant strips_to(out, joined_text(segments[..at]))
 
     if segment.needs_annotation {
@@ -35,9 +37,11 @@ pub fn write(segments: [Segment]) -> Text {
 fn add_escaped(edit out: List<u8>, text: [u8]) {
   spec before = scan(old out)
 
+  claim out == old out + escaped(text)
   claim if before is some(start) and not start.is_escaped { scan(out) == after_text(start, text) }
 
   for at, byte in text {
+    invariant out == old out + escaped(text[..at])
     invariant if before is some(start) and not start.is_escaped {
       scan(out) == after_text(start, text[..at])
     }
@@ -84,6 +88,19 @@ table zone_after(zone: Zone, delimiter: u8) -> Zone? {
 }
 
 // The claims above are written in terms of these definitions, which are never compiled.
+
+// The format: each segment in turn, with its own reading beside it if it needs one.
+pub spec fn bracketed(segments: [Segment]) -> [u8] {
+  segments.flat_map(segment => if segment.needs_annotation {
+    ['['] + escaped(segment.text.bytes) + ['|'] + escaped(segment.reading.bytes) + [']']
+  } else {
+    escaped(segment.text.bytes)
+  })
+}
+
+spec fn escaped(text: [u8]) -> [u8] {
+  text.flat_map(byte => if byte is '[' | '|' | ']' | '\\' { ['\\', byte] } else { [byte] })
+}
 
 // Where a reader of the format stands, and what it has found of the phrase.
 spec data Scan { zone: Zone, is_escaped: Bool, phrase: List<u8> }
