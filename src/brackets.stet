@@ -12,6 +12,7 @@ Malformed is Shown {
 }
 
 pub fn write(segments: [Segment]) -> Text {
+  claim never panics
   claim result.bytes == bracketed(segments)
   claim strips_to(result.bytes, joined_text(segments))
 
@@ -19,6 +20,7 @@ pub fn write(segments: [Segment]) -> Text {
   for at, segment in segments {
     invariant out == bracketed(segments[..at])
     invariant strips_to(out, joined_text(segments[..at]))
+    invariant is_utf8(out)
 
     if segment.needs_annotation {
       out.push('[')
@@ -38,15 +40,21 @@ fn add_escaped(edit out: List<u8>, text: [u8]) {
   spec before = scan(old out)
 
   claim out == old out + escaped(text)
+  claim if is_utf8(old out) and is_utf8(text) { is_utf8(out) }
   claim if before is some(start) and not start.is_escaped { scan(out) == after_text(start, text) }
 
   for at, byte in text {
     invariant out == old out + escaped(text[..at])
+    invariant if is_utf8(old out) and is_utf8(text) { is_utf8(out + text[at..]) }
     invariant if before is some(start) and not start.is_escaped {
       scan(out) == after_text(start, text[..at])
     }
 
-    if byte is '[' | '|' | ']' | '\\' { out.push('\\') }
+    if byte is '[' | '|' | ']' | '\\' {
+      proof ascii_is_between_characters(out, text[at..])
+      out.push('\\')
+    }
+
     out.push(byte)
   }
 }
@@ -57,14 +65,17 @@ type Zone = outside | text | reading
 pub fn strip(annotated: Str) -> Text fails Malformed {
   spec whole = scan(annotated.bytes)
 
+  claim never panics
   claim succeeds == (whole is some(end) and end.zone == :outside and not end.is_escaped)
   claim if succeeds { strips_to(annotated.bytes, result.bytes) }
 
   var phrase = List<u8>(), zone = Zone.outside, is_escaped = false
   for at, byte in annotated.bytes {
     invariant scan(annotated.bytes[..at]) == Scan { zone, is_escaped, phrase }
+    invariant is_utf8(if zone == :reading { phrase } else { phrase + annotated.bytes[at..] })
 
     is_special = byte is '[' | '|' | ']' | '\\'
+    proof if is_special { ascii_is_between_characters(phrase, annotated.bytes[at..]) }
     if is_escaped and not is_special { fail Malformed {} }
     if is_escaped or not is_special {
       if zone != :reading { phrase.push(byte) }
@@ -130,4 +141,17 @@ spec fn scan(annotated: [u8]) -> Scan? {
 spec fn after_text(before: Scan, text: [u8]) -> Scan {
   phrase = if before.zone == :reading { before.phrase } else { before.phrase + text }
   Scan { zone: before.zone, is_escaped: false, phrase }
+}
+
+// So a delimiter can be put in or left out without breaking a character.
+proof fn ascii_is_between_characters(before: [u8], rest: [u8]) {
+  require rest.size > 0 and rest[0] < 128
+
+  claim if is_utf8(before + rest) { is_utf8(before) and is_utf8(rest) and is_utf8(rest[1..]) }
+
+  if is_utf8(before + rest) {
+    utf8_part(before + rest, 0, before.size)
+    utf8_part(before + rest, before.size, before.size + rest.size)
+    utf8_rest(rest)
+  }
 }
