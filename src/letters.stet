@@ -14,14 +14,37 @@ pub type Kind =
 // offsets in the text.
 pub data Letter { kind: Kind, key: Char, start: Size, end: Size }
 
-pub fn split(text: Str) -> List<Letter> { with_repeats(each_letter(text)) }
+// Whether these letters are whole characters of the text, in order.
+pub spec fn lie_in(letters: [Letter], text: [u8]) -> Bool {
+  are_in_order(letters) and every letter in letters {
+    text.is_boundary(letter.start) and text.is_boundary(letter.end)
+  }
+}
+
+pub spec fn are_in_order(letters: [Letter]) -> Bool {
+  every at, letter in letters {
+    letter.start < letter.end and every earlier in 0..at { letters[earlier].end <= letter.start }
+  }
+}
+
+pub fn split(text: Str) -> List<Letter> {
+  claim never panics
+  claim lie_in(result, text.bytes)
+
+  with_repeats(each_letter(text))
+}
 
 // Newspapers print ヶ at full size, as in 霞ケ関 and 3ケ月. Where that can't be the kana, since the
 // reading has no け, this takes it for the abbreviation.
 pub fn split_phrase(phrase: Str, reading: [Letter]) -> List<Letter> {
+  claim never panics
+  claim lie_in(result, phrase.bytes)
+
   if reading.any(letter => letter.key == 'け') { return split(phrase) }
   var letters = each_letter(phrase)
   for at in 1..letters.size {
+    invariant lie_in(letters, phrase.bytes)
+
     if letters.get(at + 1)?.kind == :kana { continue }  // It starts a word, as in 紙ケース.
     if phrase[letters[at].start..letters[at].end] == "ケ"
         and letters[at - 1].kind is :kanji | :sign {
@@ -35,8 +58,13 @@ pub fn split_phrase(phrase: Str, reading: [Letter]) -> List<Letter> {
 
 // A letter includes any marks that combine with it, so that no annotation comes between them.
 fn each_letter(text: Str) -> List<Letter> {
+  claim lie_in(result, text.bytes)
+
   var letters = List<Letter>(), start = 0
   for grapheme in unicode.graphemes(text) {
+    invariant start <= text.size and _rest.rest.bytes == text.bytes[start..]
+    invariant lie_in(letters, text.bytes) and every letter in letters { letter.end <= start }
+
     (kind, key) = classify(grapheme)
     end = start + grapheme.size
     letters.push(Letter { kind, key, start, end })
@@ -48,6 +76,13 @@ fn each_letter(text: Str) -> List<Letter> {
 
 // Gives each 々 the key of the kanji before it.
 fn with_repeats(take letters: List<Letter>) -> List<Letter> {
+  spec given = old letters
+
+  claim result.size == given.size
+  claim every at, letter in result {
+    letter.start == given[at].start and letter.end == given[at].end
+  }
+
   for at in 1..letters.size {
     if letters[at].key == '々' and letters[at - 1].kind == :kanji {
       letters[at].key = letters[at - 1].key
@@ -58,7 +93,9 @@ fn with_repeats(take letters: List<Letter>) -> List<Letter> {
 }
 
 // Says whether the letters from `start` on begin with these keys.
-pub fn stand_at(keys: [Char], letters: [Letter], start: Int) -> Bool {
+pub fn stand_at(keys: [Char], letters: [Letter], start: Size) -> Bool {
+  claim never panics
+
   if start > letters.size - keys.size { return false }
   for at, key in keys {
     if letters[start + at].key != key { return false }
@@ -69,9 +106,8 @@ pub fn stand_at(keys: [Char], letters: [Letter], start: Int) -> Bool {
 
 fn classify(grapheme: Str) -> (Kind, Char) {
   normal = unicode.nfkc(grapheme)
-  base = first_char(normal)
   if unicode.grapheme_count(normal) == 1 {
-    key = to_hiragana(base)
+    key = to_hiragana(first_char(normal))
     return (kind_of(key), key)
   }
 

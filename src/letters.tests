@@ -22,3 +22,30 @@ test keys {
 test "the letters cover the text" (text: Text) {
   expect split(text).map(letter => text[letter.start..letter.end]).join("") == text
 }
+
+// The proofs take a letter's kind as given, so these go through the whole of each script.
+fn kinds_from(first: Char, last: Char) -> Set<Kind> {
+  var found = Set<Kind>()
+  for code in u32(first)..=u32(last) {
+    if Char.of(code) is some(char) { found.extend(kinds("{char}")) }
+  }
+
+  found
+}
+
+test "every hiragana, katakana and half-width kana is phonetic" {
+  (first, last): (Char, Char) =
+    each(('ぁ', 'ゔ'), ('ァ', 'ヴ'), ('ヷ', 'ヺ'), ('ㇰ', 'ㇿ'), ('ｦ', 'ﾝ'))
+  expect kinds_from(first, last).keys() == [:kana]
+}
+
+test "every ideograph in the main blocks is a kanji" {
+  (first, last): (Char, Char) = each(
+    ('\u{3400}', '\u{4dbf}'),
+    ('\u{4e00}', '\u{9fff}'),
+    ('\u{f900}', '\u{fa6d}'),
+    ('\u{20000}', '\u{2a6df}'),
+  )
+
+  expect kinds_from(first, last).keys() == [:kanji]
+}
