@@ -2,6 +2,9 @@
 import ./letters
 
 pub type Dictionary { readings: Map<Char, List<List<Char>>> }
+  claim every _, known in @readings {
+    every sounds in known { sounds.size > 0 }
+  }
 
 pub type EntryError =
   // An entry is for one kanji, or for one sign such as a digit.
@@ -49,5 +52,7 @@ fn sounds_of(reading: Str) -> List<Char>? {
 
 // Returns the readings of the letter that has this key, each as a list of keys.
 pub fn readings_of(dictionary: Dictionary, key: Char) -> [List<Char>] {
+  claim every sounds in result { sounds.size > 0 }
+
   if dictionary.readings.get(key) is some(found) { found } else { [] }
 }

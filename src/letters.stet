@@ -95,6 +95,7 @@ fn with_repeats(take letters: List<Letter>) -> List<Letter> {
 // Says whether the letters from `start` on begin with these keys.
 pub fn stand_at(keys: [Char], letters: [Letter], start: Size) -> Bool {
   claim never panics
+  claim result == are_at(keys, letters, start)
 
   if start > letters.size - keys.size { return false }
   for at, key in keys {
@@ -102,6 +103,11 @@ pub fn stand_at(keys: [Char], letters: [Letter], start: Size) -> Bool {
   }
 
   true
+}
+
+pub spec fn are_at(keys: [Char], letters: [Letter], start: Int) -> Bool {
+  0 <= start <= letters.size - keys.size
+    and every at, key in keys { letters[start + at].key == key }
 }
 
 fn classify(grapheme: Str) -> (Kind, Char) {

@@ -3,6 +3,15 @@ import ./letters { Letter }
 
 // Returns where a known reading ends, if the letters from `start` on begin with some form of it.
 pub fn end_of(sounds: [Char], reading: [Letter], start: Size) -> Size? {
+  claim never panics
+
+  // A reading is always recognized as it's listed, and no change leaves it without a sound.
+  claim if letters.are_at(sounds, reading, start) {
+    result is some(end) and end == start + sounds.size
+  }
+
+  claim if result is some(end) and sounds.size > 0 { start < end <= reading.size }
+
   if is_clipped_ten(sounds, reading, start) { return start + 2 }
   end = start + sounds.size
   if end > reading.size { return none }
