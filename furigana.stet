@@ -117,10 +117,14 @@ fn divided(
   dictionary: Dictionary,
   known: KnownKanji,
 ) -> List<Pairing>? {
-  shares = try division.divide(run, heard, placement.start, placement.end, dictionary)
-  shares.map(
-    share => pair(run[share.letter..share.letter + 1], heard[share.start..share.end], known)
-  )
+  cuts = try division.divide(run, heard, placement.start, placement.end, dictionary)
+  var pairings = List<Pairing>()
+  for at, letter in run {
+    if letter.kind == :punctuation { continue }
+    pairings.push(pair(run[at..at + 1], heard[cuts[at]..cuts[at + 1]], known))
+  }
+
+  pairings
 }
 
 fn pair(written: [Letter], heard: [Letter], known: KnownKanji) -> Pairing {

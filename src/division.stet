@@ -1,10 +1,10 @@
 // Divides a run's reading among its kanji, by their known readings.
-import ./dictionaries { Dictionary }
+
+part proofs/division
+
+import ./dictionaries { Dictionary, readings_of }
 import ./letters { Letter }
 import ./sound_changes
-
-// The run's letter at `letter` is read as the reading's letters from `start` up to `end`.
-pub data Share { letter: Size, start: Size, end: Size }
 
 // How the kanji so far can be read up to some position. `start` is where the last of them begins,
 // and `is_only_way` says that no other division gets there.
@@ -13,31 +13,50 @@ data Arrival { start: Size, is_only_way: Bool }
 // The positions in the reading where the kanji so far can end.
 type Arrivals = Map<Size, Arrival>
 
-// Returns each kanji's share of the reading from `start` up to `end`, or none if there are several
-// ways to divide it, or no way. Punctuation inside the run gets no share.
+// Returns where to cut the reading from `start` up to `end`, or none if there are several ways to
+// divide it, or no way. The run's letter at `at` is read from `cuts[at]` up to `cuts[at + 1]`.
 pub fn divide(
   run: [Letter],
   reading: [Letter],
   start: Size,
   end: Size,
   dictionary: Dictionary,
-) -> List<Share>? {
-  var steps = List<(Size, Arrivals)>(), arrivals = starting_at(start)
+) -> List<Size>? {
+  claim never panics
+  claim (result is not none) == (division_count(run, reading, start, end, dictionary) == 1)
+  claim if result is some(cuts) { is_division(cuts, run, reading, start, end, dictionary) }
+
+  var steps: List<Arrivals> = [starting_at(start)]
   for at, letter in run {
-    if letter.kind == :punctuation { continue }
-    arrivals = advance(arrivals, dictionaries.readings_of(dictionary, letter.key), reading)
-    steps.push((at, arrivals))
+    invariant steps.size == at + 1 and every position, _ in steps[0] { position == start }
+    invariant counts_divisions(steps[at], run[..at], reading, start, dictionary)
+    invariant every done in 0..at {
+      leads_back(steps[done + 1], steps[done], run[done], reading, dictionary)
+    }
+
+    reached = if letter.kind == :punctuation {
+      steps[at]
+    } else {
+      advance(steps[at], readings_of(dictionary, letter.key), reading)
+    }
+
+    proof one_more_letter(steps[at], reached, run[..at + 1], reading, start, dictionary)
+    steps.push(reached)
   }
 
-  if not (try arrivals.get(end)).is_only_way { return none }
-  var shares = List<Share>(), at = end
-  for (letter, reached) in reverse steps {
-    arrival = reached.get(at) else panic("each arrival starts from an earlier one")
-    shares.push(Share { letter, start: arrival.start, end: at })
-    at = arrival.start
+  if not (try steps[run.size].get(end)).is_only_way { return none }
+  var cuts = List.filled(steps.size, end)
+  for at in reverse 0..run.size {
+    invariant cuts.size == steps.size and cuts[run.size] == end and steps[at].has(cuts[at])
+    invariant every done in at..run.size {
+      is_read_as(run[done], reading, cuts[done], cuts[done + 1], dictionary)
+    }
+
+    arrival = steps[at + 1].get(cuts[at + 1]) else panic("each arrival starts from an earlier one")
+    cuts[at] = if run[at].kind == :punctuation { cuts[at + 1] } else { arrival.start }
   }
 
-  shares.reversed()
+  cuts
 }
 
 // Returns the positions where the known readings let a run end, if it begins at `start`.
@@ -47,10 +66,19 @@ pub fn known_ends(
   start: Size,
   dictionary: Dictionary,
 ) -> List<Size> {
+  claim never panics
+  claim if run.any(letter => letter.kind != :punctuation) {
+    every end in result { start < end }
+  }
+
   var arrivals = starting_at(start)
-  for letter in run {
+  for at, letter in run {
+    invariant every end, _ in arrivals {
+      start <= end and (start < end or every done in 0..at { run[done].kind == :punctuation })
+    }
+
     if letter.kind == :punctuation { continue }
-    arrivals = advance(arrivals, dictionaries.readings_of(dictionary, letter.key), reading)
+    arrivals = advance(arrivals, readings_of(dictionary, letter.key), reading)
     if arrivals.is_empty() { break }
   }
 
@@ -63,14 +91,94 @@ fn starting_at(start: Size) -> Arrivals {
 
 // Takes one more kanji, which has these readings.
 fn advance(arrivals: Arrivals, readings: [List<Char>], reading: [Letter]) -> Arrivals {
+  claim every end: Size {
+    is_advanced(result, arrivals, SpecMap(), readings, reading, end)
+  }
+
   var reached = Map<Size, Arrival>()
   for start, before in arrivals {
-    // Two readings may take the same form, as ほん and ぼん do, and that's still one division.
-    ends = Set.of(readings.filter_map(sounds => sound_changes.end_of(sounds, reading, start)))
-    for end in ends {
-      reached[end] = Arrival { start, is_only_way: before.is_only_way and not reached.has(end) }
+    invariant every end: Size {
+      is_advanced(reached, arrivals, _rest, readings, reading, end)
     }
+
+    arrive(edit reached, start, before.is_only_way, ends_from(start, readings, reading))
   }
 
   reached
+}
+
+// Two readings may take the same form, as ほん and ぼん do, and that's still one division.
+fn ends_from(start: Size, readings: [List<Char>], reading: [Letter]) -> Set<Size> {
+  claim every end: Size { result.has(end) == is_heard(readings, reading, start, end) }
+
+  Set.of(readings.filter_map(sounds => sound_changes.end_of(sounds, reading, start)))
+}
+
+fn arrive(edit reached: Arrivals, start: Size, is_only_way: Bool, ends: Set<Size>) {
+  claim every end: Size {
+    if ends.has(end) {
+      reached.get(end) == Arrival { start, is_only_way: is_only_way and not (old reached).has(end) }
+    } else {
+      reached.get(end) == (old reached).get(end)
+    }
+  }
+
+  for end in ends {
+    reached[end] = Arrival { start, is_only_way: is_only_way and not reached.has(end) }
+  }
+}
+
+// The claims above are written in terms of these definitions, which are never compiled.
+
+// Whether these cuts give each letter of the run one of its own readings.
+pub spec fn is_division(
+  cuts: [Size],
+  run: [Letter],
+  reading: [Letter],
+  start: Size,
+  end: Size,
+  dictionary: Dictionary,
+) -> Bool {
+  cuts.size == run.size + 1
+    and cuts[0] == start
+    and cuts[run.size] == end
+    and every at, letter in run {
+      is_read_as(letter, reading, cuts[at], cuts[at + 1], dictionary)
+    }
+}
+
+// The number of such divisions. It tries each place where the last letter could begin.
+pub spec fn division_count(
+  run: [Letter],
+  reading: [Letter],
+  start: Size,
+  end: Size,
+  dictionary: Dictionary,
+) -> Int {
+  decreases run.size
+  claim result >= 0
+
+  last = run.last() else return if start == end { 1 } else { 0 }
+  range_list(0, end + 1)
+    .sum(cut => if 0 <= cut <= end and is_read_as(last, reading, cut, end, dictionary) {
+      division_count(run[..run.size - 1], reading, start, cut, dictionary)
+    } else {
+      0
+    })
+}
+
+// A kanji is read as some form of a known reading. Punctuation inside a run has no sound.
+pub spec fn is_read_as(
+  letter: Letter,
+  reading: [Letter],
+  start: Size,
+  end: Size,
+  dictionary: Dictionary,
+) -> Bool {
+  if letter.kind == :punctuation { return start == end }
+  is_heard(readings_of(dictionary, letter.key), reading, start, end)
+}
+
+spec fn is_heard(readings: [List<Char>], reading: [Letter], start: Size, end: Size) -> Bool {
+  any sounds in readings { sound_changes.end_of(sounds, reading, start) == end }
 }

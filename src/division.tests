@@ -5,8 +5,10 @@ fn divided(run: Str, reading: Str, entries: [(Text, Text)]) -> Text? {
   }
 
   heard = letters.split(reading)
-  shares = try divide(letters.split(run), heard, 0, heard.size, dictionary)
-  shares.map(share => reading[heard[share.start].start..heard[share.end - 1].end]).join(" ")
+  cuts = try divide(letters.split(run), heard, 0, heard.size, dictionary)
+  List
+    .filled_by(cuts.size - 1, at => reading[heard[cuts[at]].start..heard[cuts[at + 1] - 1].end])
+    .join(" ")
 }
 
 test "a run that divides one way is divided" {
