@@ -165,3 +165,7 @@ test "々 repeats a full-size ケ as it does a small one" {
   counter = each("ヶ", "ケ")
   expect with_common_kanji("山{counter}々", "やまがが") == "[山|やま][{counter}|が][々|が]"
 }
+
+test "a kanji can't be its own reading, even behind a mark that makes it look like a sign" {
+  expect annotate("山", "山\u{e33}") fails :mismatch
+}
