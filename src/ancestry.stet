@@ -1,26 +1,51 @@
 // A tree that grows by its leaves, and finds two nodes' nearest common ancestor in logarithmic
 // time. Nodes are numbered in the order they were added, and the root is 0.
 
-pub type Tree { nodes: List<Node> }
+// For the proofs, each node has a rank, which is never less than its ancestors' ranks.
+pub type Tree { nodes: List<Node>, pub readonly ranks: ProofOnly<List<Size>> }
+  claim @ranks.size == @nodes.size
+  claim every at, node in @nodes {
+    if at == 0 {
+      node == root
+    } else {
+      node.parent < at and node.skip < at and 0 < node.depth <= at
+    }
+  }
+  claim every at, node in @nodes { max(@ranks[node.parent], @ranks[node.skip]) <= @ranks[at] }
 
 // `skip` is an ancestor too. Its distance depends only on the depth, and follows the skew binary
 // numbers, as in Myers's "An applicative random-access stack".
 data Node { parent: Size, skip: Size, depth: Size }
 
-pub fn Tree.new() -> Tree { Tree { nodes: [Node { parent: 0, skip: 0, depth: 0 }] } }
+const root = Node { parent: 0, skip: 0, depth: 0 }
 
-pub fn Tree.add_child(edit self, parent: Size) {
+pub fn Tree.new(root_rank: ProofOnly<Size>) -> Tree {
+  Tree { nodes: [root], ranks: proof_only([root_rank]) }
+}
+
+pub fn Tree.add_child(edit self, parent: Size, rank: ProofOnly<Size>) {
+  proved require parent < @ranks.size and @ranks[parent] <= rank
+  claim never panics
+  claim @ranks == old @ranks + [rank]
+
   near = @nodes[parent]
   middle = @nodes[near.skip]
   far = @nodes[middle.skip]
   skip = if near.depth - middle.depth == middle.depth - far.depth { middle.skip } else { parent }
   @nodes.push(Node { parent, skip, depth: near.depth + 1 })
+  @ranks = proof_only(@ranks + [rank])
 }
 
 // A node counts as its own ancestor.
 pub fn Tree.common_ancestor(self, first: Size, second: Size) -> Size {
+  proved require first < @ranks.size and second < @ranks.size
+  claim never panics
+  claim result < @ranks.size and @ranks[result] <= min(@ranks[first], @ranks[second])
+
   var a = first, b = second
   while a != b {
+    invariant 0 <= a < @nodes.size and 0 <= b < @nodes.size
+    invariant min(@ranks[a], @ranks[b]) <= min(@ranks[first], @ranks[second])
     decreases a + b
 
     if @nodes[a].depth < @nodes[b].depth { swap(edit a, edit b) }
@@ -38,11 +63,9 @@ pub fn Tree.common_ancestor(self, first: Size, second: Size) -> Size {
   a
 }
 
-pub fn Tree.climb(self, node: Size, can_skip: Bool = false) -> Size {
-  ancestor = if can_skip { @nodes[node].skip } else { @nodes[node].parent }
-  if ancestor >= node {
-    panic("only the root has no ancestor that was added before it")
-  }
+fn Tree.climb(self, node: Size, can_skip: Bool) -> Size {
+  proved require 0 < node < @nodes.size
+  claim result < node
 
-  ancestor
+  if can_skip { @nodes[node].skip } else { @nodes[node].parent }
 }

@@ -4,11 +4,14 @@
 // a time, and keeps one stop for each position that the run can end at. A stop links to the last
 // stop that all the best ways of reaching it went through. So the links from the final stop give
 // exactly what the best ways agree on.
+
+part proofs/anchoring
+
 import ./ancestry { Tree }
 import ./dictionaries { Dictionary }
 import ./division
 import ./letters { Letter }
-import ./outline { Outline, Run }
+import ./outline { Outline, Run, describes }
 
 // The runs from `first_run` to `last_run` are read as the letters from `start` up to `end`. If
 // that's several runs, the anchors between them fit equally well in more than one way.
@@ -34,6 +37,10 @@ pub fn place(
   reading: [Letter],
   dictionary: Dictionary,
 ) -> List<Placement>? {
+  proved require describes(outline, phrase, reading)
+  claim never panics
+  claim if result is some(placements) { fit(placements, outline, reading) }
+
   if not letters.stand_at(outline.opening, reading, 0) { return none }
   latest_ends = try find_latest_ends(outline.runs, reading)
   origin = Route { cost: Cost {}, through: 0 }
@@ -41,26 +48,49 @@ pub fn place(
     Stop { runs_placed: 0, run_end: 0, next_start: outline.opening.size, route: origin },
   ]
 
-  var links = Tree(), first_open = 0
+  var links = Tree(proof_only(outline.opening.size)), first_open = 0
   for at, run in outline.runs {
+    invariant are_linked(stops, outline, reading) and mirrors(links, stops)
+    invariant 0 <= first_open < stops.size and stops[first_open].runs_placed == at
+    invariant every stop in stops { stop.runs_placed <= at }
+    invariant stops[stops.size - 1].runs_placed == at
+
     routes = known_routes(phrase[run.start..run.end], stops, links, first_open, reading, dictionary)
     reached = stops_after(run, latest_ends[at], routes, stops, links, first_open, reading)
     if reached.is_empty() { return none }
     first_open = stops.size
-    for stop in reached { links.add_child(stop.route.through) }
+    link(edit links, reached)
     stops.append(reached)
   }
 
   last = stops.size - 1
   if stops[last].next_start != reading.size { return none }
-  trace_back(stops, links, last)
+  trace_back(stops, last, proof_only(outline), proof_only(reading))
+}
+
+fn link(edit links: Tree, reached: [Stop]) {
+  proved require every stop in reached { comes_before(stop.route, stop.next_start, links) }
+  claim links.ranks == old links.ranks + reached.map(stop => stop.next_start)
+
+  for at, stop in reached {
+    invariant links.ranks == old links.ranks + reached[..at].map(each => each.next_start)
+
+    links.add_child(stop.route.through, proof_only(stop.next_start))
+  }
 }
 
 // Returns how late each run can end and still leave room for the rest. Without that limit, each run
 // of a long text would be tried against all of the reading that's left.
 fn find_latest_ends(runs: [Run], reading: [Letter]) -> List<Int>? {
+  claim if result is some(latest) {
+    latest.size == runs.size and every end in latest { end <= reading.size }
+  }
+
   var ends = List<Int>(), limit = reading.size
-  for run in reverse runs {
+  for at, run in reverse runs {
+    invariant ends.size == runs.size - at and 0 <= limit <= reading.size
+    invariant every each in ends { each <= reading.size }
+
     var end = limit - run.anchor.size
     while end > 0 and not letters.stand_at(run.anchor, reading, end) {
       decreases end
@@ -86,10 +116,17 @@ fn known_routes(
   reading: [Letter],
   dictionary: Dictionary,
 ) -> Map<Size, Route> {
+  proved require mirrors(links, stops) and run.any(letter => letter.kind != :punctuation)
+  claim all_come_before(result, links)
+
   var routes = Map<Size, Route>()
   for through in first_open..stops.size {
+    invariant all_come_before(routes, links)
+
     stop = stops[through]
     for end in division.known_ends(run, reading, stop.next_start, dictionary) {
+      invariant all_come_before(routes, links)
+
       routes[end] = better(Route { cost: stop.route.cost, through }, routes.get(end), links)
     }
   }
@@ -108,12 +145,23 @@ fn stops_after(
   first_open: Size,
   reading: [Letter],
 ) -> List<Stop> {
+  proved require first_open < stops.size and latest_end <= reading.size
+  proved require mirrors(links, stops) and all_come_before(by_known_readings, links)
+  claim every stop in result {
+    stop.runs_placed == stops[first_open].runs_placed + 1 and ends_run(stop, run, links, reading)
+  }
+
   runs_placed = stops[first_open].runs_placed + 1
   var reached = List<Stop>(), next = first_open
 
   // The best route if the run is read as whatever kana come next.
   var by_any_kana: Route? = none
   for at in stops[first_open].next_start..latest_end {
+    invariant if by_any_kana is some(route) { comes_before(route, at, links) }
+    invariant every stop in reached {
+      stop.runs_placed == runs_placed and ends_run(stop, run, links, reading)
+    }
+
     if stops.get(next) is some(stop) and stop.next_start == at {
       route = Route { cost: with_unknown_run(stop.route.cost, reading[at]), through: next }
       by_any_kana = better(route, by_any_kana, links)
@@ -147,19 +195,39 @@ fn is_odd_start(key: Char) -> Bool {
 
 // If the two are equally good, the result stands for both.
 fn better(route: Route, rival: Route?, links: Tree) -> Route {
+  proved require route.through < links.ranks.size
+  proved require if rival is some(other) { other.through < links.ranks.size }
+
   other = rival else return route
   if route.cost < other.cost { return route }
   if other.cost < route.cost { return other }
   Route { cost: route.cost, through: links.common_ancestor(route.through, other.through) }
 }
 
-fn trace_back(stops: [Stop], links: Tree, last: Size) -> List<Placement> {
+fn trace_back(
+  stops: [Stop],
+  last: Size,
+  outline: ProofOnly<Outline>,
+  reading: ProofOnly<List<Letter>>,
+) -> List<Placement> {
+  proved require are_linked(stops, outline, reading)
+  proved require last < stops.size and is_final(stops[last], outline, reading)
+  claim fit(result, outline, reading)
+
   var placements = List<Placement>(), at = last
   while at > 0 {
+    invariant at < stops.size
+    invariant fit_after(
+      stops[at].runs_placed,
+      stops[at].next_start,
+      placements.reversed(),
+      outline,
+      reading,
+    )
     decreases at
 
     stop = stops[at]
-    at = links.climb(at)
+    at = stop.route.through
     before = stops[at]
     placements.push(Placement {
       first_run: before.runs_placed,
@@ -170,4 +238,47 @@ fn trace_back(stops: [Stop], links: Tree, last: Size) -> List<Placement> {
   }
 
   placements.reversed()
+}
+
+// The claims above are written in terms of these definitions, which are never compiled.
+
+// The reading is the phrase's opening, and then each placement's part followed by its anchor. The
+// placements have each run once, in order.
+pub spec fn fit(placements: [Placement], outline: Outline, reading: [Letter]) -> Bool {
+  letters.are_at(outline.opening, reading, 0)
+    and fit_after(0, outline.opening.size, placements, outline, reading)
+}
+
+spec fn fit_after(
+  runs_placed: Int,
+  start: Int,
+  placements: [Placement],
+  outline: Outline,
+  reading: [Letter],
+) -> Bool {
+  comes_next(placements.get(0), runs_placed, start, outline, reading)
+    and every at, placement in placements {
+      placement.first_run <= placement.last_run < outline.runs.size
+        and placement.start < placement.end
+        and letters.are_at(outline.runs[placement.last_run].anchor, reading, placement.end)
+        and comes_next(
+          placements.get(at + 1),
+          placement.last_run + 1,
+          placement.end + outline.runs[placement.last_run].anchor.size,
+          outline,
+          reading,
+        )
+    }
+}
+
+// This placement starts right here, or there's none and nothing is left.
+spec fn comes_next(
+  next: Placement?,
+  runs_placed: Int,
+  start: Int,
+  outline: Outline,
+  reading: [Letter],
+) -> Bool {
+  placement = next else return runs_placed == outline.runs.size and start == reading.size
+  placement.first_run == runs_placed and placement.start == start
 }

@@ -1,0 +1,63 @@
+// What the search keeps true of its stops and routes.
+
+part of anchoring
+
+// The first stop is after the opening, and each other is after one run's anchor.
+spec fn are_linked(stops: [Stop], outline: Outline, reading: [Letter]) -> Bool {
+  lead_back(stops)
+    and stops.size > 0
+    and stops[0].runs_placed == 0
+    and stops[0].next_start == outline.opening.size
+    and letters.are_at(outline.opening, reading, 0)
+    and every at in 1..stops.size {
+      outline.runs.get(stops[at].runs_placed - 1) is some(run)
+        and is_after_anchor(stops[at], run, reading)
+    }
+}
+
+// Each stop's route is through one that's earlier in the list, the phrase and the reading.
+spec fn lead_back(stops: [Stop]) -> Bool {
+  every at in 1..stops.size {
+    stop = stops[at]
+    stop.route.through < at
+      and stops[stop.route.through].runs_placed < stop.runs_placed
+      and stops[stop.route.through].next_start < stop.run_end
+  }
+}
+
+spec fn is_after_anchor(stop: Stop, run: Run, reading: [Letter]) -> Bool {
+  letters.are_at(run.anchor, reading, stop.run_end)
+    and stop.next_start == stop.run_end + run.anchor.size
+}
+
+spec fn is_final(stop: Stop, outline: Outline, reading: [Letter]) -> Bool {
+  stop.runs_placed == outline.runs.size and stop.next_start == reading.size
+}
+
+spec fn ends_run(stop: Stop, run: Run, links: Tree, reading: [Letter]) -> Bool {
+  is_after_anchor(stop, run, reading)
+    and comes_before(stop.route, stop.run_end, links)
+    and stop.runs_placed <= stop.run_end
+}
+
+// The tree has a node for each stop, ranked by its position. Each run takes up a letter or more, so
+// that position also limits the stop's counts.
+spec fn mirrors(links: Tree, stops: [Stop]) -> Bool {
+  links.ranks.size == stops.size and every at, stop in stops {
+    links.ranks[at] == stop.next_start
+      and stop.runs_placed <= stop.next_start
+      and is_within(stop.route.cost, stop.next_start)
+  }
+}
+
+spec fn comes_before(route: Route, end: Int, links: Tree) -> Bool {
+  route.through < links.ranks.size
+    and links.ranks[route.through] < end
+    and is_within(route.cost, end)
+}
+
+spec fn all_come_before(routes: Map<Size, Route>, links: Tree) -> Bool {
+  every end, route in routes { comes_before(route, end, links) }
+}
+
+spec fn is_within(cost: Cost, limit: Int) -> Bool { cost.odd_starts <= cost.unknown_runs <= limit }
