@@ -6,11 +6,11 @@ pub module
 import ./src/anchoring { Placement }
 import ./src/brackets
 import ./src/dictionaries
-import ./src/division
 import ./src/learner
-import ./src/letters { Letter }
+import ./src/letters
 import ./src/outline { Outline }
-import ./src/segments { Pairing, Span }
+import ./src/pairings
+import ./src/segments
 
 pub type Segment = segments.Segment
 pub type Dictionary = dictionaries.Dictionary
@@ -90,51 +90,15 @@ pub fn align(
 
   plan = Outline(written, heard)
   placements = anchoring.place(plan, written, heard, dictionary) else fail :mismatch
-  var pairings = List<Pairing>()
-  for placement in placements {
-    run = written[plan.runs[placement.first_run].start..plan.runs[placement.last_run].end]
-    whole = pair(run, heard[placement.start..placement.end], known)
-    if placement.first_run == placement.last_run {
-      pairings.extend(divided(run, heard, placement, dictionary, known) else [whole])
-    } else if if_ambiguous == :share {
-      pairings.push(whole)
-    } else {
-      fail :ambiguous(Stretch {
-        text: phrase[whole.text.start..whole.text.end],
-        reading: reading[whole.reading.start..whole.reading.end],
-      })
-    }
+  if if_ambiguous == :refuse and placements.first_where(anchoring.is_ambiguous) is some(doubt) {
+    text = pairings.span_of(pairings.letters_of(doubt, plan, written))
+    sounds = pairings.span_of(heard[doubt.start..doubt.end])
+    fail :ambiguous(Stretch {
+      text: phrase[text.start..text.end],
+      reading: reading[sounds.start..sounds.end],
+    })
   }
 
-  segments.cut(phrase, reading, pairings)
-}
-
-// Pairs each kanji of a run with its own part of the reading, if there's just one way to.
-fn divided(
-  run: [Letter],
-  heard: [Letter],
-  placement: Placement,
-  dictionary: Dictionary,
-  known: KnownKanji,
-) -> List<Pairing>? {
-  cuts = try division.divide(run, heard, placement.start, placement.end, dictionary)
-  var pairings = List<Pairing>()
-  for at, letter in run {
-    if letter.kind == :punctuation { continue }
-    pairings.push(pair(run[at..at + 1], heard[cuts[at]..cuts[at + 1]], known))
-  }
-
-  pairings
-}
-
-fn pair(written: [Letter], heard: [Letter], known: KnownKanji) -> Pairing {
-  Pairing {
-    text: span_of(written),
-    reading: span_of(heard),
-    needs_annotation: learner.needs_help(known, written),
-  }
-}
-
-fn span_of(stretch: [Letter]) -> Span {
-  Span { start: stretch[0].start, end: stretch[stretch.size - 1].end }
+  paired = pairings.pair_all(placements, plan, written, heard, dictionary, known)
+  segments.cut(phrase, reading, paired)
 }

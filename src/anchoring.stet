@@ -17,6 +17,8 @@ import ./outline { Outline, Run, describes }
 // that's several runs, the anchors between them fit equally well in more than one way.
 pub data Placement { first_run: Size, last_run: Size, start: Size, end: Size }
 
+pub fn is_ambiguous(placement: Placement) -> Bool { placement.first_run != placement.last_run }
+
 // What's unlikely about a way of placing the runs so far. It counts the runs that their known
 // readings don't account for, and first of all those of them that start with an odd sound.
 data Cost { odd_starts: Size = 0, unknown_runs: Size = 0 }
