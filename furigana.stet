@@ -3,6 +3,10 @@
 
 pub module
 
+must not panic
+must terminate
+must be proved
+
 import ./src/anchoring { Placement }
 import ./src/brackets
 import ./src/dictionaries

@@ -25,7 +25,6 @@ pub fn Tree.new(root_rank: ProofOnly<Size>) -> Tree {
 
 pub fn Tree.add_child(edit self, parent: Size, rank: ProofOnly<Size>) {
   proved require parent < @ranks.size and @ranks[parent] <= rank
-  claim never panics
   claim @ranks == old @ranks + [rank]
 
   near = @nodes[parent]
@@ -39,7 +38,6 @@ pub fn Tree.add_child(edit self, parent: Size, rank: ProofOnly<Size>) {
 // A node counts as its own ancestor.
 pub fn Tree.common_ancestor(self, first: Size, second: Size) -> Size {
   proved require first < @ranks.size and second < @ranks.size
-  claim never panics
   claim result < @ranks.size and @ranks[result] <= min(@ranks[first], @ranks[second])
 
   var a = first, b = second

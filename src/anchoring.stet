@@ -40,7 +40,6 @@ pub fn place(
   dictionary: Dictionary,
 ) -> List<Placement>? {
   proved require describes(outline, phrase, reading)
-  claim never panics
   claim if result is some(placements) { fit(placements, outline, reading) }
 
   if not letters.stand_at(outline.opening, reading, 0) { return none }
@@ -184,6 +183,8 @@ fn stops_after(
 }
 
 fn with_unknown_run(so_far: Cost, first: Letter) -> Cost {
+  proved require is_within(so_far, 1 << 48)  // No list of letters is longer than that.
+
   Cost {
     odd_starts: so_far.odd_starts + if is_odd_start(first.key) { 1 } else { 0 },
     unknown_runs: so_far.unknown_runs + 1,

@@ -12,7 +12,6 @@ Malformed is Shown {
 }
 
 pub fn write(segments: [Segment]) -> Text {
-  claim never panics
   claim result.bytes == bracketed(segments)
   claim strips_to(result.bytes, joined_text(segments))
 
@@ -65,7 +64,6 @@ type Zone = outside | text | reading
 pub fn strip(annotated: Str) -> Text fails Malformed {
   spec whole = scan(annotated.bytes)
 
-  claim never panics
   claim succeeds == (whole is some(end) and end.zone == :outside and not end.is_escaped)
   claim if succeeds { strips_to(annotated.bytes, result.bytes) }
 

@@ -22,9 +22,9 @@ pub fn divide(
   end: Size,
   dictionary: Dictionary,
 ) -> List<Size>? {
-  claim never panics
   claim (result is not none) == (division_count(run, reading, start, end, dictionary) == 1)
   claim if result is some(cuts) { is_division(cuts, run, reading, start, end, dictionary) }
+  claim if result is some(cuts) { gives_each_a_sound(cuts, run) }
 
   var steps: List<Arrivals> = [starting_at(start)]
   for at, letter in run {
@@ -66,7 +66,6 @@ pub fn known_ends(
   start: Size,
   dictionary: Dictionary,
 ) -> List<Size> {
-  claim never panics
   claim if run.any(letter => letter.kind != :punctuation) {
     every end in result { start < end }
   }
@@ -147,7 +146,16 @@ pub spec fn is_division(
     }
 }
 
-// The number of such divisions. It tries each place where the last letter could begin.
+// Whether the cuts are in order, with some of the reading for each kanji.
+pub spec fn gives_each_a_sound(cuts: [Size], run: [Letter]) -> Bool {
+  cuts.size == run.size + 1
+    and (every at, cut in cuts {
+      every earlier in 0..at { cuts[earlier] <= cut }
+    })
+    and every at, letter in run { letter.kind == :punctuation or cuts[at] < cuts[at + 1] }
+}
+
+// The number of the run's divisions. It tries each place where the last letter could begin.
 pub spec fn division_count(
   run: [Letter],
   reading: [Letter],

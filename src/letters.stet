@@ -28,7 +28,6 @@ pub spec fn are_in_order(letters: [Letter]) -> Bool {
 }
 
 pub fn split(text: Str) -> List<Letter> {
-  claim never panics
   claim lie_in(result, text.bytes)
 
   with_repeats(each_letter(text))
@@ -37,7 +36,6 @@ pub fn split(text: Str) -> List<Letter> {
 // Newspapers print ヶ at full size, as in 霞ケ関 and 3ケ月. Where that can't be the kana, since the
 // reading has no け, this takes it for the abbreviation.
 pub fn split_phrase(phrase: Str, reading: [Letter]) -> List<Letter> {
-  claim never panics
   claim lie_in(result, phrase.bytes)
 
   if reading.any(letter => letter.key == 'け') { return split(phrase) }
@@ -94,7 +92,6 @@ fn with_repeats(take letters: List<Letter>) -> List<Letter> {
 
 // Says whether the letters from `start` on begin with these keys.
 pub fn stand_at(keys: [Char], letters: [Letter], start: Size) -> Bool {
-  claim never panics
   claim result == are_at(keys, letters, start)
 
   if start > letters.size - keys.size { return false }
@@ -111,6 +108,8 @@ pub spec fn are_at(keys: [Char], letters: [Letter], start: Int) -> Bool {
 }
 
 fn classify(grapheme: Str) -> (Kind, Char) {
+  proved require grapheme.size > 0
+
   normal = unicode.nfkc(grapheme)
   if unicode.grapheme_count(normal) == 1 {
     key = to_hiragana(first_char(normal))
@@ -123,6 +122,8 @@ fn classify(grapheme: Str) -> (Kind, Char) {
 }
 
 fn first_char(text: Str) -> Char {
+  proved require text.size > 0
+
   var rest = text
   rest.next_char() else panic("a grapheme is never empty")
 }

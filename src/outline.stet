@@ -11,7 +11,6 @@ pub data Run { start: Size, end: Size, anchor: List<Char> = [] }
 pub data Outline { opening: List<Char>, runs: List<Run> }
 
 pub fn Outline.new(phrase: [Letter], reading: [Letter]) -> Outline {
-  claim never panics
   claim describes(result, phrase, reading)
 
   in_reading = Set.of(reading.map(letter => letter.key))
@@ -77,6 +76,7 @@ pub spec fn describes(outline: Outline, phrase: [Letter], reading: [Letter]) -> 
     and every at, run in outline.runs {
       is_run(phrase, run.start, run.end, reading)
         and is_gap(phrase, run.end, run_start(outline, at + 1, phrase), run.anchor, reading)
+        and (every earlier in 0..at { outline.runs[earlier].end <= run.start })
         and (run.anchor.size > 0 or at == outline.runs.size - 1)
     }
 }

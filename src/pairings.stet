@@ -1,11 +1,11 @@
 // Pairs each kanji, or each stretch that can't be divided, with its part of the reading.
-import ./anchoring { Placement, is_ambiguous }
+import ./anchoring { Placement, fit, is_ambiguous }
 import ./dictionaries { Dictionary }
 import ./division
 import ./learner { KnownKanji }
-import ./letters { Letter }
-import ./outline { Outline }
-import ./segments { Pairing, Span }
+import ./letters { Letter, are_in_order }
+import ./outline { Outline, describes, run_start }
+import ./segments { Pairing, Span, are_ascending }
 
 pub fn pair_all(
   placements: [Placement],
@@ -15,8 +15,22 @@ pub fn pair_all(
   dictionary: Dictionary,
   known: KnownKanji,
 ) -> List<Pairing> {
+  proved require are_in_order(written) and are_in_order(heard)
+  proved require describes(plan, written, heard) and fit(placements, plan, heard)
+  claim are_within(result, written, heard)
+
   var pairings = List<Pairing>()
-  for placement in placements {
+  for at, placement in placements {
+    spec written_at = if at < placements.size {
+      run_start(plan, placements[at].first_run, written)
+    } else {
+      written.size
+    }
+
+    spec heard_at = if at < placements.size { placements[at].start } else { heard.size }
+
+    invariant are_within(pairings, written[..written_at], heard[..heard_at])
+
     run = letters_of(placement, plan, written)
     pairings.append(pair_run(run, heard, placement, dictionary, known))
   }
@@ -26,6 +40,11 @@ pub fn pair_all(
 
 // Returns a placement's letters of the phrase.
 pub fn letters_of(placement: Placement, plan: Outline, written: [Letter]) -> [Letter] {
+  proved require placement.first_run <= placement.last_run < plan.runs.size
+  proved require plan.runs[placement.first_run].start
+    < plan.runs[placement.last_run].end
+    <= written.size
+
   written[plan.runs[placement.first_run].start..plan.runs[placement.last_run].end]
 }
 
@@ -37,6 +56,10 @@ fn pair_run(
   dictionary: Dictionary,
   known: KnownKanji,
 ) -> List<Pairing> {
+  proved require run.size > 0 and placement.start < placement.end <= heard.size
+  proved require are_in_order(run) and are_in_order(heard)
+  claim are_within(result, run, heard[placement.start..placement.end])
+
   if not is_ambiguous(placement)
       and division.divide(run, heard, placement.start, placement.end, dictionary) is some(cuts) {
     return pair_each(run, heard, cuts, known)
@@ -46,8 +69,14 @@ fn pair_run(
 }
 
 fn pair_each(run: [Letter], heard: [Letter], cuts: [Size], known: KnownKanji) -> List<Pairing> {
+  proved require division.gives_each_a_sound(cuts, run) and cuts[run.size] <= heard.size
+  proved require are_in_order(run) and are_in_order(heard)
+  claim are_within(result, run, heard[cuts[0]..cuts[run.size]])
+
   var pairings = List<Pairing>()
   for at, letter in run {
+    invariant are_within(pairings, run[..at], heard[cuts[0]..cuts[at]])
+
     if letter.kind == :punctuation { continue }
     pairings.push(pair(run[at..at + 1], heard[cuts[at]..cuts[at + 1]], known))
   }
@@ -56,6 +85,8 @@ fn pair_each(run: [Letter], heard: [Letter], cuts: [Size], known: KnownKanji) ->
 }
 
 fn pair(written: [Letter], heard: [Letter], known: KnownKanji) -> Pairing {
+  proved require written.size > 0 and heard.size > 0
+
   Pairing {
     text: span_of(written),
     reading: span_of(heard),
@@ -64,5 +95,22 @@ fn pair(written: [Letter], heard: [Letter], known: KnownKanji) -> Pairing {
 }
 
 pub fn span_of(stretch: [Letter]) -> Span {
+  proved require stretch.size > 0
+
   Span { start: stretch[0].start, end: stretch[stretch.size - 1].end }
+}
+
+// The claims above are written in terms of these definitions, which are never compiled.
+
+// The pairings are in order, and are made of whole letters from these two stretches.
+spec fn are_within(pairings: [Pairing], written: [Letter], heard: [Letter]) -> Bool {
+  are_ascending(pairings) and every pairing in pairings {
+    has_whole_letters(pairing.text, written) and has_whole_letters(pairing.reading, heard)
+  }
+}
+
+spec fn has_whole_letters(span: Span, stretch: [Letter]) -> Bool {
+  span.start < span.end
+    and (any letter in stretch { letter.start == span.start })
+    and any letter in stretch { letter.end == span.end }
 }

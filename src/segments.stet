@@ -21,14 +21,31 @@ pub data Span { start: Size, end: Size }
 // Says that a span of the phrase is read as a span of the reading.
 pub data Pairing { text: Span, reading: Span, needs_annotation: Bool }
 
-// Makes a segment of each pairing, and a plain one of whatever lies between them. The pairings have
-// to be in order.
+pub spec fn are_ascending(pairings: [Pairing]) -> Bool {
+  every at in 1..pairings.size {
+    pairings[at - 1].text.end <= pairings[at].text.start
+      and pairings[at - 1].reading.end <= pairings[at].reading.start
+  }
+}
+
+spec fn can_slice(text: [u8], span: Span) -> Bool {
+  span.start <= span.end and text.is_boundary(span.start) and text.is_boundary(span.end)
+}
+
+// Makes a segment of each pairing, and a plain one of whatever lies between them.
 pub fn cut(phrase: Str, reading: Str, pairings: [Pairing]) -> List<Segment> {
+  proved require are_ascending(pairings)
+  proved require every pairing in pairings {
+    can_slice(phrase.bytes, pairing.text) and can_slice(reading.bytes, pairing.reading)
+  }
+
   claim joined_text(result) == phrase.bytes
   claim joined_reading(result) == reading.bytes
 
   var segments = List<Segment>(), text_at = 0, reading_at = 0
-  for pairing in pairings {
+  for at, pairing in pairings {
+    invariant text_at == if at == 0 { 0 } else { pairings[at - 1].text.end }
+    invariant reading_at == if at == 0 { 0 } else { pairings[at - 1].reading.end }
     invariant 0 <= text_at <= phrase.size and joined_text(segments) == phrase.bytes[..text_at]
     invariant 0 <= reading_at <= reading.size
       and joined_reading(segments) == reading.bytes[..reading_at]

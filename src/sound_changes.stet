@@ -3,8 +3,6 @@ import ./letters { Letter }
 
 // Returns where a known reading ends, if the letters from `start` on begin with some form of it.
 pub fn end_of(sounds: [Char], reading: [Letter], start: Size) -> Size? {
-  claim never panics
-
   // A reading is always recognized as it's listed, and no change leaves it without a sound.
   claim if letters.are_at(sounds, reading, start) {
     result is some(end) and end == start + sounds.size
@@ -66,6 +64,8 @@ const ten: List<Char> = ['じ', 'ゅ', 'う']
 
 // Gemination, where a reading's last sound becomes っ, as in 学校 (がっこう) and 十回 (じゅっかい).
 fn can_be_cut_short(sounds: [Char]) -> Bool {
+  require sounds.size > 0
+
   sounds[sounds.size - 1] is 'つ' | 'ち' | 'く' | 'き' | 'り' or sounds == ten
 }
 
@@ -76,6 +76,8 @@ fn is_clipped_ten(sounds: [Char], reading: [Letter], start: Size) -> Bool {
 
 // Says whether there's a っ here, before a consonant that compounds double: k, s, t or p.
 fn is_doubling(reading: [Letter], at: Int) -> Bool {
+  require 0 <= at <= reading.size
+
   next = reading.get(at + 1) else return false
   reading[at].key == 'っ' and doubled_kana.has(next.key)
 }
