@@ -14,6 +14,7 @@ import ./src/learner
 import ./src/letters
 import ./src/outline { Outline }
 import ./src/pairings
+import ./src/rules
 import ./src/segments
 
 pub type Segment = segments.Segment
@@ -83,8 +84,24 @@ pub fn align(
   known: KnownKanji = KnownKanji(),
   if_ambiguous: IfAmbiguous = :refuse,
 ) -> List<Segment> fails AlignError {
+  spec in_reading = letters.split(reading)
+  spec in_phrase = letters.split_phrase(phrase, in_reading)
+
+  // The segments spell the phrase and its reading, exactly.
   claim if succeeds { segments.joined_text(result) == phrase.bytes }
   claim if succeeds { segments.joined_reading(result) == reading.bytes }
+
+  // Kana get no annotation, unless the caller asks to share one.
+  claim if succeeds and if_ambiguous == :refuse {
+    rules.leave_kana_plain(result, in_phrase, in_reading)
+  }
+
+  // Just the kanji that the learner knows lose their annotations.
+  claim if succeeds {
+    rules.annotate_all_that_is_new(result, in_phrase, in_reading, known)
+  }
+
+  claim if succeeds { rules.annotate_only_what_is_new(result, in_phrase, known) }
 
   heard = letters.split(reading)
   written = letters.split_phrase(phrase, heard)

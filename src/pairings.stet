@@ -4,7 +4,7 @@ import ./dictionaries { Dictionary }
 import ./division
 import ./learner { KnownKanji }
 import ./letters { Letter, are_in_order }
-import ./outline { Outline, describes, run_start }
+import ./outline { Outline, describes, needs_reading, run_start }
 import ./segments { Pairing, Span, are_ascending }
 
 pub fn pair_all(
@@ -18,6 +18,14 @@ pub fn pair_all(
   proved require are_in_order(written) and are_in_order(heard)
   proved require describes(plan, written, heard) and fit(placements, plan, heard)
   claim are_within(result, written, heard)
+  claim every pairing in result { is_marked_if_new(pairing, written, known) }
+  claim every letter in written {
+    if needs_reading(letter, heard) { is_paired(letter, result) }
+  }
+
+  claim if not placements.any(is_ambiguous) {
+    every pairing in result { has_no_anchor(pairing, written, heard) }
+  }
 
   var pairings = List<Pairing>()
   for at, placement in placements {
@@ -30,6 +38,14 @@ pub fn pair_all(
     spec heard_at = if at < placements.size { placements[at].start } else { heard.size }
 
     invariant are_within(pairings, written[..written_at], heard[..heard_at])
+    invariant every pairing in pairings { is_marked_if_new(pairing, written, known) }
+    invariant every letter in written[..written_at] {
+      if needs_reading(letter, heard) { is_paired(letter, pairings) }
+    }
+
+    invariant if not placements.any(is_ambiguous) {
+      every pairing in pairings { has_no_anchor(pairing, written, heard) }
+    }
 
     run = letters_of(placement, plan, written)
     pairings.append(pair_run(run, heard, placement, dictionary, known))
@@ -59,6 +75,8 @@ fn pair_run(
   proved require run.size > 0 and placement.start < placement.end <= heard.size
   proved require are_in_order(run) and are_in_order(heard)
   claim are_within(result, run, heard[placement.start..placement.end])
+  claim every pairing in result { is_marked_if_new(pairing, run, known) }
+  claim every letter in run { letter.kind == :punctuation or is_paired(letter, result) }
 
   if not is_ambiguous(placement)
       and division.divide(run, heard, placement.start, placement.end, dictionary) is some(cuts) {
@@ -72,10 +90,14 @@ fn pair_each(run: [Letter], heard: [Letter], cuts: [Size], known: KnownKanji) ->
   proved require division.gives_each_a_sound(cuts, run) and cuts[run.size] <= heard.size
   proved require are_in_order(run) and are_in_order(heard)
   claim are_within(result, run, heard[cuts[0]..cuts[run.size]])
+  claim every pairing in result { is_marked_if_new(pairing, run, known) }
+  claim every letter in run { letter.kind == :punctuation or is_paired(letter, result) }
 
   var pairings = List<Pairing>()
   for at, letter in run {
     invariant are_within(pairings, run[..at], heard[cuts[0]..cuts[at]])
+    invariant every pairing in pairings { is_marked_if_new(pairing, run, known) }
+    invariant every done in run[..at] { done.kind == :punctuation or is_paired(done, pairings) }
 
     if letter.kind == :punctuation { continue }
     pairings.push(pair(run[at..at + 1], heard[cuts[at]..cuts[at + 1]], known))
@@ -113,4 +135,23 @@ spec fn has_whole_letters(span: Span, stretch: [Letter]) -> Bool {
   span.start < span.end
     and (any letter in stretch { letter.start == span.start })
     and any letter in stretch { letter.end == span.end }
+}
+
+spec fn is_marked_if_new(pairing: Pairing, written: [Letter], known: KnownKanji) -> Bool {
+  pairing.needs_annotation
+    == any letter in written { holds(pairing, letter) and learner.is_new(letter, known) }
+}
+
+spec fn has_no_anchor(pairing: Pairing, written: [Letter], heard: [Letter]) -> Bool {
+  every letter in written {
+    not (holds(pairing, letter) and outline.is_anchor(letter, heard))
+  }
+}
+
+spec fn is_paired(letter: Letter, pairings: [Pairing]) -> Bool {
+  any pairing in pairings { holds(pairing, letter) }
+}
+
+spec fn holds(pairing: Pairing, letter: Letter) -> Bool {
+  pairing.text.start <= letter.start and letter.end <= pairing.text.end
 }

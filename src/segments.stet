@@ -15,6 +15,20 @@ pub spec fn joined_reading(segments: [Segment]) -> [u8] {
   segments.flat_map(segment => segment.reading.bytes)
 }
 
+// Where the segment at `at` starts in the phrase.
+pub spec fn text_offset(segments: [Segment], at: Int) -> Int {
+  require 0 <= at <= segments.size
+
+  joined_text(segments[..at]).size
+}
+
+// Where it starts in the reading.
+pub spec fn reading_offset(segments: [Segment], at: Int) -> Int {
+  require 0 <= at <= segments.size
+
+  joined_reading(segments[..at]).size
+}
+
 // A range of bytes.
 pub data Span { start: Size, end: Size }
 
@@ -32,6 +46,27 @@ spec fn can_slice(text: [u8], span: Span) -> Bool {
   span.start <= span.end and text.is_boundary(span.start) and text.is_boundary(span.end)
 }
 
+// Each pairing is one of the segments, and no other segment is annotated.
+pub spec fn are_cut_at(segments: [Segment], pairings: [Pairing]) -> Bool {
+  (every pairing in pairings {
+    any at in 0..segments.size { is_segment(pairing, segments, at) }
+  })
+    and every at, segment in segments {
+      if segment.needs_annotation {
+        any pairing in pairings { is_segment(pairing, segments, at) }
+      }
+    }
+}
+
+spec fn is_segment(pairing: Pairing, segments: [Segment], at: Int) -> Bool {
+  0 <= at < segments.size
+    and pairing.needs_annotation == segments[at].needs_annotation
+    and pairing.text.start == text_offset(segments, at)
+    and pairing.text.end == text_offset(segments, at + 1)
+    and pairing.reading.start == reading_offset(segments, at)
+    and pairing.reading.end == reading_offset(segments, at + 1)
+}
+
 // Makes a segment of each pairing, and a plain one of whatever lies between them.
 pub fn cut(phrase: Str, reading: Str, pairings: [Pairing]) -> List<Segment> {
   proved require are_ascending(pairings)
@@ -41,6 +76,7 @@ pub fn cut(phrase: Str, reading: Str, pairings: [Pairing]) -> List<Segment> {
 
   claim joined_text(result) == phrase.bytes
   claim joined_reading(result) == reading.bytes
+  claim are_cut_at(result, pairings)
 
   var segments = List<Segment>(), text_at = 0, reading_at = 0
   for at, pairing in pairings {
@@ -49,6 +85,7 @@ pub fn cut(phrase: Str, reading: Str, pairings: [Pairing]) -> List<Segment> {
     invariant 0 <= text_at <= phrase.size and joined_text(segments) == phrase.bytes[..text_at]
     invariant 0 <= reading_at <= reading.size
       and joined_reading(segments) == reading.bytes[..reading_at]
+    invariant are_cut_at(segments, pairings[..at])
 
     add_plain(
       edit segments,
