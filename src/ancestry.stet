@@ -62,7 +62,8 @@ pub fn Tree.common_ancestor(self, first: Size, second: Size) -> Size {
 }
 
 fn Tree.climb(self, node: Size, can_skip: Bool) -> Size {
-  proved require 0 < node < @nodes.size
+  // It isn't the root. As a plain `require`, this also shows `stet add` that the loop above ends.
+  require node < @nodes.size and @nodes[node].parent < node and @nodes[node].skip < node
   claim result < node
 
   if can_skip { @nodes[node].skip } else { @nodes[node].parent }

@@ -230,7 +230,7 @@ fn trace_back(
     decreases at
 
     stop = stops[at]
-    at = stop.route.through
+    at = stop_before(stop, at)
     before = stops[at]
     placements.push(Placement {
       first_run: before.runs_placed,
@@ -241,6 +241,13 @@ fn trace_back(
   }
 
   placements.reversed()
+}
+
+fn stop_before(stop: Stop, at: Size) -> Size {
+  // As a plain `require`, this also shows `stet add` that the loop above ends.
+  require stop.route.through < at
+
+  stop.route.through
 }
 
 // The claims above are written in terms of these definitions, which are never compiled.

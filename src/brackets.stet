@@ -32,7 +32,7 @@ pub fn write(segments: [Segment]) -> Text {
     }
   }
 
-  out.into_text() else panic("only ASCII was added, and only between characters")
+  out.into_text() else never  // Only ASCII was added, and only between characters.
 }
 
 fn add_escaped(edit out: List<u8>, text: [u8]) {
@@ -86,7 +86,7 @@ pub fn strip(annotated: Str) -> Text fails Malformed {
   }
 
   if zone != :outside or is_escaped { fail Malformed {} }
-  phrase.into_text() else panic("only whole characters were left out")
+  phrase.into_text() else never  // Only whole characters were left out.
 }
 
 table zone_after(zone: Zone, delimiter: u8) -> Zone? {

@@ -52,7 +52,8 @@ pub fn divide(
       is_read_as(run[done], reading, cuts[done], cuts[done + 1], dictionary)
     }
 
-    arrival = steps[at + 1].get(cuts[at + 1]) else panic("each arrival starts from an earlier one")
+    // Each arrival starts from an earlier one.
+    arrival = steps[at + 1].get(cuts[at + 1]) else never
     cuts[at] = if run[at].kind == :punctuation { cuts[at + 1] } else { arrival.start }
   }
 

@@ -125,12 +125,12 @@ fn first_char(text: Str) -> Char {
   proved require text.size > 0
 
   var rest = text
-  rest.next_char() else panic("a grapheme is never empty")
+  rest.next_char() else never  // A grapheme is never empty.
 }
 
 fn to_hiragana(char: Char) -> Char {
   if char is not 'ァ'..='ヶ' { return char }
-  Char.of(u32(char) - u32('ァ') + u32('ぁ')) else panic("each of these katakana has a hiragana")
+  Char.of(u32(char) - u32('ァ') + u32('ぁ')) else never  // Each of these katakana has a hiragana.
 }
 
 fn kind_of(key: Char) -> Kind {
