@@ -86,6 +86,8 @@ pub fn align(
 ) -> List<Segment> fails AlignError {
   spec in_reading = letters.split(reading)
   spec in_phrase = letters.split_phrase(phrase, in_reading)
+  spec runs = Outline(in_phrase, in_reading)
+  spec placed = anchoring.place(runs, in_phrase, in_reading, dictionary)
 
   // The segments spell the phrase and its reading, exactly.
   claim if succeeds { segments.joined_text(result) == phrase.bytes }
@@ -102,6 +104,15 @@ pub fn align(
   }
 
   claim if succeeds { rules.annotate_only_what_is_new(result, in_phrase, known) }
+
+  // Each run gets what lies between its anchors, and is divided if there's exactly one way to.
+  // - Which placement is chosen, where the anchors fit in several, is only tested.
+  claim if succeeds {
+    placed is some(chosen)
+      and anchoring.fit(chosen, runs, in_reading)
+      and (if_ambiguous == :share or every each in chosen { each.first_run == each.last_run })
+      and rules.divide_each_run(result, chosen, runs, in_phrase, in_reading, dictionary)
+  }
 
   heard = letters.split(reading)
   written = letters.split_phrase(phrase, heard)

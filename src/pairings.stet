@@ -23,6 +23,10 @@ pub fn pair_all(
     if needs_reading(letter, heard) { is_paired(letter, result) }
   }
 
+  claim every placement in placements {
+    follows_division(result, placement, plan, written, heard, dictionary)
+  }
+
   claim if not placements.any(is_ambiguous) {
     every pairing in result { has_no_anchor(pairing, written, heard) }
   }
@@ -41,6 +45,10 @@ pub fn pair_all(
     invariant every pairing in pairings { is_marked_if_new(pairing, written, known) }
     invariant every letter in written[..written_at] {
       if needs_reading(letter, heard) { is_paired(letter, pairings) }
+    }
+
+    invariant every done in placements[..at] {
+      follows_division(pairings, done, plan, written, heard, dictionary)
     }
 
     invariant if not placements.any(is_ambiguous) {
@@ -75,6 +83,7 @@ fn pair_run(
   proved require run.size > 0 and placement.start < placement.end <= heard.size
   proved require are_in_order(run) and are_in_order(heard)
   claim are_within(result, run, heard[placement.start..placement.end])
+  claim divides_or_shares(result, run, heard, placement, dictionary)
   claim every pairing in result { is_marked_if_new(pairing, run, known) }
   claim every letter in run { letter.kind == :punctuation or is_paired(letter, result) }
 
@@ -90,12 +99,14 @@ fn pair_each(run: [Letter], heard: [Letter], cuts: [Size], known: KnownKanji) ->
   proved require division.gives_each_a_sound(cuts, run) and cuts[run.size] <= heard.size
   proved require are_in_order(run) and are_in_order(heard)
   claim are_within(result, run, heard[cuts[0]..cuts[run.size]])
+  claim pairs_each(result, run, heard, cuts)
   claim every pairing in result { is_marked_if_new(pairing, run, known) }
   claim every letter in run { letter.kind == :punctuation or is_paired(letter, result) }
 
   var pairings = List<Pairing>()
   for at, letter in run {
     invariant are_within(pairings, run[..at], heard[cuts[0]..cuts[at]])
+    invariant pairs_each(pairings, run[..at], heard, cuts)
     invariant every pairing in pairings { is_marked_if_new(pairing, run, known) }
     invariant every done in run[..at] { done.kind == :punctuation or is_paired(done, pairings) }
 
@@ -123,6 +134,57 @@ pub fn span_of(stretch: [Letter]) -> Span {
 }
 
 // The claims above are written in terms of these definitions, which are never compiled.
+
+pub spec fn follows_division(
+  pairings: [Pairing],
+  placement: Placement,
+  plan: Outline,
+  written: [Letter],
+  heard: [Letter],
+  dictionary: Dictionary,
+) -> Bool {
+  first = plan.runs.get(placement.first_run) else return false
+  last = plan.runs.get(placement.last_run) else return false
+  first.start < last.end <= written.size
+    and divides_or_shares(pairings, written[first.start..last.end], heard, placement, dictionary)
+}
+
+// If a run divides in exactly one way, each kanji is paired with its part. Otherwise the whole run
+// is paired with the whole of its reading.
+spec fn divides_or_shares(
+  pairings: [Pairing],
+  run: [Letter],
+  heard: [Letter],
+  placement: Placement,
+  dictionary: Dictionary,
+) -> Bool {
+  Placement { first_run, last_run, start, end } = placement
+  if first_run == last_run and division.division_count(run, heard, start, end, dictionary) == 1 {
+    any cuts: List<Size> {
+      division.is_division(cuts, run, heard, start, end, dictionary)
+        and pairs_each(pairings, run, heard, cuts)
+    }
+  } else {
+    any pairing in pairings {
+      spans(pairing.text, run, 0, run.size) and spans(pairing.reading, heard, start, end)
+    }
+  }
+}
+
+spec fn pairs_each(pairings: [Pairing], run: [Letter], heard: [Letter], cuts: [Size]) -> Bool {
+  cuts.size > run.size and every at, letter in run {
+    letter.kind == :punctuation or any pairing in pairings {
+      spans(pairing.text, run, at, at + 1) and spans(pairing.reading, heard, cuts[at], cuts[at + 1])
+    }
+  }
+}
+
+// Whether a span is exactly the letters from `start` up to `end`.
+spec fn spans(span: Span, stretch: [Letter], start: Int, end: Int) -> Bool {
+  0 <= start < end <= stretch.size
+    and span.start == stretch[start].start
+    and span.end == stretch[end - 1].end
+}
 
 // The pairings are in order, and are made of whole letters from these two stretches.
 spec fn are_within(pairings: [Pairing], written: [Letter], heard: [Letter]) -> Bool {

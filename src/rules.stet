@@ -1,10 +1,13 @@
 // The rules that `align` claims of its segments. None of this is compiled.
 //
 // `written` is the phrase's letters, and `heard` is the reading's.
+import ./anchoring { Placement }
+import ./dictionaries { Dictionary }
 import ./learner { KnownKanji, is_new }
 import ./letters { Letter }
-import ./outline { is_anchor }
-import ./segments { Segment, text_offset }
+import ./outline { Outline, is_anchor }
+import ./pairings { follows_division }
+import ./segments { Pairing, Segment, are_cut_at, text_offset }
 
 // No annotation is over any part of a kana, or of a sign or punctuation that the reading repeats.
 pub spec fn leave_kana_plain(segments: [Segment], written: [Letter], heard: [Letter]) -> Bool {
@@ -41,6 +44,22 @@ pub spec fn annotate_only_what_is_new(
   every at, segment in segments {
     if segment.needs_annotation {
       any letter in written { holds(segments, at, letter) and is_new(letter, known) }
+    }
+  }
+}
+
+// Each run is one segment, or a segment for each kanji if it divides in exactly one way.
+pub spec fn divide_each_run(
+  segments: [Segment],
+  placements: [Placement],
+  plan: Outline,
+  written: [Letter],
+  heard: [Letter],
+  dictionary: Dictionary,
+) -> Bool {
+  any paired: List<Pairing> {
+    are_cut_at(segments, paired) and every placement in placements {
+      follows_division(paired, placement, plan, written, heard, dictionary)
     }
   }
 }
