@@ -88,6 +88,13 @@ pub fn align(
   spec in_phrase = letters.split_phrase(phrase, in_reading)
   spec runs = Outline(in_phrase, in_reading)
   spec placed = anchoring.place(runs, in_phrase, in_reading, dictionary)
+  spec has_stray = any letter in in_reading { outline.is_stray(letter, in_phrase) }
+
+  // A reading is refused just when it can't be the phrase's, unless it's ambiguous.
+  // - That one which is called ambiguous really is, is only tested.
+  claim (fails :stray_character(_)) == has_stray
+  claim (fails :mismatch) == not (has_stray or anchoring.can_be_read(runs, in_reading))
+  claim if if_ambiguous == :share or runs.runs.size <= 1 { never fails :ambiguous(_) }
 
   // The segments spell the phrase and its reading, exactly.
   claim if succeeds { segments.joined_text(result) == phrase.bytes }

@@ -40,6 +40,7 @@ pub fn place(
   dictionary: Dictionary,
 ) -> List<Placement>? {
   proved require describes(outline, phrase, reading)
+  claim (result is not none) == can_be_read(outline, reading)
   claim if result is some(placements) { fit(placements, outline, reading) }
 
   if not letters.stand_at(outline.opening, reading, 0) { return none }
@@ -55,9 +56,15 @@ pub fn place(
     invariant 0 <= first_open < stops.size and stops[first_open].runs_placed == at
     invariant every stop in stops { stop.runs_placed <= at }
     invariant stops[stops.size - 1].runs_placed == at
+    invariant ascend_from(first_open, stops)
+    invariant can_be_read(outline, reading) == any open in first_open..stops.size {
+      can_finish(outline.runs, at, stops[open].next_start, reading)
+    }
 
     routes = known_routes(phrase[run.start..run.end], stops, links, first_open, reading, dictionary)
     reached = stops_after(run, latest_ends[at], routes, stops, links, first_open, reading)
+    prove can_be_read(outline, reading)
+      == any stop in reached { can_finish(outline.runs, at + 1, stop.next_start, reading) }
     if reached.is_empty() { return none }
     first_open = stops.size
     link(edit links, reached)
@@ -87,18 +94,38 @@ fn find_latest_ends(runs: [Run], reading: [Letter]) -> List<Int>? {
     latest.size == runs.size and every end in latest { end <= reading.size }
   }
 
+  claim if result is some(latest) {
+    every at, end in latest { is_late_enough(end, runs, at, reading) }
+  }
+
+  claim if result is none {
+    every start: Size { not can_finish(runs, 0, start, reading) }
+  }
+
   var ends = List<Int>(), limit = reading.size
   for at, run in reverse runs {
     invariant ends.size == runs.size - at and 0 <= limit <= reading.size
     invariant every each in ends { each <= reading.size }
+    invariant every start: Size {
+      if can_finish(runs, at, start, reading) { start <= limit }
+    }
+
+    invariant every done, each in ends { is_late_enough(each, runs, runs.size - 1 - done, reading) }
 
     var end = limit - run.anchor.size
     while end > 0 and not letters.stand_at(run.anchor, reading, end) {
+      invariant end <= limit - run.anchor.size
+      invariant every later in end + 1..=limit - run.anchor.size {
+        not letters.are_at(run.anchor, reading, later)
+      }
+
       decreases end
 
       end -= 1
     }
 
+    prove is_late_enough(end, runs, at, reading)
+    proof if end <= 0 { no_way_past(runs, at, reading) }
     if end <= 0 { return none }
     ends.push(end)
     limit = end - 1
@@ -148,9 +175,19 @@ fn stops_after(
 ) -> List<Stop> {
   proved require first_open < stops.size and latest_end <= reading.size
   proved require mirrors(links, stops) and all_come_before(by_known_readings, links)
+  proved require ascend_from(first_open, stops)
   claim every stop in result {
     stop.runs_placed == stops[first_open].runs_placed + 1 and ends_run(stop, run, links, reading)
   }
+
+  claim ascend_from(0, result)
+  claim every stop in result {
+    any open in first_open..stops.size {
+      can_span(run, stops[open].next_start, stop.run_end, reading)
+    }
+  }
+
+  claim has_each_end(result, latest_end, run, stops, first_open, reading)
 
   runs_placed = stops[first_open].runs_placed + 1
   var reached = List<Stop>(), next = first_open
@@ -162,6 +199,22 @@ fn stops_after(
     invariant every stop in reached {
       stop.runs_placed == runs_placed and ends_run(stop, run, links, reading)
     }
+
+    invariant first_open <= next <= stops.size
+    invariant every open in first_open..stops.size {
+      (open < next) == (stops[open].next_start < at)
+    }
+
+    invariant (by_any_kana is not none)
+      == any open in first_open..next { are_kana(reading, stops[open].next_start, at) }
+    invariant ascend_from(0, reached) and every stop in reached { stop.run_end <= at }
+    invariant every stop in reached {
+      any open in first_open..stops.size {
+        can_span(run, stops[open].next_start, stop.run_end, reading)
+      }
+    }
+
+    invariant has_each_end(reached, at, run, stops, first_open, reading)
 
     if stops.get(next) is some(stop) and stop.next_start == at {
       route = Route { cost: with_unknown_run(stop.route.cost, reading[at]), through: next }
@@ -251,6 +304,30 @@ fn stop_before(stop: Stop, at: Size) -> Size {
 }
 
 // The claims above are written in terms of these definitions, which are never compiled.
+
+// Whether there's any way to read the phrase like this, with some kana for each run.
+pub spec fn can_be_read(outline: Outline, reading: [Letter]) -> Bool {
+  letters.are_at(outline.opening, reading, 0)
+    and can_finish(outline.runs, 0, outline.opening.size, reading)
+}
+
+// Whether the runs from `at` on can be read as the reading from `start` on.
+spec fn can_finish(runs: [Run], at: Int, start: Int, reading: [Letter]) -> Bool {
+  decreases runs.size - at
+
+  run = runs.get(at) else return start == reading.size
+  any end in 0..=reading.size {
+    can_span(run, start, end, reading) and can_finish(runs, at + 1, end + run.anchor.size, reading)
+  }
+}
+
+spec fn can_span(run: Run, start: Int, end: Int, reading: [Letter]) -> Bool {
+  are_kana(reading, start, end) and letters.are_at(run.anchor, reading, end)
+}
+
+spec fn are_kana(reading: [Letter], start: Int, end: Int) -> Bool {
+  0 <= start < end <= reading.size and every at in start..end { reading[at].kind == :kana }
+}
 
 // The reading is the phrase's opening, and then each placement's part followed by its anchor. The
 // placements have each run once, in order.

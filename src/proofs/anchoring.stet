@@ -61,3 +61,48 @@ spec fn all_come_before(routes: Map<Size, Route>, links: Tree) -> Bool {
 }
 
 spec fn is_within(cost: Cost, limit: Int) -> Bool { cost.odd_starts <= cost.unknown_runs <= limit }
+
+spec fn ascend_from(first: Size, stops: [Stop]) -> Bool {
+  every at in first..stops.size {
+    every earlier in first..at { stops[earlier].next_start < stops[at].next_start }
+  }
+}
+
+// There's a stop for each place up to `limit` where the run can end, from any of the open stops.
+spec fn has_each_end(
+  reached: [Stop],
+  limit: Int,
+  run: Run,
+  stops: [Stop],
+  first_open: Size,
+  reading: [Letter],
+) -> Bool {
+  every open in first_open..stops.size {
+    every end in 0..=limit {
+      if can_span(run, stops[open].next_start, end, reading) {
+        any stop in reached { stop.run_end == end }
+      }
+    }
+  }
+}
+
+// If the run at `at` ends any later than this, the rest can't be read.
+spec fn is_late_enough(latest: Int, runs: [Run], at: Int, reading: [Letter]) -> Bool {
+  run = runs.get(at) else return false
+  every end in 1..=reading.size {
+    if letters.are_at(run.anchor, reading, end)
+        and can_finish(runs, at + 1, end + run.anchor.size, reading) {
+      end <= latest
+    }
+  }
+}
+
+// If the runs from `at` on can't be read from any position, nor can all of them.
+proof fn no_way_past(runs: [Run], at: Size, reading: [Letter]) {
+  require at <= runs.size, every start: Size { not can_finish(runs, at, start, reading) }
+  decreases at
+
+  claim every start: Size { not can_finish(runs, 0, start, reading) }
+
+  if at > 0 { no_way_past(runs, at - 1, reading) }
+}
