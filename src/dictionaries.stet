@@ -29,14 +29,44 @@ pub fn Dictionary.new() -> Dictionary {
 
 // Adds to a kanji's readings, which may be in hiragana or katakana. If it fails, it adds none.
 pub fn Dictionary.add(edit self, kanji: Str, readings: [Text]) fails EntryError {
+  claim succeeds
+    == (key_of(kanji) is not none and every text in readings { sounds_of(text) is not none })
+
+  // The kanji gains just these readings, and no kanji loses any.
+  claim every owner: Char {
+    every listed: List<Char> {
+      is_added = succeeds
+        and key_of(kanji) == owner
+        and any text in readings { sounds_of(text) == listed }
+      readings_of(self, owner).has(listed) == (is_added or readings_of(old self, owner).has(listed))
+    }
+  }
+
   key = key_of(kanji) else fail :not_one_kanji(kanji)
   var checked = List<List<Char>>()
-  for reading in readings {
+  for at, reading in readings {
+    invariant checked.size == at
+      and every done, sounds in checked { sounds_of(readings[done]) == sounds }
+    invariant every sounds in checked { sounds.size > 0 }
+
     checked.push(sounds_of(reading) else fail :not_kana(reading))
   }
 
-  edit known = @readings.get_or_insert(key, [])
-  for sounds in take checked { known.push_unique(sounds) }
+  add_new(edit @readings.get_or_insert(key, []), checked)
+}
+
+fn add_new(edit known: List<List<Char>>, more: [List<Char>]) {
+  claim every listed: List<Char> {
+    known.has(listed) == ((old known).has(listed) or more.has(listed))
+  }
+
+  for at, sounds in more {
+    invariant every listed: List<Char> {
+      known.has(listed) == ((old known).has(listed) or more[..at].has(listed))
+    }
+
+    known.push_unique(sounds)
+  }
 }
 
 fn key_of(kanji: Str) -> Char? {
