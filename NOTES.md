@@ -21,4 +21,4 @@
 - If the reading has one of those signs, or a punctuation mark, it has to repeat that character wherever the phrase has it. It then gets no annotation, as in `3[月|がつ]`.
 - Punctuation that the reading leaves out doesn't end a run, so it can fall under a shared annotation, as in `[山田 太郎|やまだたろう]`.
 - 々 has the readings of the kanji before it, and is known if that kanji is. A variant form of a kanji, made with a variation selector or a compatibility character, counts as that kanji.
-- The small ヵ and ヶ count as kanji that are read か, が or こ. So does a full-size ケ after a kanji or a sign, if no kana follows it and the reading has no け.
+- The small ヵ and ヶ count as kanji that are read か, が or こ. So does a full-size ケ after a kanji or a sign, if no kana follows it and the reading has no け. A learner knows it if what they know has ヶ, or such a ケ, as in 3ケ月.

@@ -169,3 +169,8 @@ test "々 repeats a full-size ケ as it does a small one" {
 test "a kanji can't be its own reading, even behind a mark that makes it look like a sign" {
   expect annotate("山", "山\u{e33}") fails :mismatch
 }
+
+test "a learner knows a full-size ケ if they know a word that has it for ヶ" {
+  expect for_learner("霞ケ関", "かすみがせき", each("一ヶ月", "一ケ月")) == "[霞|かすみ]ケ[関|せき]"
+  expect for_learner("霞ケ関", "かすみがせき", "紙ケース") == "[霞|かすみ][ケ|が][関|せき]"
+}
