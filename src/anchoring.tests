@@ -46,6 +46,11 @@ test "a reading starts with a small kana or ん only if it has to" {
   expect parts("あたし家", "あたしんち") == "んち"
 }
 
+test "that goes for each kana that finishes the sound before it" {
+  first = each("ぁぃぅぇぉゃゅょゎっんー".char_list())
+  expect parts("物の怪", "ものの{first}") == "も の{first}"
+}
+
 test "a known reading on either side settles where an anchor stands" {
   var dictionary = Dictionary()
   (kanji, reading) = each(("物", "もの"), ("怪", "け"))

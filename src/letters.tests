@@ -5,6 +5,7 @@ test "each letter has its kind" {
   expect kinds("あんゔァヴヷーｶﾞｰ").all(kind => kind == :kana)
   expect kinds("漢𠮷々〇〆ヶヵ").all(kind => kind == :kanji)
   expect kinds("3３AＡα%％¥℃㌔①ゞ\u{e000}").all(kind => kind == :sign)
+  expect kinds("&+=@#×÷°〒").all(kind => kind == :sign)
   expect kinds("、。「」・…〜☆😀 　\n[|]").all(kind => kind == :punctuation)
 }
 
@@ -37,6 +38,14 @@ test "every hiragana, katakana and half-width kana is phonetic" {
   (first, last): (Char, Char) =
     each(('ぁ', 'ゔ'), ('ァ', 'ヴ'), ('ヷ', 'ヺ'), ('ㇰ', 'ㇿ'), ('ｦ', 'ﾝ'))
   expect kinds_from(first, last).keys() == [:kana]
+}
+
+test "each katakana has its hiragana's key" {
+  for code in u32('ぁ')..=u32('ゖ') {
+    hiragana = Char.of(code) else never
+    katakana = Char.of(code + 0x60) else never
+    expect keys("{hiragana}{katakana}") == "{hiragana}{hiragana}"
+  }
 }
 
 test "every ideograph in the main blocks is a kanji" {
