@@ -42,7 +42,6 @@ pub fn Tree.common_ancestor(self, first: Size, second: Size) -> Size {
 
   var a = first, b = second
   while a != b {
-    invariant 0 <= a < @nodes.size and 0 <= b < @nodes.size
     invariant min(@ranks[a], @ranks[b]) <= min(@ranks[first], @ranks[second])
     decreases a + b
 

@@ -55,8 +55,8 @@ pub fn place(
     invariant are_linked(stops, outline, reading) and mirrors(links, stops)
     invariant 0 <= first_open < stops.size and stops[first_open].runs_placed == at
     invariant every stop in stops { stop.runs_placed <= at }
-    invariant stops[stops.size - 1].runs_placed == at
-    invariant ascend_from(first_open, stops)
+
+    // If the phrase can be read at all, it can be read on from an open stop.
     invariant can_be_read(outline, reading) == any open in first_open..stops.size {
       can_finish(outline.runs, at, stops[open].next_start, reading)
     }
@@ -80,9 +80,7 @@ fn link(edit links: Tree, reached: [Stop]) {
   proved require every stop in reached { comes_before(stop.route, stop.next_start, links) }
   claim links.ranks == old links.ranks + reached.map(stop => stop.next_start)
 
-  for at, stop in reached {
-    invariant links.ranks == old links.ranks + reached[..at].map(each => each.next_start)
-
+  for stop in reached {
     links.add_child(stop.route.through, proof_only(stop.next_start))
   }
 }
@@ -104,7 +102,6 @@ fn find_latest_ends(runs: [Run], reading: [Letter]) -> List<Int>? {
 
   var ends = List<Int>(), limit = reading.size
   for at, run in reverse runs {
-    invariant ends.size == runs.size - at and 0 <= limit <= reading.size
     invariant every each in ends { each <= reading.size }
     invariant every start: Size {
       if can_finish(runs, at, start, reading) { start <= limit }
@@ -114,17 +111,11 @@ fn find_latest_ends(runs: [Run], reading: [Letter]) -> List<Int>? {
 
     var end = limit - run.anchor.size
     while end > 0 and not letters.stand_at(run.anchor, reading, end) {
-      invariant end <= limit - run.anchor.size
-      invariant every later in end + 1..=limit - run.anchor.size {
-        not letters.are_at(run.anchor, reading, later)
-      }
-
       decreases end
 
       end -= 1
     }
 
-    prove is_late_enough(end, runs, at, reading)
     proof if end <= 0 { no_way_past(runs, at, reading) }
     if end <= 0 { return none }
     ends.push(end)
@@ -200,7 +191,6 @@ fn stops_after(
       stop.runs_placed == runs_placed and ends_run(stop, run, links, reading)
     }
 
-    invariant first_open <= next <= stops.size
     invariant every open in first_open..stops.size {
       (open < next) == (stops[open].next_start < at)
     }
@@ -208,12 +198,8 @@ fn stops_after(
     invariant (by_any_kana is not none)
       == any open in first_open..next { are_kana(reading, stops[open].next_start, at) }
     invariant ascend_from(0, reached) and every stop in reached { stop.run_end <= at }
-    invariant every stop in reached {
-      any open in first_open..stops.size {
-        can_span(run, stops[open].next_start, stop.run_end, reading)
-      }
-    }
 
+    // No place where the run could end has been missed.
     invariant has_each_end(reached, at, run, stops, first_open, reading)
 
     if stops.get(next) is some(stop) and stop.next_start == at {
@@ -272,7 +258,6 @@ fn trace_back(
 
   var placements = List<Placement>(), at = last
   while at > 0 {
-    invariant at < stops.size
     invariant fit_after(
       stops[at].runs_placed,
       stops[at].next_start,

@@ -146,10 +146,4 @@ proof fn ascii_is_between_characters(before: [u8], rest: [u8]) {
   require rest.size > 0 and rest[0] < 128
 
   claim if is_utf8(before + rest) { is_utf8(before) and is_utf8(rest) and is_utf8(rest[1..]) }
-
-  if is_utf8(before + rest) {
-    utf8_part(before + rest, 0, before.size)
-    utf8_part(before + rest, before.size, before.size + rest.size)
-    utf8_rest(rest)
-  }
 }

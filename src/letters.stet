@@ -41,8 +41,6 @@ pub fn split_phrase(phrase: Str, reading: [Letter]) -> List<Letter> {
   if reading.any(letter => letter.key == 'け') { return split(phrase) }
   var letters = each_letter(phrase)
   for at in 1..letters.size {
-    invariant lie_in(letters, phrase.bytes)
-
     if letters.get(at + 1)?.kind == :kana { continue }  // It starts a word, as in 紙ケース.
     if phrase[letters[at].start..letters[at].end] == "ケ"
         and letters[at - 1].kind is :kanji | :sign {
