@@ -16,6 +16,7 @@
 ## Other rules
 - Hiragana, katakana and half-width kana match each other, and so do composed and decomposed forms. The output keeps each as it was given, so the plain text in 消しゴム stays ゴム even if the reading has ごむ.
 - A long vowel has to be spelled as the phrase or the dictionary spells it: ー doesn't match う.
+- A first sound isn't voiced at the start of the reading, or after punctuation that the reading has. A last sound becomes っ only before a k, s, t or p sound, and only if the known reading has two kana or more.
 - Where the kana fit in several places, we prefer the place where the fewest runs start with a small kana, ん or ー that no known reading explains, and then the one where the known readings account for the most runs. Only a tie is ambiguous.
 - Digits, letters of other scripts, ゝ, ゞ and spoken symbols such as % and ¥ are annotated like kanji, as in `[3月|さんがつ]`. They may be in the dictionary, and among what the learner knows.
 - If the reading has one of those signs, or a punctuation mark, it has to repeat that character wherever the phrase has it. It then gets no annotation, as in `3[月|がつ]`.

@@ -59,13 +59,27 @@ It does have to list other forms, such as あま for 雨.
 A book of 260,000 characters takes about 0.1 s. Time and memory are about quadratic for text that fits its reading in very many ways, such as 亜あ亜あ… read as ああああ…, where 2,000 characters take 0.15 s and about 100 MB.
 
 ## What's proved
-These hold for every call that returns a result:
+These hold for every phrase, reading, dictionary and learner:
+- No call panics or runs forever, though one can run out of memory. No rule relies on a check at run time.
 - The readings of `align`'s segments, in order, spell the supplied reading byte for byte, and their texts spell the phrase.
+- Each run of kanji gets some of the reading, and what lies between those parts matches the phrase's own kana, letter for letter.
+- If the dictionary divides a run's part in exactly one way, each kanji gets its piece of that division. If there are several ways or none, the run is one segment.
+- Kana get no annotation, and nor does a sign or a punctuation mark that the reading repeats.
+- Every kanji that the learner doesn't know is annotated, and every annotation is over some kanji or sign that they don't know.
+- A call fails with `:stray_character` just when the reading has one, and otherwise with `:mismatch` just when there's no way to fit the reading to the phrase. It never fails with `:ambiguous` if the phrase has only one run, or if you pass `:share`.
+- `annotate` writes exactly `align`'s segments, with `[text|reading]` for each that needs an annotation, and fails just as `align` does.
 - `strip` doesn't refuse what `annotate` wrote, and gives back the phrase byte for byte.
+- `Dictionary.add` adds just the readings that it's given, to just that kanji, and adds none if it fails.
+
+With `:share` the proofs say less. The one about kana getting no annotation doesn't apply, and several runs may count as one undivided run, along with the kana between them. That this only happens to an ambiguous stretch is tested.
+
+The claims on `align` and `annotate` are in furigana.stet, and `stet prove --list-claims -v` shows the definitions that they use.
 
 ## What's only tested
-- Which part of the reading goes over which characters, that `annotate` prints those parts, and which phrases are refused.
-- That kana get no annotation (unless you ask for `:share`), and that just the known kanji lose theirs.
-- That no input causes a panic.
+The proofs take the first two of these as given, so a mistake there would leave them true.
+- **What the letters are.** That's how a text is split, which letters are kana, kanji, signs or punctuation, and which count as the same, including 々 and ケ. The tests go through the hiragana, katakana and half-width kana, and the main blocks of kanji.
+- **Which sound changes are allowed.** It's only proved that an unchanged reading always is. The tests try every pair of hiragana as a change of a first sound, and every hiragana on each side of a doubling.
+- **Which place is chosen when the phrase's kana fit in several,** and when that's `:ambiguous`.
+- Which character or stretch an error names, and the readings that a new dictionary has for ヵ and ヶ.
 
-The tests have examples, generated text with awkward characters, and a model that lists every way of reading small phrases. They haven't been run against a real dictionary.
+A model that lists every way of reading a small phrase is compared with `annotate`. Its phrases have kanji, kana, signs, punctuation, 々, ヵ, ヶ and ケ, and every kind of sound change. Other tests have examples, and generated text with awkward characters. None has been run against a real dictionary, and the times and memory above are only measured.

@@ -91,7 +91,7 @@ pub fn align(
   spec has_stray = any letter in in_reading { outline.is_stray(letter, in_phrase) }
 
   // A reading is refused just when it can't be the phrase's, unless it's ambiguous.
-  // - That one which is called ambiguous really is, is only tested.
+  // - Which readings are ambiguous is only tested.
   claim (fails :stray_character(_)) == has_stray
   claim (fails :mismatch) == not (has_stray or anchoring.can_be_read(runs, in_reading))
   claim if if_ambiguous == :share or runs.runs.size <= 1 { never fails :ambiguous(_) }
