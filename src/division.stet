@@ -189,5 +189,7 @@ pub spec fn is_read_as(
 }
 
 spec fn is_heard(readings: [List<Char>], reading: [Letter], start: Size, end: Size) -> Bool {
-  any sounds in readings { sound_changes.end_of(sounds, reading, start) == end }
+  // Every real list is this short, but a program that imports the package has to be told so.
+  reading.size <= Size.max_items()
+    and any sounds in readings { sound_changes.end_of(sounds, reading, start) == end }
 }

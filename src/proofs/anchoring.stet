@@ -99,6 +99,8 @@ spec fn is_late_enough(latest: Int, runs: [Run], at: Int, reading: [Letter]) -> 
 
 // If the runs from `at` on can't be read from any position, nor can all of them.
 proof fn no_way_past(runs: [Run], at: Size, reading: [Letter]) {
+  // A program that imports the package has to be told this, when it proves the lemma again.
+  require reading.size <= Size.max_items()
   require at <= runs.size, every start: Size { not can_finish(runs, at, start, reading) }
   decreases at
 
