@@ -174,3 +174,13 @@ test "a learner knows a full-size ケ if they know a word that has it for ヶ" {
   expect for_learner("霞ケ関", "かすみがせき", each("一ヶ月", "一ケ月")) == "[霞|かすみ]ケ[関|せき]"
   expect for_learner("霞ケ関", "かすみがせき", "紙ケース") == "[霞|かすみ][ケ|が][関|せき]"
 }
+
+test "a け elsewhere in the reading isn't taken for a ケ that stands for ヶ" {
+  ke = each("ケ", "ｹ")
+  expect annotate("茅{ke}崎警察署", "ちがさきけいさつしょ")
+    == "[茅{ke}崎警察署|ちがさきけいさつしょ]"
+  expect annotate("八{ke}岳", "やつがたけ") == "[八{ke}岳|やつがたけ]"
+  expect annotate("3{ke}月だけ", "さんかげつだけ") == "[3{ke}月|さんかげつ]だけ"
+  expect with_common_kanji("霞{ke}関の負{ke}戦", "かすみがせきのまけいくさ")
+    == "[霞|かすみ][{ke}|が][関|せき]の[負|ま]{ke}[戦|いくさ]"
+}
