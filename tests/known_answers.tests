@@ -1,0 +1,97 @@
+// Joins real words into phrases whose right answers are known, letter by letter. Unlike the model,
+// this knows none of the package's rules, so it can show that a rule is wrong.
+import furigana { Dictionary }
+import random
+
+// Each letter that needs an annotation is followed by a colon and its reading.
+const words = """
+  茅:ち ケ:が 崎:さき
+  八:やつ ケ:が 岳:たけ
+  池:いけ ｹ:が 谷:や
+  霞:かすみ ヶ:が 関:せき
+  3:さん ケ:か 月:げつ
+  5:ご ケ:こ 入:い り
+  一:いっ ヵ:か 所:しょ
+  負:ま ケ 戦:いくさ
+  受:う ケ 付:つ ケ
+  受:う ケ 方:かた
+  出:で 掛:か ケ
+  於:お ケル
+  紙:かみ ケース
+  警:けい 察:さつ
+  県:けん
+  学:がっ 校:こう
+  人:ひと 々:びと
+  物:もの の 怪:け
+  好:す き 嫌:きら い
+  見:み つける
+  だけ
+  が
+  の
+  、
+  """
+
+data Piece { text: Text, reading: Text }
+
+fn pieces_of(word: Str) -> List<Piece> {
+  word.words().map(piece => {
+    (text, reading) = piece.cut(':')
+    Piece { text, reading: reading else text }
+  })
+}
+
+fn random_phrase(edit rng: random.Rng) -> List<Piece> {
+  choices = words.lines()
+  var pieces = List<Piece>()
+  for _ in 0..=rng.below(6) { pieces += pieces_of(choices[rng.below(choices.size)]) }
+  pieces
+}
+
+fn joined(pieces: [Piece]) -> Piece {
+  Piece {
+    text: pieces.map(piece => piece.text).join(""),
+    reading: pieces.map(piece => piece.reading).join(""),
+  }
+}
+
+// Leaves out the letters that a list of kanji wouldn't have.
+fn dictionary_of(pieces: [Piece]) -> Dictionary {
+  var dictionary = Dictionary()
+  for piece in pieces {
+    if piece.text == piece.reading or "ケｹヶヵ々".contains(piece.text) { continue }
+    dictionary.add(piece.text, [piece.reading])
+  }
+
+  dictionary
+}
+
+test "no sound is put over the wrong letter, however little the dictionary has" (seed: u32) {
+  var rng = random.new(seed)
+  for _ in 0..20 {
+    pieces = random_phrase(edit rng)
+    whole = joined(pieces)
+    dictionary = dictionary_of(pieces.filter(_ => rng.below(2) == 0))
+    right_cuts = List.filled_by(pieces.size, at => joined(pieces[..at + 1]))
+    var so_far = Piece { text: "", reading: "" }
+    for segment in furigana.align(whole.text, whole.reading, dictionary, if_ambiguous: :share) {
+      so_far.text += segment.text
+      so_far.reading += segment.reading
+      expect right_cuts.has(so_far)
+    }
+  }
+}
+
+test "each letter gets its own sound if the dictionary has them all" (seed: u32) {
+  var rng = random.new(seed)
+  for _ in 0..20 {
+    pieces = random_phrase(edit rng)
+    whole = joined(pieces)
+    expected = pieces.map(piece => if piece.text == piece.reading {
+      piece.text
+    } else {
+      "[{piece.text}|{piece.reading}]"
+    })
+
+    expect furigana.annotate(whole.text, whole.reading, dictionary_of(pieces)) == expected.join("")
+  }
+}
