@@ -1,8 +1,9 @@
 # Notes
 
 ## Open questions about the spec
-- **What if the phrase's own kana fit the reading in more than one place?** In 物の怪 (もののけ), either の could be the written one. Sharing an annotation would put it over a phonetic letter, and picking one could teach a wrong reading. So if the known readings don't settle it, the phrase is refused, and the error names the stretch. Everyday words such as 好き嫌い need a known reading for that reason. A caller who always wants an answer can ask for `:share`, which is the one exception to rule 3.
+- **What if the phrase's own kana fit the reading in more than one place?** In 物の怪 (もののけ), either の could be the written one. Sharing an annotation would put it over a phonetic letter, and picking one could teach a wrong reading. So if the known readings don't settle it, the phrase is refused, and the error names the stretch. Everyday words such as 好き嫌い need a known reading for that reason. A caller who always wants an answer can ask for `:share`, which is an exception to rule 3.
 - **Can a kanji with no known readings take what the others leave?** We say no, since that divides 今朝 (けさ) into け and さ. A run is divided only if the known readings account for all of it.
+- **What if a ケ could be either the kana or ヶ?** Without known readings, 受ケ方 (うけかた) looks just like 池ケ谷 (いけがや). We take it for ヶ, as it nearly always is in modern text, and write `[受ケ方|うけかた]`. That never teaches a wrong reading, but it can put an annotation over a ケ that's really phonetic. The alternative is to refuse both as ambiguous.
 - **Which brackets?** We write `[校|こう]`. With the more usual `校[こう]`, a learner who knows 学 would get `学校[こう]`, which doesn't show where the annotation starts.
 
 ## Rules that must always hold
@@ -22,4 +23,5 @@
 - If the reading has one of those signs, or a punctuation mark, it has to repeat that character wherever the phrase has it. It then gets no annotation, as in `3[月|がつ]`.
 - Punctuation that the reading leaves out doesn't end a run, so it can fall under a shared annotation, as in `[山田 太郎|やまだたろう]`.
 - 々 has the readings of the kanji before it, and is known if that kanji is. A variant form of a kanji, made with a variation selector or a compatibility character, counts as that kanji.
-- The small ヵ and ヶ count as kanji that are read か, が or こ. So does a full-size ケ after a kanji or a sign, if no kana follows it and the reading has no け. A learner knows it if what they know has ヶ, or such a ケ, as in 3ケ月.
+- The small ヵ and ヶ count as kanji that are read か, が or こ.
+- So does a ケ or ｹ that's after a kanji or a sign and not before kana, unless it's read け. It is if the known readings divide its run that way, or else if its place in the run's reading could have a け and none of those three. A learner knows it if what they know has ヶ, or such a ケ, as in 3ケ月.

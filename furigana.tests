@@ -184,3 +184,13 @@ test "a け elsewhere in the reading isn't taken for a ケ that stands for ヶ" 
   expect with_common_kanji("霞{ke}関の負{ke}戦", "かすみがせきのまけいくさ")
     == "[霞|かすみ][{ke}|が][関|せき]の[負|ま]{ke}[戦|いくさ]"
 }
+
+test "a ケ that could be either letter shares its run's annotation, unless known readings settle it" {
+  expect annotate("受ケ方", "うけかた") == "[受ケ方|うけかた]"
+  expect annotate("池ケ谷", "いけがや") == "[池ケ谷|いけがや]"
+  expect annotate("出掛ケ", "でかけ") == "[出掛|でか]ケ"
+
+  dictionary = dictionary_of("受 う\n方 かた\n池 いけ\n谷 や")
+  expect annotate("受ケ方", "うけかた", dictionary) == "[受|う]ケ[方|かた]"
+  expect annotate("池ケ谷", "いけがや", dictionary) == "[池|いけ][ケ|が][谷|や]"
+}

@@ -1,5 +1,5 @@
 // Holds the known readings of single kanji.
-import ./letters
+import ./letters { small_ke, undecided_ke }
 
 pub type Dictionary { readings: Map<Char, List<List<Char>>> }
   claim every _, known in @readings {
@@ -21,10 +21,19 @@ EntryError is Shown {
   }
 }
 
-// A new dictionary knows only the small ヵ and ヶ, which lists of kanji leave out.
+pub const small_ke_sounds: List<Char> = ['か', 'が', 'こ']
+
+// A new dictionary knows only the small ヵ and ヶ, which lists of kanji leave out, and the ケ that
+// may stand for ヶ.
 pub fn Dictionary.new() -> Dictionary {
-  counter: List<List<Char>> = [['か'], ['が'], ['こ']]
-  Dictionary { readings: Map.of_pairs([('ゕ', counter), ('ゖ', counter)]) }
+  counter: List<List<Char>> = small_ke_sounds.map(sound => [sound])
+  Dictionary {
+    readings: Map.of_pairs([
+      ('ゕ', counter),
+      (small_ke, counter),
+      (undecided_ke, counter + [['け']]),
+    ]),
+  }
 }
 
 // Adds to a kanji's readings, which may be in hiragana or katakana. If it fails, it adds none.

@@ -1,15 +1,15 @@
 // Decides which annotations a learner can do without.
-import ./letters { Letter }
+import ./letters { Letter, small_ke }
 
 pub type KnownKanji { keys: Set<Char> }
 
 // The learner knows each kanji in this text, and each sign, such as a digit.
 pub fn KnownKanji.new(text: Str = "") -> KnownKanji {
   claim every key: Char {
-    result.knows(key) == any letter in letters.split_phrase(text, []) { letter.key == key }
+    result.knows(key) == any letter in letters.split_with_ke(text, small_ke) { letter.key == key }
   }
 
-  KnownKanji { keys: Set.of(letters.split_phrase(text, []).map(letter => letter.key)) }
+  KnownKanji { keys: Set.of(letters.split_with_ke(text, small_ke).map(letter => letter.key)) }
 }
 
 // Letters that share an annotation keep it if even one of them is new to the learner.

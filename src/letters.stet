@@ -33,19 +33,26 @@ pub fn split(text: Str) -> List<Letter> {
   with_repeats(each_letter(text))
 }
 
-// Newspapers print ヶ at full size, as in 霞ケ関 and 3ケ月. Where that can't be the kana, since the
-// reading has no け, this takes it for the abbreviation.
-pub fn split_phrase(phrase: Str, reading: [Letter]) -> List<Letter> {
-  claim lie_in(result, phrase.bytes)
+// The key of ヶ.
+pub const small_ke: Char = 'ゖ'
 
-  if reading.any(letter => letter.key == 'け') { return split(phrase) }
-  var letters = each_letter(phrase)
+// The key of a ケ that could be either ヶ or the kana. Any other ケ has the key け.
+pub const undecided_ke: Char = 'ケ'
+
+// Newspapers print ヶ at full size, as in 霞ケ関 and 3ケ月, and half-width text has no other way
+// to. Each ケ that could be one becomes a kanji with this key, except those at the given byte
+// offsets.
+pub fn split_with_ke(text: Str, key: Char, except: Set<Size> = Set()) -> List<Letter> {
+  claim lie_in(result, text.bytes)
+
+  var letters = each_letter(text)
   for at in 1..letters.size {
     if letters.get(at + 1)?.kind == :kana { continue }  // It starts a word, as in 紙ケース.
-    if phrase[letters[at].start..letters[at].end] == "ケ"
-        and letters[at - 1].kind is :kanji | :sign {
+    if text[letters[at].start..letters[at].end] is "ケ" | "ｹ"
+        and letters[at - 1].kind is :kanji | :sign
+        and not except.has(letters[at].start) {
       letters[at].kind = :kanji
-      letters[at].key = 'ゖ'
+      letters[at].key = key
     }
   }
 

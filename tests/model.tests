@@ -7,6 +7,9 @@ const kanji = "一二三々ヶヵ".char_list()
 const signs = "3%".char_list()
 const punctuation = "、・".char_list()
 
+// No ケ means itself, except while it's undecided.
+fn is_kanji(meaning: Char) -> Bool { kanji.has(meaning) or meaning == 'ケ' }
+
 fn is_kana(character: Char) -> Bool {
   not (kanji.has(character) or signs.has(character) or punctuation.has(character))
 }
@@ -17,6 +20,8 @@ data Case {
   reading: List<Char>,
   entries: List<(Char, List<Char>)>,
   known: List<Char>,
+  // Where a ケ that could stand for ヶ is the kana. It's none until that's been decided.
+  kana_at: List<Int>? = none,
 }
 
 // The phrase from `from` up to `to` is read as the reading from `start` up to `end`.
@@ -27,18 +32,21 @@ fn Case.meaning(self, at: Int) -> Char {
   match @phrase[at] {
     '々' if at > 0 => {
       before = @meaning(at - 1)
-      if kanji.has(before) { before } else { '々' }
+      if is_kanji(before) { before } else { '々' }
     }
     'ケ' => {
       follows_kanji = at > 0 and (kanji + signs).has(@phrase[at - 1])
       starts_word = @phrase.get(at + 1) is some(next) and is_kana(next)
-      if follows_kanji and not starts_word and not @reading.has('け') { 'ヶ' } else { 'け' }
+      if starts_word or not follows_kanji { return 'け' }
+      kana_at = @kana_at else return 'ケ'
+      if kana_at.has(at) { 'け' } else { 'ヶ' }
     }
     else => @phrase[at]
   }
 }
 
 fn Case.readings(self, character: Char) -> List<List<Char>> {
+  if character == 'ケ' { return [['か'], ['が'], ['こ'], ['け']] }
   listed = @entries.filter(entry => entry.0 == character).map(entry => entry.1)
   built_in: List<List<Char>> = if character is 'ヶ' | 'ヵ' { [['か'], ['が'], ['こ']] } else { [] }
   listed + built_in
@@ -99,7 +107,7 @@ fn Case.is_left_out(self, at: Int) -> Bool {
 }
 
 fn Case.needs_reading(self, at: Int) -> Bool {
-  kanji.has(@meaning(at)) or (signs.has(@phrase[at]) and not @reading.has(@phrase[at]))
+  is_kanji(@meaning(at)) or (signs.has(@phrase[at]) and not @reading.has(@phrase[at]))
 }
 
 // Every way of reading the rest of the phrase as the rest of the reading, with a part for each run.
@@ -136,19 +144,58 @@ fn Case.has_new_kanji(self, part: Part) -> Bool {
   any at in part.from..part.to { @needs_reading(at) and not @known.has(@meaning(at)) }
 }
 
-data Verdict { annotated: Text, first_ambiguous: Stretch? }
-
-fn Case.verdict(self) -> Verdict? {
+// The parts that the best ways of reading the phrase agree on, and whether each is a single run.
+fn Case.agreed_parts(self) -> List<(Part, Bool)>? {
   ways = @placements(0, 0)
   fewest = try ways.map(runs => @doubts(runs)).min()
   best = ways.filter(runs => @doubts(runs) == fewest)
-  var verdict = Verdict { annotated: "", first_ambiguous: none }, written = 0, first = 0
+  var agreed = List<(Part, Bool)>(), first = 0
   for at, run in best[0] {
     if best.any(runs => runs[at].end != run.end) { continue }
-    whole = Part { ..best[0][first], to: run.to, end: run.end }
-    if first < at and verdict.first_ambiguous is none { verdict.first_ambiguous = @stretch(whole) }
+    agreed.push((Part { ..best[0][first], to: run.to, end: run.end }, first == at))
+    first = at + 1
+  }
+
+  agreed
+}
+
+// The sounds that the ケ at `at` could have, within its part.
+fn Case.sounds_of_ke(self, at: Int, whole: Part) -> List<Char> {
+  if @divisions(whole) is [only] {
+    return only.filter(part => part.from == at).map(part => @reading[part.start])
+  }
+
+  if at == whole.from { return [@reading[whole.start]] }
+  if at == whole.to - 1 { return [@reading[whole.end - 1]] }
+  var sounds = List<Char>()
+  for inside in whole.start + 1..whole.end - 1 { sounds.push(@reading[inside]) }
+  sounds
+}
+
+fn Case.decide_each_ke(edit self) {
+  var kana_at = List<Int>()
+  for (whole, _) in @agreed_parts() else [] {
+    for at in whole.from..whole.to {
+      if @meaning(at) != 'ケ' { continue }
+      sounds = @sounds_of_ke(at, whole).filter(sound => sound is 'か' | 'が' | 'こ' | 'け')
+      if Set.of(sounds).keys() == ['け'] { kana_at.push(at) }
+    }
+  }
+
+  @kana_at = kana_at
+}
+
+data Verdict { annotated: Text, first_ambiguous: Stretch? }
+
+fn Case.verdict(self) -> Verdict? {
+  var verdict = Verdict { annotated: "", first_ambiguous: none }, written = 0
+  for (whole, is_one_run) in try @agreed_parts() {
+    if not is_one_run and verdict.first_ambiguous is none {
+      verdict.first_ambiguous = @stretch(whole)
+    }
+
     divisions = @divisions(whole)
-    parts: List<Part> = if first == at and divisions.size == 1 { divisions[0] } else { [whole] }
+    parts: List<Part> = if is_one_run and divisions.size == 1 { divisions[0] } else { [whole] }
     for part in parts {
       if not @has_new_kanji(part) { continue }
       stretch = @stretch(part)
@@ -156,8 +203,6 @@ fn Case.verdict(self) -> Verdict? {
       verdict.annotated += "[{stretch.text}|{stretch.reading}]"
       written = part.to
     }
-
-    first = at + 1
   }
 
   verdict.annotated += Text.from_chars(@phrase[written..])
@@ -206,6 +251,7 @@ fn random_case(edit rng: random.Rng) -> Case {
   }
 
   case.reading = case.read_aloud(edit rng, words)
+  case.decide_each_ke()
   case
 }
 
@@ -215,7 +261,7 @@ fn Case.read_aloud(self, edit rng: random.Rng, words: [List<Char>]) -> List<Char
   var reading = List<Char>()
   for at, written in @phrase {
     character: Char = if written == 'ケ' and rng.below(4) == 0 { 'け' } else { @meaning(at) }
-    if is_kana(character) or repeated.has(character) {
+    if (is_kana(character) and not is_kanji(character)) or repeated.has(character) {
       reading.push(character)
     } else if not punctuation.has(character) {
       listed = @readings(character)
