@@ -194,3 +194,13 @@ test "a ケ that could be either letter shares its run's annotation, unless know
   expect annotate("受ケ方", "うけかた", dictionary) == "[受|う]ケ[方|かた]"
   expect annotate("池ケ谷", "いけがや", dictionary) == "[池|いけ][ケ|が][谷|や]"
 }
+
+test "the reading may repeat an emoji that has a kanji in it" {
+  expect annotate("おめでとう㊗️", "おめでとう㊗️") == "おめでとう㊗️"
+  expect annotate("空室🈳", "くうしつ🈳") == "[空室|くうしつ]🈳"
+}
+
+test "a reading that repeats the spaces may leave out a mark that stands alone" {
+  expect annotate("あ゛ 山", "あ やま") == "あ゛ [山|やま]"
+  expect annotate("山(￣▽￣) 川", "やま かわ") == "[山|やま](￣▽￣) [川|かわ]"
+}
