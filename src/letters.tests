@@ -58,3 +58,21 @@ test "every ideograph in the main blocks is a kanji" {
 
   expect kinds_from(first, last).keys() == [:kanji]
 }
+
+// Any other character is its own key, and isn't mistaken for anything.
+fn with_another_normal_form() -> List<Char> {
+  List
+    .filled_by(0x30000, code => u32(code))
+    .filter_map(code => Char.of(code))
+    .filter(char => unicode.nfkc("{char}") != "{char}")
+}
+
+test "no symbol is a kanji, which a reading couldn't repeat" {
+  symbols = with_another_normal_form().filter(char => unicode.script(char) != :han)
+  expect Text.from_chars(symbols.filter(char => kinds("{char}") == [:kanji])) == ""
+}
+
+test "only a space matches a space" {
+  marks = with_another_normal_form().filter(char => unicode.category(char) != :space_separator)
+  expect Text.from_chars(marks.filter(char => keys("{char}") == " ")) == ""
+}
