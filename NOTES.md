@@ -19,7 +19,7 @@
 - A long vowel has to be spelled as the phrase or the dictionary spells it: ー doesn't match う.
 - A first sound isn't voiced at the start of the reading, or after punctuation that the reading has. A last sound becomes っ only before a k, s, t or p sound, and only if the known reading has two kana or more.
 - Where the kana fit in several places, we prefer the place where the fewest runs start with a small kana, ん or ー that no known reading explains, and then the one where the known readings account for the most runs. Only a tie is ambiguous.
-- Digits, letters of other scripts, ゝ, ゞ and spoken symbols such as % and ¥ are annotated like kanji, as in `[3月|さんがつ]`. They may be in the dictionary, and among what the learner knows.
+- Digits, letters of other scripts, ゝ, ゞ and spoken symbols such as %, ¥ and ㊙ are annotated like kanji, as in `[3月|さんがつ]`. They may be in the dictionary, and among what the learner knows.
 - If the reading has one of those signs, or a punctuation mark, it has to repeat that character wherever the phrase has it. It then gets no annotation, as in `3[月|がつ]`.
 - Punctuation that the reading leaves out doesn't end a run, so it can fall under a shared annotation, as in `[山田 太郎|やまだたろう]`.
 - 々 has the readings of the kanji before it, and is known if that kanji is. A variant form of a kanji, made with a variation selector or a compatibility character, counts as that kanji.

@@ -115,15 +115,22 @@ pub spec fn are_at(keys: [Char], letters: [Letter], start: Int) -> Bool {
 fn classify(grapheme: Str) -> (Kind, Char) {
   proved require grapheme.size > 0
 
+  written = first_char(grapheme)
   normal = unicode.nfkc(grapheme)
-  if unicode.grapheme_count(normal) == 1 {
+
+  // The normal form of a mark that stands alone, such as ゛, has a space to carry it.
+  is_lone_mark = normal.starts_with(" ") and unicode.category(written) != :space_separator
+  if unicode.grapheme_count(normal) == 1 and not is_lone_mark {
     key = to_hiragana(first_char(normal))
-    return (kind_of(key), key)
+
+    // A kanji in a circle or a square, such as ㊗, is a symbol, which the reading may repeat.
+    is_symbol = unicode.script(key) == :han and unicode.script(written) != :han
+    return (if is_symbol { :sign } else { kind_of(key) }, key)
   }
 
   // One character stands for several, as in ㌔, ℃ and …, and none of them can be its key.
   is_silent = normal.char_list().all(char => kind_of(char) == :punctuation)
-  (if is_silent { :punctuation } else { :sign }, first_char(grapheme))
+  (if is_silent { :punctuation } else { :sign }, written)
 }
 
 fn first_char(text: Str) -> Char {
