@@ -1,13 +1,37 @@
 // Runs the package on far more than a phrase, and on text that fits its reading in very many ways.
 import furigana { Dictionary }
+import tasks
 
 data WrongAnswer { case: Text }
+data TooSlow { case: Text }
+
+// Returns none for a mismatch. No case should need a tenth of the time that it's allowed.
+fn annotate_in_time(case: Str, phrase: Str, reading: Str, dictionary: Dictionary) -> Text? {
+  started = Clock.monotonic()
+  annotated = tasks.isolated(
+    limits: tasks.Limits { cpu: :total(10s) },
+    () => annotate(phrase, reading, dictionary),
+  ) catch tasks.StopReport(_) {
+    fail TooSlow { case }
+  }
+
+  Console.print("{case}: {phrase.char_count()} characters in {Clock.monotonic() - started}")
+  annotated
+}
+
+fn annotate(phrase: Str, reading: Str, dictionary: Dictionary) -> Text? {
+  furigana.annotate(phrase, reading, dictionary, if_ambiguous: :share) catch :mismatch {
+    return none
+  }
+}
 
 fn check(case: Str, phrase: Str, reading: Str, dictionary: Dictionary, expected: Str) {
-  started = Clock.monotonic()
-  annotated = furigana.annotate(phrase, reading, dictionary, if_ambiguous: :share)
+  annotated = annotate_in_time(case, phrase, reading, dictionary) else fail WrongAnswer { case }
   if annotated != expected or furigana.strip(annotated) != phrase { fail WrongAnswer { case } }
-  Console.print("{case}: {phrase.char_count()} characters in {Clock.monotonic() - started}")
+}
+
+fn check_mismatch(case: Str, phrase: Str, reading: Str, dictionary: Dictionary) {
+  if annotate_in_time(case, phrase, reading, dictionary) is not none { fail WrongAnswer { case } }
 }
 
 fn main() {
@@ -18,7 +42,9 @@ fn main() {
 
   book = "今日は学校で手紙を書いた。".repeat(20_000)
   annotated = "[今日|きょう]は[学|がっ][校|こう]で[手紙|てがみ]を[書|か]いた。".repeat(20_000)
-  check("a book", book, "きょうはがっこうでてがみをかいた。".repeat(20_000), dictionary, annotated)
+  read_aloud = "きょうはがっこうでてがみをかいた。".repeat(20_000)
+  check("a book", book, read_aloud, dictionary, annotated)
+  check_mismatch("a book that's read twice", book, read_aloud.repeat(2), dictionary)
 
   check(
     "one long run",
