@@ -34,6 +34,35 @@ fn check_mismatch(case: Str, phrase: Str, reading: Str, dictionary: Dictionary) 
   if annotate_in_time(case, phrase, reading, dictionary) is not none { fail WrongAnswer { case } }
 }
 
+// Each chapter of a book is one of these sentences, over and over.
+const chapters: List<(Text, Text)> = [
+  ("山の上の雲を見た。", "やまのうえのくもをみた。"),
+  ("物の怪が好き嫌いを言う。", "もののけがすききらいをいう。"),
+  ("八ケ岳に3ケ月だけ住む。", "やつがたけにさんかげつだけすむ。"),
+]
+
+// Any chapter may be left out of either text, or be in it twice.
+fn check_slips_in_a_book(dictionary: Dictionary) {
+  texts = chapters.map(chapter => chapter.0.repeat(10_000))
+  readings = chapters.map(chapter => chapter.1.repeat(10_000))
+  for at in 0..chapters.size {
+    for copies in [0, 2] {
+      slip = "{copies} copies of chapter {at + 1}"
+      check_mismatch(
+        "{slip} written",
+        with_copies(texts, at, copies),
+        readings.join(""),
+        dictionary,
+      )
+      check_mismatch("{slip} read", texts.join(""), with_copies(readings, at, copies), dictionary)
+    }
+  }
+}
+
+fn with_copies(parts: [Text], at: Size, copies: Size) -> Text {
+  parts[..at].join("") + parts[at].repeat(copies) + parts[at + 1..].join("")
+}
+
 fn main() {
   var dictionary = Dictionary()
   dictionary.add("学", ["がく", "まな"])
@@ -45,6 +74,7 @@ fn main() {
   read_aloud = "きょうはがっこうでてがみをかいた。".repeat(20_000)
   check("a book", book, read_aloud, dictionary, annotated)
   check_mismatch("a book that's read twice", book, read_aloud.repeat(2), dictionary)
+  check_slips_in_a_book(dictionary)
 
   check(
     "one long run",
