@@ -209,7 +209,10 @@ fn stops_after(
     }
 
     // A run is only ever read as kana.
-    if reading[at].kind != :kana { by_any_kana = none }
+    if reading[at].kind != :kana {
+      if next == stops.size { break }  // No stop is left to start again from.
+      by_any_kana = none
+    }
 
     run_end = at + 1
     if by_any_kana is some(fallback) and letters.stand_at(run.anchor, reading, run_end) {
