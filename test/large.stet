@@ -91,6 +91,8 @@ fn main() {
   anchored = "亜あ".repeat(999) + "亜"
   check("countless placements", anchored, sounds, dictionary, "[{anchored}|{sounds}]")
 
+  check("a long run with countless starts", "亜あ{run}", sounds, dictionary, "[亜あ{run}|{sounds}]")
+
   // Here the rival placements part at the start and stay apart, which once took cubic time.
   dictionary.add("山", ["さん"])
   check(
