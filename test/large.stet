@@ -63,6 +63,15 @@ fn with_copies(parts: [Text], at: Size, copies: Size) -> Text {
   parts[..at].join("") + parts[at].repeat(copies) + parts[at + 1..].join("")
 }
 
+// However 2,000 kanji are split into runs, their divisions and placements mustn't multiply the
+// time.
+fn check_runs_of_every_size(sounds: Str, dictionary: Dictionary) {
+  for size in [4, 20, 100, 400, 1_000] {
+    phrase = List.filled(2_000 / size, "亜".repeat(size)).join("あ")
+    check("runs of {size}", phrase, sounds, dictionary, "[{phrase}|{sounds}]")
+  }
+}
+
 fn main() {
   var dictionary = Dictionary()
   dictionary.add("学", ["がく", "まな"])
@@ -92,6 +101,7 @@ fn main() {
   check("countless placements", anchored, sounds, dictionary, "[{anchored}|{sounds}]")
 
   check("a long run with countless starts", "亜あ{run}", sounds, dictionary, "[亜あ{run}|{sounds}]")
+  check_runs_of_every_size(sounds, dictionary)
 
   // Here the rival placements part at the start and stay apart, which once took cubic time.
   dictionary.add("山", ["さん"])
