@@ -8,7 +8,7 @@
 part proofs/anchoring
 
 import ./ancestry { Tree }
-import ./dictionaries { Dictionary }
+import ./dictionaries { Dictionary, readings_of }
 import ./division
 import ./letters { Letter }
 import ./outline { Outline, Run, describes }
@@ -140,17 +140,46 @@ fn known_routes(
 
   var routes = Map<Size, Route>()
   for through in first_open..stops.size {
+    invariant all_reach(routes, links)
+
+    routes[stops[through].next_start] = Route { cost: stops[through].route.cost, through }
+  }
+
+  // The stops advance together, so that the work after two of them meet is only done once.
+  for at, letter in run {
+    invariant all_reach(routes, links)
     invariant all_come_before(routes, links)
+      or every done in 0..at { run[done].kind == :punctuation }
 
-    stop = stops[through]
-    for end in division.known_ends(run, reading, stop.next_start, dictionary) {
-      invariant all_come_before(routes, links)
-
-      routes[end] = better(Route { cost: stop.route.cost, through }, routes.get(end), links)
-    }
+    if letter.kind == :punctuation { continue }
+    routes = advance(routes, readings_of(dictionary, letter.key), reading, links)
   }
 
   routes
+}
+
+// Takes each route past one more kanji, which has these readings.
+fn advance(
+  routes: Map<Size, Route>,
+  readings: [List<Char>],
+  reading: [Letter],
+  links: Tree,
+) -> Map<Size, Route> {
+  proved require all_reach(routes, links) and every sounds in readings { sounds.size > 0 }
+  claim all_come_before(result, links)
+
+  var reached = Map<Size, Route>()
+  for start, route in routes {
+    invariant all_come_before(reached, links)
+
+    for end in division.ends_from(start, readings, reading) {
+      invariant all_come_before(reached, links)
+
+      reached[end] = better(route, reached.get(end), links)
+    }
+  }
+
+  reached
 }
 
 // Returns the stops that a run leads to, in order, when it starts from any of those from

@@ -60,31 +60,6 @@ pub fn divide(
   cuts
 }
 
-// Returns the positions where the known readings let a run end, if it begins at `start`.
-pub fn known_ends(
-  run: [Letter],
-  reading: [Letter],
-  start: Size,
-  dictionary: Dictionary,
-) -> List<Size> {
-  claim if run.any(letter => letter.kind != :punctuation) {
-    every end in result { start < end }
-  }
-
-  var arrivals = starting_at(start)
-  for at, letter in run {
-    invariant every end, _ in arrivals {
-      start <= end and (start < end or every done in 0..at { run[done].kind == :punctuation })
-    }
-
-    if letter.kind == :punctuation { continue }
-    arrivals = advance(arrivals, readings_of(dictionary, letter.key), reading)
-    if arrivals.is_empty() { break }
-  }
-
-  arrivals.keys()
-}
-
 fn starting_at(start: Size) -> Arrivals {
   Map.of_pairs([(start, Arrival { start, is_only_way: true })])
 }
@@ -108,7 +83,7 @@ fn advance(arrivals: Arrivals, readings: [List<Char>], reading: [Letter]) -> Arr
 }
 
 // Two readings may take the same form, as ほん and ぼん do, and that's still one division.
-fn ends_from(start: Size, readings: [List<Char>], reading: [Letter]) -> Set<Size> {
+pub fn ends_from(start: Size, readings: [List<Char>], reading: [Letter]) -> Set<Size> {
   claim every end: Size { result.has(end) == is_heard(readings, reading, start, end) }
 
   Set.of(readings.filter_map(sounds => sound_changes.end_of(sounds, reading, start)))

@@ -60,6 +60,11 @@ spec fn all_come_before(routes: Map<Size, Route>, links: Tree) -> Bool {
   every end, route in routes { comes_before(route, end, links) }
 }
 
+// A route may also be at its stop's own position, if it hasn't passed a kanji since.
+spec fn all_reach(routes: Map<Size, Route>, links: Tree) -> Bool {
+  every position, route in routes { comes_before(route, position + 1, links) }
+}
+
 spec fn is_within(cost: Cost, limit: Int) -> Bool { cost.odd_starts <= cost.unknown_runs <= limit }
 
 spec fn ascend_from(first: Size, stops: [Stop]) -> Bool {
