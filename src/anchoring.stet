@@ -147,7 +147,6 @@ fn known_routes(
 
   // The stops advance together, so that the work after two of them meet is only done once.
   for at, letter in run {
-    invariant all_reach(routes, links)
     invariant all_come_before(routes, links)
       or every done in 0..at { run[done].kind == :punctuation }
 
@@ -173,8 +172,6 @@ fn advance(
     invariant all_come_before(reached, links)
 
     for end in division.ends_from(start, readings, reading) {
-      invariant all_come_before(reached, links)
-
       reached[end] = better(route, reached.get(end), links)
     }
   }

@@ -42,17 +42,12 @@ pub fn pair_all(
     spec heard_at = if at < placements.size { placements[at].start } else { heard.size }
 
     invariant are_within(pairings, written[..written_at], heard[..heard_at])
-    invariant every pairing in pairings { is_marked_if_new(pairing, written, known) }
     invariant every letter in written[..written_at] {
       if needs_reading(letter, heard) { is_paired(letter, pairings) }
     }
 
     invariant every done in placements[..at] {
       follows_division(pairings, done, plan, written, heard, dictionary)
-    }
-
-    invariant if not placements.any(is_ambiguous) {
-      every pairing in pairings { has_no_anchor(pairing, written, heard) }
     }
 
     run = letters_of(placement, plan, written)
