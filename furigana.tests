@@ -204,3 +204,13 @@ test "a reading that repeats the spaces may leave out a mark that stands alone" 
   expect annotate("あ゛ 山", "あ やま") == "あ゛ [山|やま]"
   expect annotate("山(￣▽￣) 川", "やま かわ") == "[山|やま](￣▽￣) [川|かわ]"
 }
+
+test "a ケ may stand for ヶ next to hiragana, but not next to katakana" {
+  expect annotate("3ケの池の物語", "さんこのいけのものがたり", dictionary_of("池 いけ"))
+    == "[3ケ|さんこ]の[池|いけ]の[物語|ものがたり]"
+  expect annotate("ひばりケ丘", "ひばりがおか") == "ひばり[ケ丘|がおか]"
+  expect annotate("負ケた", "まけた") == "[負|ま]ケた"
+  expect annotate("ハレとケ", "はれとけ") == "ハレとケ"
+  expect annotate("カラオケ会館", "からおけかいかん") == "カラオケ[会館|かいかん]"
+  expect annotate("カラオケ", "からおこ") fails :mismatch
+}
