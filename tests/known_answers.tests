@@ -11,6 +11,8 @@ const words = """
   霞:かすみ ヶ:が 関:せき
   3:さん ケ:か 月:げつ
   5:ご ケ:こ 入:い り
+  8:はっ ケ:こ
+  ひばり ケ:が 丘:おか
   一:いっ ヵ:か 所:しょ
   負:ま ケ 戦:いくさ
   受:う ケ 付:つ ケ
