@@ -24,4 +24,4 @@
 - Punctuation that the reading leaves out doesn't end a run, so it can fall under a shared annotation, as in `[山田 太郎|やまだたろう]`.
 - 々 has the readings of the kanji before it, and is known if that kanji is. A variant form of a kanji, made with a variation selector or a compatibility character, counts as that kanji.
 - The small ヵ and ヶ count as kanji that are read か, が or こ.
-- So does a ケ or ｹ that's after a kanji or a sign and not before kana, unless it's read け. It is if the known readings divide its run that way, or else if its place in the run's reading could have a け and none of those three. A learner knows it if what they know has ヶ, or such a ケ, as in 3ケ月.
+- So does a ケ or ｹ that's after a kanji, a sign or hiragana and not before katakana, unless it's read け. It is if the known readings divide its run that way, or else if its place in the run's reading could have a け and none of those three. A learner knows it if what they know has ヶ, or such a ケ, as in 3ケ月.

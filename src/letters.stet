@@ -47,16 +47,23 @@ pub fn split_with_ke(text: Str, key: Char, except: Set<Size> = Set()) -> List<Le
 
   var letters = each_letter(text)
   for at in 1..letters.size {
-    if letters.get(at + 1)?.kind == :kana { continue }  // It starts a word, as in 紙ケース.
-    if text[letters[at].start..letters[at].end] is "ケ" | "ｹ"
-        and letters[at - 1].kind is :kanji | :sign
-        and not except.has(letters[at].start) {
-      letters[at].kind = :kanji
-      letters[at].key = key
-    }
+    if text[letters[at].start..letters[at].end] is not "ケ" | "ｹ" { continue }
+    if except.has(letters[at].start) or letters[at - 1].kind == :punctuation { continue }
+
+    // It's part of a word in katakana, as in カラオケ and 紙ケース.
+    if is_katakana(letters[at - 1], text) { continue }
+    if letters.get(at + 1) is some(next) and is_katakana(next, text) { continue }
+    letters[at].kind = :kanji
+    letters[at].key = key
   }
 
   with_repeats(letters)
+}
+
+fn is_katakana(letter: Letter, text: Str) -> Bool {
+  proved require lie_in([letter], text.bytes)
+
+  letter.kind == :kana and first_char(text[letter.start..letter.end]) is not 'ぁ'..='ゔ'
 }
 
 // A letter includes any marks that combine with it, so that no annotation comes between them.

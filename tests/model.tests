@@ -35,9 +35,9 @@ fn Case.meaning(self, at: Int) -> Char {
       if is_kanji(before) { before } else { '々' }
     }
     'ケ' => {
-      follows_kanji = at > 0 and (kanji + signs).has(@phrase[at - 1])
-      starts_word = @phrase.get(at + 1) is some(next) and is_kana(next)
-      if starts_word or not follows_kanji { return 'け' }
+      follows_word = at > 0 and not punctuation.has(@phrase[at - 1])
+      is_in_katakana = @phrase.get(at - 1) == 'ケ' or @phrase.get(at + 1) == 'ケ'
+      if is_in_katakana or not follows_word { return 'け' }
       kana_at = @kana_at else return 'ケ'
       if kana_at.has(at) { 'け' } else { 'ヶ' }
     }
