@@ -4,6 +4,9 @@
 - **What if the phrase's own kana fit the reading in more than one place?** In 物の怪 (もののけ), either の could be the written one. Sharing an annotation would put it over a phonetic letter, and picking one could teach a wrong reading. So if the known readings don't settle it, the phrase is refused, and the error names the stretch. Everyday words such as 好き嫌い need a known reading for that reason. A caller who always wants an answer can ask for `:share`, which is an exception to rule 3.
 - **Can a kanji with no known readings take what the others leave?** We say no, since that divides 今朝 (けさ) into け and さ. A run is divided only if the known readings account for all of it.
 - **What if a ケ could be either the kana or ヶ?** Without known readings, 受ケ方 (うけかた) looks just like 池ケ谷 (いけがや). We take it for ヶ, as it nearly always is in modern text, and write `[受ケ方|うけかた]`. That never teaches a wrong reading, but it can put an annotation over a ケ that's really phonetic. The alternative is to refuse both as ambiguous.
+- **Should a written ッ match つ, or カ match が?** We say no, since it would be a kana whose shape doesn't give its sound. So 四ッ谷 (よつや) and 三カ日 (さんがにち) are refused, and 三ッ沢小学校 comes out wrong, as `[三|みつざわしょうが]ッ[沢小学校|こう]`. The alternative is to treat them as we do ケ, and annotate them.
+- **Which symbols are spoken?** Each one always is or never is. So ○月 (まるがつ) gives `○[月|まるがつ]`, and ジャン＝ジャック and ポケモン™ are refused if the reading has nothing for the symbol. The alternative is to let the caller say, through the dictionary.
+- **May a reading repeat a digit or a mark in just some places?** We say no, so 1人で10個 can't be read as ひとりで10こ. Allowing it would make more phrases ambiguous.
 - **Which brackets?** We write `[校|こう]`. With the more usual `校[こう]`, a learner who knows 学 would get `学校[こう]`, which doesn't show where the annotation starts.
 
 ## Rules that must always hold
