@@ -36,7 +36,9 @@ demo/main.stet is a longer example, which also handles errors.
 If the phrase has a bracket, a bar or a backslash of its own, `annotate` puts a backslash before it.
 
 ## How a reading is divided
-Write the reading in ordinary kana spelling, so the particle は is は and not わ. It may repeat the phrase's punctuation or leave it out.
+Spell the phrase's own kana as it does, so the particle は is は and not わ, and the ッ of 四ッ谷 is っ. Otherwise the call fails, or worse, finds that kana in some kanji's reading and puts the sounds around it in the wrong place.
+
+The reading may repeat a punctuation mark or a digit wherever the phrase has it, or nowhere. Symbols such as ○, − and 〜 count as punctuation, so if you read one aloud, its sound goes to the kanji next to it.
 
 A run of kanji is divided if the dictionary accounts for it in exactly one way. Otherwise it gets one shared annotation, as in `[今日|きょう]`, which stays until the learner knows all of its kanji. The dictionary needn't list these changes:
 
@@ -56,7 +58,7 @@ It does have to list other forms, such as あま for 雨.
 | `:stray_character(text)` | The reading has a kanji, or something else that isn't kana and isn't in the phrase. |
 | `:ambiguous(stretch)` | The phrase's kana fit in several places, as the の of 物の怪 does in もののけ. A known reading for 物 or 怪 settles that. Or pass `if_ambiguous: :share` to get `[物の怪\|もののけ]`. |
 
-A book of 260,000 characters takes about 0.1 s. Time and memory are about quadratic for text that fits its reading in very many ways, such as 亜あ亜あ… read as ああああ…, where 2,000 characters take 0.15 s and about 100 MB.
+A book of 260,000 characters takes about 0.1 s. Time and memory are about quadratic for text that fits its reading in very many ways, such as 亜あ亜あ… read as ああああ…, where 2,000 characters take up to 0.5 s and about 100 MB. A long reading that has no punctuation and repeats a passage by mistake is like that too, and 37,000 characters can then take 2 GB. So keep the punctuation in a long reading, or pass a sentence at a time.
 
 ## What's proved
 These hold for every phrase, reading, dictionary and learner:
@@ -64,7 +66,7 @@ These hold for every phrase, reading, dictionary and learner:
 - The readings of `align`'s segments, in order, spell the supplied reading byte for byte, and their texts spell the phrase.
 - Each run of kanji gets some of the reading, and what lies between those parts matches the phrase's own kana, letter for letter.
 - If the dictionary divides a run's part in exactly one way, each kanji gets its piece of that division. If there are several ways or none, the run is one segment.
-- Kana get no annotation, and nor does a sign or a punctuation mark that the reading repeats.
+- Kana get no annotation, and nor does a sign or a punctuation mark that the reading repeats. A ケ that may stand for ヶ counts as a kanji, so with no dictionary you get `[受ケ方|うけかた]`.
 - Every kanji that the learner doesn't know is annotated, and every annotation is over some kanji or sign that they don't know.
 - A call fails with `:stray_character` just when the reading has one, and otherwise with `:mismatch` just when there's no way to fit the reading to the phrase. It never fails with `:ambiguous` if the phrase has only one run, or if you pass `:share`.
 - `annotate` writes exactly `align`'s segments, with `[text|reading]` for each that needs an annotation, and fails just as `align` does.
@@ -77,9 +79,10 @@ The claims on `align` and `annotate` are in furigana.stet, and `stet prove --lis
 
 ## What's only tested
 The proofs take the first two of these as given, so a mistake there would leave them true.
-- **What the letters are.** That's how a text is split, which letters are kana, kanji, signs or punctuation, and which count as the same, including 々 and ケ. The tests go through the hiragana, katakana and half-width kana, and the main blocks of kanji.
+- **What the letters are.** That's how a text is split, which letters are kana, kanji, signs or punctuation, which count as the same, what 々 repeats, and whether a ケ stands for ヶ. The tests go through the hiragana, katakana and half-width kana, and the main blocks of kanji.
 - **Which sound changes are allowed.** It's only proved that an unchanged reading always is. The tests try every pair of hiragana as a change of a first sound, and every hiragana on each side of a doubling.
-- **Which place is chosen when the phrase's kana fit in several,** and when that's `:ambiguous`.
+- **Which place is chosen when the phrase's kana fit in several.** It's the one that the dictionary supports best, which can be wrong if the right reading isn't listed.
+- **When a phrase of several runs is `:ambiguous`.** The proofs would allow that even if its kana fit in just one place.
 - Which character or stretch an error names, and the readings that a new dictionary has for ヵ and ヶ.
 
-A model that lists every way of reading a small phrase is compared with `annotate`. Its phrases have kanji, kana, signs, punctuation, 々, ヵ, ヶ and ケ, and every kind of sound change. Other tests have examples, and generated text with awkward characters. None has been run against a real dictionary, and the times and memory above are only measured.
+A model that lists every way of reading a small phrase is compared with `annotate`. Its phrases have kanji, kana, signs, punctuation, 々, ヵ, ヶ and ケ, and every kind of sound change. Real words are also joined into phrases whose right answers are known. Other tests have examples, and generated text with awkward characters. None has been run against a real dictionary, and the times and memory above are only measured.
