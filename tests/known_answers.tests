@@ -3,7 +3,8 @@
 import furigana { Dictionary }
 import random
 
-// Each letter that needs an annotation is followed by a colon and its reading.
+// Each letter that needs an annotation is followed by a colon and its reading, and so is a ッ whose
+// shape doesn't say whether it's つ or っ.
 const words = """
   茅:ち ケ:が 崎:さき
   八:やつ ケ:が 岳:たけ
@@ -20,6 +21,13 @@ const words = """
   出:で 掛:か ケ
   於:お ケル
   紙:かみ ケース
+  三:み ッ:つ 沢:ざわ
+  四:よ ｯ:つ 谷:や
+  八:や ッ:つ 橋:はし
+  5:いつ ッ:つ 星:ぼし
+  江:え 戸:ど ッ:っ 子:こ
+  マッチ
+  待:ま った
   警:けい 察:さつ
   県:けん
   学:がっ 校:こう
@@ -34,6 +42,8 @@ const words = """
   """
 
 data Piece { text: Text, reading: Text }
+
+fn is_phonetic(piece: Piece) -> Bool { piece.text == piece.reading or piece.text is "ッ" | "ｯ" }
 
 fn pieces_of(word: Str) -> List<Piece> {
   word.words().map(piece => {
@@ -60,7 +70,7 @@ fn joined(pieces: [Piece]) -> Piece {
 fn dictionary_of(pieces: [Piece]) -> Dictionary {
   var dictionary = Dictionary()
   for piece in pieces {
-    if piece.text == piece.reading or "ケｹヶヵ々".contains(piece.text) { continue }
+    if is_phonetic(piece) or "ケｹヶヵ々".contains(piece.text) { continue }
     dictionary.add(piece.text, [piece.reading])
   }
 
@@ -88,7 +98,7 @@ test "each letter gets its own sound if the dictionary has them all" (seed: u32)
   for _ in 0..20 {
     pieces = random_phrase(edit rng)
     whole = joined(pieces)
-    expected = pieces.map(piece => if piece.text == piece.reading {
+    expected = pieces.map(piece => if is_phonetic(piece) {
       piece.text
     } else {
       "[{piece.text}|{piece.reading}]"

@@ -14,7 +14,7 @@ fn is_kana(character: Char) -> Bool {
   not (kanji.has(character) or signs.has(character) or punctuation.has(character))
 }
 
-// A case is made of the characters above, hiragana and ケ.
+// A case is made of the characters above, hiragana, ケ and ッ.
 data Case {
   phrase: List<Char>,
   reading: List<Char>,
@@ -36,13 +36,23 @@ fn Case.meaning(self, at: Int) -> Char {
     }
     'ケ' => {
       follows_word = at > 0 and not punctuation.has(@phrase[at - 1])
-      is_in_katakana = @phrase.get(at - 1) == 'ケ' or @phrase.get(at + 1) == 'ケ'
+      is_in_katakana = [at - 1, at + 1].any(beside => @phrase.get(beside) is some('ケ' | 'ッ'))
       if is_in_katakana or not follows_word { return 'け' }
       kana_at = @kana_at else return 'ケ'
       if kana_at.has(at) { 'け' } else { 'ヶ' }
     }
+    'ッ' => 'っ'
     else => @phrase[at]
   }
+}
+
+// What the reading may have for the character at `at`, if that needs no reading of its own.
+fn Case.matches(self, at: Int) -> List<Char> {
+  if @phrase[at] == 'ッ' and at > 0 and (is_kanji(@meaning(at - 1)) or signs.has(@phrase[at - 1])) {
+    return ['っ', 'つ']
+  }
+
+  [@meaning(at)]
 }
 
 fn Case.readings(self, character: Char) -> List<List<Char>> {
@@ -118,7 +128,8 @@ fn Case.placements(self, from: Int, start: Int) -> List<List<Part>> {
 
   if @is_left_out(from) { return @placements(from + 1, start) }
   if not @needs_reading(from) {
-    return if @reading.get(start) == @meaning(from) { @placements(from + 1, start + 1) } else { [] }
+    is_heard = @matches(from).any(sound => @reading.get(start) == sound)
+    return if is_heard { @placements(from + 1, start + 1) } else { [] }
   }
 
   var to = from + 1
@@ -226,10 +237,13 @@ const vocabularies: List<Text> = [
   "ん あん あ お おん の な んな",
   "じゅう じ じゅ う か うか っか ゅう",
   "こ き こき り きり か が け",
+  "つ っ つつ かつ かっ か つか っか",
 ]
 
 // And it takes its kanji, signs and punctuation from one of these.
-const alphabets: List<Text> = ["一一二二三三、", "一一二々々、", "一一ヶヵケケ々3", "一二33%、・"]
+const alphabets: List<Text> = [
+  "一一二二三三、", "一一二々々、", "一一ヶヵケケ々3", "一二33%、・", "一一二ッッッ3、々ケ",
+]
 
 fn some_word(edit rng: random.Rng, words: [List<Char>]) -> List<Char> {
   words[rng.below(1 + rng.below(words.size))]
@@ -261,7 +275,9 @@ fn Case.read_aloud(self, edit rng: random.Rng, words: [List<Char>]) -> List<Char
   var reading = List<Char>()
   for at, written in @phrase {
     character: Char = if written == 'ケ' and rng.below(4) == 0 { 'け' } else { @meaning(at) }
-    if (is_kana(character) and not is_kanji(character)) or repeated.has(character) {
+    if written == 'ッ' {
+      reading.push(pick(edit rng, if rng.below(8) == 0 { ['つ'] } else { @matches(at) }))
+    } else if (is_kana(character) and not is_kanji(character)) or repeated.has(character) {
       reading.push(character)
     } else if not punctuation.has(character) {
       listed = @readings(character)
@@ -284,7 +300,7 @@ fn Case.first_stray(self) -> Char? {
 
 test "the package agrees with the model" (seed: u32) {
   var rng = random.new(seed)
-  for _ in 0..100 {
+  for _ in 0..200 {
     case = random_case(edit rng)
     phrase = Text.from_chars(case.phrase)
     reading = Text.from_chars(case.reading)
