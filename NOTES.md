@@ -1,8 +1,8 @@
 # Notes
 
 ## Open questions about the spec
-- **Should a written ッ match つ, or カ match が?** We say no, since it would be a kana whose shape doesn't give its sound. So 四ッ谷 (よつや) and 三カ日 (さんがにち) are refused, and 三ッ沢小学校 comes out wrong, as `[三|みつざわしょうが]ッ[沢小学校|こう]`. The alternative is to treat them as we do ケ, and annotate them.
 - **Which symbols are spoken?** Each one always is or never is. So ○月 (まるがつ) gives `○[月|まるがつ]`, and ジャン＝ジャック and ポケモン™ are refused if the reading has nothing for the symbol. The alternative is to let the caller say, through the dictionary.
+- **Can a ケ stand for ヶ when a word in katakana follows it?** We say no, so that 紙ケース keeps its kana. But 8ケマッチ (はっこまっち) is then refused.
 
 ## Rules that must always hold
 1. The parts of the reading, in order, spell the reading that I gave, exactly.
@@ -14,6 +14,7 @@
 
 ## Other rules
 - Hiragana, katakana and half-width kana match each other, and so do composed and decomposed forms. The output keeps each as it was given, so the plain text in 消しゴム stays ゴム even if the reading has ごむ.
+- A ッ or ｯ directly after a kanji or a sign matches つ as well as っ, each one on its own. It's still phonetic, and is placed like any other kana, with neither sound preferred. Any other ッ, and every hiragana っ, matches only っ.
 - A written カ doesn't match が, so 三カ日 can't be read as さんがにち.
 - A long vowel has to be spelled as the phrase or the dictionary spells it: ー doesn't match う.
 - A first sound isn't voiced at the start of the reading, or after punctuation that the reading has. A last sound becomes っ only before a k, s, t or p sound, and only if the known reading has two kana or more.

@@ -36,7 +36,7 @@ demo/main.stet is a longer example, which also handles errors.
 If the phrase has a bracket, a bar or a backslash of its own, `annotate` puts a backslash before it.
 
 ## How a reading is divided
-Spell the phrase's own kana as it does, so the particle は is は and not わ, and the ッ of 四ッ谷 is っ. Otherwise the call fails, or worse, finds that kana in some kanji's reading and puts the sounds around it in the wrong place.
+Spell the phrase's own kana as it does, so the particle は is は and not わ. Otherwise the call fails, or worse, finds that kana in some kanji's reading and puts the sounds around it in the wrong place. A ッ or ｯ directly after a kanji or a sign may be read つ or っ, as in `[四|よ]ッ[谷|や]` (よつや) and `[江戸|えど]ッ[子|こ]` (えどっこ).
 
 The reading may repeat a punctuation mark or a digit wherever the phrase has it, or nowhere. Symbols such as ○, − and 〜 count as punctuation, so if you read one aloud, its sound goes to the kanji next to it.
 
@@ -79,10 +79,10 @@ The claims on `align` and `annotate` are in furigana.stet, and `stet prove --lis
 
 ## What's only tested
 The proofs take the first two of these as given, so a mistake there would leave them true.
-- **What the letters are.** That's how a text is split, which letters are kana, kanji, signs or punctuation, which count as the same, what 々 repeats, and whether a ケ stands for ヶ. The tests go through the hiragana, katakana and half-width kana, and the main blocks of kanji.
+- **What the letters are.** That's how a text is split, which letters are kana, kanji, signs or punctuation, which count as the same, which ッ also matches つ, what 々 repeats, and whether a ケ stands for ヶ. The tests go through the hiragana, katakana and half-width kana, and the main blocks of kanji.
 - **Which sound changes are allowed.** It's only proved that an unchanged reading always is. The tests try every pair of hiragana as a change of a first sound, and every hiragana on each side of a doubling.
 - **Which place is chosen when the phrase's kana fit in several.** It's the one that the dictionary supports best, which can be wrong if the right reading isn't listed.
 - **When a phrase of several runs is `:ambiguous`.** The proofs would allow that even if its kana fit in just one place.
 - Which character or stretch an error names, and the readings that a new dictionary has for ヵ and ヶ.
 
-A model that lists every way of reading a small phrase is compared with `annotate`. Its phrases have kanji, kana, signs, punctuation, 々, ヵ, ヶ and ケ, and every kind of sound change. Real words are also joined into phrases whose right answers are known. Other tests have examples, and generated text with awkward characters. None has been run against a real dictionary, and the times and memory above are only measured.
+A model that lists every way of reading a small phrase is compared with `annotate`. Its phrases have kanji, kana, signs, punctuation, 々, ヵ, ヶ, ケ and ッ, and every kind of sound change. Real words are also joined into phrases whose right answers are known. Other tests have examples, and generated text with awkward characters. None has been run against a real dictionary, and the times and memory above are only measured.

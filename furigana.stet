@@ -14,9 +14,9 @@ import ./src/learner
 import ./src/letters
 import ./src/outline { Outline }
 import ./src/pairings
+import ./src/phrases
 import ./src/rules
 import ./src/segments
-import ./src/abbreviations
 
 pub type Segment = segments.Segment
 pub type Dictionary = dictionaries.Dictionary
@@ -86,7 +86,7 @@ pub fn align(
   if_ambiguous: IfAmbiguous = :refuse,
 ) -> List<Segment> fails AlignError {
   spec in_reading = letters.split(reading)
-  spec in_phrase = abbreviations.split_phrase(phrase, in_reading, dictionary)
+  spec in_phrase = phrases.split(phrase, in_reading, dictionary)
   spec runs = Outline(in_phrase, in_reading)
   spec placed = anchoring.place(runs, in_phrase, in_reading, dictionary)
   spec has_stray = any letter in in_reading { outline.is_stray(letter, in_phrase) }
@@ -123,7 +123,7 @@ pub fn align(
   }
 
   heard = letters.split(reading)
-  written = abbreviations.split_phrase(phrase, heard, dictionary)
+  written = phrases.split(phrase, heard, dictionary)
   if outline.first_stray(written, heard) is some(stray) {
     fail :stray_character(reading[stray.start..stray.end])
   }

@@ -213,6 +213,7 @@ test "a ケ may stand for ヶ next to hiragana, but not next to katakana" {
   expect annotate("ハレとケ", "はれとけ") == "ハレとケ"
   expect annotate("カラオケ会館", "からおけかいかん") == "カラオケ[会館|かいかん]"
   expect annotate("カラオケ", "からおこ") fails :mismatch
+  expect annotate("8ケマッチ", "はっこまっち") fails :mismatch
 }
 
 test "a ッ that's read つ doesn't take a っ from elsewhere in the reading" {

@@ -11,12 +11,18 @@ import ./outline { Outline }
 import ./pairings
 
 // Returns the phrase's letters, with a kanji for each ケ that stands for ヶ.
-pub fn split_phrase(phrase: Str, heard: [Letter], dictionary: Dictionary) -> List<Letter> {
+pub fn decide(
+  take written: List<Letter>,
+  phrase: Str,
+  heard: [Letter],
+  dictionary: Dictionary,
+) -> List<Letter> {
+  proved require letters.lie_in(written, phrase.bytes)
   claim letters.lie_in(result, phrase.bytes)
 
-  written = letters.split_with_ke(phrase, undecided_ke)
-  if not written.any(letter => letter.key == undecided_ke) { return written }
-  letters.split_with_ke(phrase, small_ke, except: find_kana(written, heard, dictionary))
+  undecided = letters.with_ke(written, phrase, undecided_ke)
+  if not undecided.any(letter => letter.key == undecided_ke) { return undecided }
+  letters.with_ke(written, phrase, small_ke, except: find_kana(undecided, heard, dictionary))
 }
 
 // Returns the byte offset of each undecided ケ that's the kana.

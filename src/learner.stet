@@ -6,11 +6,13 @@ pub type KnownKanji { keys: Set<Char> }
 // The learner knows each kanji in this text, and each sign, such as a digit.
 pub fn KnownKanji.new(text: Str = "") -> KnownKanji {
   claim every key: Char {
-    result.knows(key) == any letter in letters.split_with_ke(text, small_ke) { letter.key == key }
+    result.knows(key) == any letter in letters_of(text) { letter.key == key }
   }
 
-  KnownKanji { keys: Set.of(letters.split_with_ke(text, small_ke).map(letter => letter.key)) }
+  KnownKanji { keys: Set.of(letters_of(text).map(letter => letter.key)) }
 }
+
+fn letters_of(text: Str) -> List<Letter> { letters.with_ke(letters.split(text), text, small_ke) }
 
 // Letters that share an annotation keep it if even one of them is new to the learner.
 pub fn needs_help(known: KnownKanji, written: [Letter]) -> Bool {

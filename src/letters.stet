@@ -42,10 +42,15 @@ pub const undecided_ke: Char = 'ケ'
 // Newspapers print ヶ at full size, as in 霞ケ関 and 3ケ月, and half-width text has no other way
 // to. Each ケ that could be one becomes a kanji with this key, except those at the given byte
 // offsets.
-pub fn split_with_ke(text: Str, key: Char, except: Set<Size> = Set()) -> List<Letter> {
+pub fn with_ke(
+  take letters: List<Letter>,
+  text: Str,
+  key: Char,
+  except: Set<Size> = Set(),
+) -> List<Letter> {
+  proved require lie_in(letters, text.bytes)
   claim lie_in(result, text.bytes)
 
-  var letters = each_letter(text)
   for at in 1..letters.size {
     if text[letters[at].start..letters[at].end] is not "ケ" | "ｹ" { continue }
     if except.has(letters[at].start) or letters[at - 1].kind == :punctuation { continue }
@@ -58,6 +63,23 @@ pub fn split_with_ke(text: Str, key: Char, except: Set<Size> = Set()) -> List<Le
   }
 
   with_repeats(letters)
+}
+
+// The key of a ッ that may be read つ. Any other ッ has the key っ.
+const either_tsu: Char = 'ッ'
+
+// After a kanji or a sign, a ッ can be the つ of 三ッ沢 or the っ of 江戸ッ子. Each such ッ gets a
+// key that matches both.
+pub fn with_tsu(take letters: List<Letter>, text: Str) -> List<Letter> {
+  proved require lie_in(letters, text.bytes)
+  claim lie_in(result, text.bytes)
+
+  for at in 1..letters.size {
+    if letters[at].key != 'っ' or not is_katakana(letters[at], text) { continue }
+    if letters[at - 1].kind is :kanji | :sign { letters[at].key = either_tsu }
+  }
+
+  letters
 }
 
 fn is_katakana(letter: Letter, text: Str) -> Bool {
@@ -102,13 +124,18 @@ fn with_repeats(take letters: List<Letter>) -> List<Letter> {
   letters
 }
 
-// Says whether the letters from `start` on begin with these keys.
+// Says whether a letter with the key `written` can be read as one with the key `heard`.
+fn matches(written: Char, heard: Char) -> Bool {
+  heard == written or (written == either_tsu and heard is 'っ' | 'つ')
+}
+
+// Says whether the letters from `start` on begin with a match for each of these keys.
 pub fn stand_at(keys: [Char], letters: [Letter], start: Size) -> Bool {
   claim result == are_at(keys, letters, start)
 
   if start > letters.size - keys.size { return false }
   for at, key in keys {
-    if letters[start + at].key != key { return false }
+    if not matches(key, letters[start + at].key) { return false }
   }
 
   true
@@ -116,7 +143,7 @@ pub fn stand_at(keys: [Char], letters: [Letter], start: Size) -> Bool {
 
 pub spec fn are_at(keys: [Char], letters: [Letter], start: Int) -> Bool {
   0 <= start <= letters.size - keys.size
-    and every at, key in keys { letters[start + at].key == key }
+    and every at, key in keys { matches(key, letters[start + at].key) }
 }
 
 fn classify(grapheme: Str) -> (Kind, Char) {

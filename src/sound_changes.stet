@@ -4,7 +4,8 @@ import ./letters { Letter }
 // Returns where a known reading ends, if the letters from `start` on begin with some form of it.
 pub fn end_of(sounds: [Char], reading: [Letter], start: Size) -> Size? {
   // A reading is always recognized as it's listed, and no change leaves it without a sound.
-  claim if letters.are_at(sounds, reading, start) {
+  claim if start + sounds.size <= reading.size
+      and (every at, sound in sounds { reading[start + at].key == sound }) {
     result is some(end) and end == start + sounds.size
   }
 

@@ -26,7 +26,7 @@ const words = """
   八:や ッ:つ 橋:はし
   5:いつ ッ:つ 星:ぼし
   江:え 戸:ど ッ:っ 子:こ
-  マッチ
+  紙:かみ マッチ
   待:ま った
   警:けい 察:さつ
   県:けん
