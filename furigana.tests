@@ -248,3 +248,42 @@ test "no other kana matches a second sound" {
   expect annotate("四ツ谷", "よっや") fails :mismatch
   expect annotate("三カ日", "さんがにち") fails :mismatch
 }
+
+test "a mark that's in the dictionary keeps its sound off the kanji beside it" {
+  dictionary = dictionary_of("○ まる\n〜 から\n月 がつ")
+  expect annotate("○月", "まるがつ", dictionary) == "[○|まる][月|がつ]"
+  expect annotate("○月", "まるがつ", dictionary, KnownKanji("○")) == "○[月|がつ]"
+  expect annotate("3月〜5月", "3がつから5がつ", dictionary) == "3[月|がつ][〜|から]5[月|がつ]"
+}
+
+test "a kanji with no known readings doesn't take what a mark leaves" {
+  expect annotate("○月", "まるがつ", dictionary_of("○ まる")) == "[○月|まるがつ]"
+  expect annotate("3月〜5月", "3がつから5がつ", dictionary_of("〜 から"))
+    == "3[月〜|がつから]5[月|がつ]"
+}
+
+test "a mark needs a sound just if it has a reading in the dictionary" {
+  expect annotate("ね〜", "ね") == "ね〜"
+  expect annotate("ね〜", "ね", dictionary_of("〜")) == "ね〜"
+  expect annotate("ね〜", "ね", dictionary_of(each("〜 から", "〜 から\n〜"))) fails :mismatch
+  expect annotate("ね〜", "ねから") fails :mismatch
+
+  var dictionary = Dictionary()
+  expect dictionary.add(" ", ["から"]) fails :not_one_kanji(" ")
+}
+
+test "a mark that's read aloud is a sign to the letter after it" {
+  dictionary = dictionary_of("○ まる\n星 ほし\n月 げつ")
+  expect annotate("○星", "まるぼし", dictionary) == "[○|まる][星|ぼし]"
+  expect annotate("○ッ星", "まるつぼし", dictionary) == "[○|まる]ッ[星|ぼし]"
+  expect annotate("○ケ月", "まるかげつ", dictionary) == "[○|まる][ケ|か][月|げつ]"
+}
+
+test "a mark that the reading repeats is punctuation, listed or not" {
+  expect annotate("3月〜5月", "3がつ〜5がつ", dictionary_of("〜 から")) == "3[月|がつ]〜5[月|がつ]"
+
+  dictionary = dictionary_of("星 ほし\n空 そら\n" + each("○ まる", "○"))
+  expect annotate("○星空", "○ぼしぞら", dictionary) == "○[星空|ぼしぞら]"
+  expect annotate("○ッ星", "○つぼし", dictionary) fails :mismatch
+  expect annotate("○ケ月", "○かげつ", dictionary) fails :mismatch
+}
