@@ -28,6 +28,12 @@ const words = """
   江:え 戸:ど ッ:っ 子:こ
   紙:かみ マッチ
   待:ま った
+  ○:まる 月:がつ
+  △:さんかく ケ:か 所:しょ
+  ○:まる ッ:つ 星:ぼし
+  朝:あさ 〜:から 晩:ばん
+  ☆:ほし の 数:かず
+  ❤️:はーと
   警:けい 察:さつ
   県:けん
   学:がっ 校:こう
@@ -44,6 +50,9 @@ const words = """
 data Piece { text: Text, reading: Text }
 
 fn is_phonetic(piece: Piece) -> Bool { piece.text == piece.reading or piece.text is "ッ" | "ｯ" }
+
+// Only the dictionary can say that one of these is read aloud.
+fn is_spoken_mark(piece: Piece) -> Bool { "○△〜☆❤️".contains(piece.text) }
 
 fn pieces_of(word: Str) -> List<Piece> {
   word.words().map(piece => {
@@ -82,7 +91,7 @@ test "no sound is put over the wrong letter, however little the dictionary has" 
   for _ in 0..20 {
     pieces = random_phrase(edit rng)
     whole = joined(pieces)
-    dictionary = dictionary_of(pieces.filter(_ => rng.below(2) == 0))
+    dictionary = dictionary_of(pieces.filter(piece => is_spoken_mark(piece) or rng.below(2) == 0))
     right_cuts = List.filled_by(pieces.size, at => joined(pieces[..at + 1]))
     var so_far = Piece { text: "", reading: "" }
     for segment in furigana.align(whole.text, whole.reading, dictionary, if_ambiguous: :share) {

@@ -5,7 +5,10 @@ import random
 
 const kanji = "一二三々ヶヵ".char_list()
 const signs = "3%".char_list()
-const punctuation = "、・".char_list()
+
+// Only these marks are ever given an entry.
+const listable_marks = "○〜".char_list()
+const punctuation = "、・".char_list() + listable_marks
 
 // No ケ means itself, except while it's undecided.
 fn is_kanji(meaning: Char) -> Bool { kanji.has(meaning) or meaning == 'ケ' }
@@ -27,6 +30,15 @@ data Case {
 // The phrase from `from` up to `to` is read as the reading from `start` up to `end`.
 data Part { from: Int, to: Int, start: Int, end: Int }
 
+// A mark is a sign if it has an entry, unless the reading repeats it.
+fn Case.is_sign(self, at: Int) -> Bool {
+  written = @phrase[at]
+  if not punctuation.has(written) { return signs.has(written) }
+  not (@readings(written).is_empty() or @reading.has(written))
+}
+
+fn Case.is_punctuation(self, at: Int) -> Bool { punctuation.has(@phrase[at]) and not @is_sign(at) }
+
 // The character that the phrase's one at `at` is a way of writing.
 fn Case.meaning(self, at: Int) -> Char {
   match @phrase[at] {
@@ -35,7 +47,7 @@ fn Case.meaning(self, at: Int) -> Char {
       if is_kanji(before) { before } else { '々' }
     }
     'ケ' => {
-      follows_word = at > 0 and not punctuation.has(@phrase[at - 1])
+      follows_word = at > 0 and not @is_punctuation(at - 1)
       is_in_katakana = [at - 1, at + 1].any(beside => @phrase.get(beside) is some('ケ' | 'ッ'))
       if is_in_katakana or not follows_word { return 'け' }
       kana_at = @kana_at else return 'ケ'
@@ -48,7 +60,7 @@ fn Case.meaning(self, at: Int) -> Char {
 
 // What the reading may have for the character at `at`, if that needs no reading of its own.
 fn Case.matches(self, at: Int) -> List<Char> {
-  if @phrase[at] == 'ッ' and at > 0 and (is_kanji(@meaning(at - 1)) or signs.has(@phrase[at - 1])) {
+  if @phrase[at] == 'ッ' and at > 0 and (is_kanji(@meaning(at - 1)) or @is_sign(at - 1)) {
     return ['っ', 'つ']
   }
 
@@ -112,12 +124,10 @@ fn Case.divisions(self, run: Part) -> List<List<Part>> {
   ways
 }
 
-fn Case.is_left_out(self, at: Int) -> Bool {
-  punctuation.has(@phrase[at]) and not @reading.has(@phrase[at])
-}
+fn Case.is_left_out(self, at: Int) -> Bool { @is_punctuation(at) and not @reading.has(@phrase[at]) }
 
 fn Case.needs_reading(self, at: Int) -> Bool {
-  is_kanji(@meaning(at)) or (signs.has(@phrase[at]) and not @reading.has(@phrase[at]))
+  is_kanji(@meaning(at)) or (@is_sign(at) and not @reading.has(@phrase[at]))
 }
 
 // Every way of reading the rest of the phrase as the rest of the reading, with a part for each run.
@@ -243,6 +253,7 @@ const vocabularies: List<Text> = [
 // And it takes its kanji, signs and punctuation from one of these.
 const alphabets: List<Text> = [
   "一一二二三三、", "一一二々々、", "一一ヶヵケケ々3", "一二33%、・", "一一二ッッッ3、々ケ",
+  "一一○○〜、%ッケ々",
 ]
 
 fn some_word(edit rng: random.Rng, words: [List<Char>]) -> List<Char> {
@@ -252,7 +263,7 @@ fn some_word(edit rng: random.Rng, words: [List<Char>]) -> List<Char> {
 fn random_case(edit rng: random.Rng) -> Case {
   words = vocabularies[rng.below(vocabularies.size)].words().map(word => word.char_list())
   alphabet = alphabets[rng.below(alphabets.size)].char_list()
-  spoken = alphabet.filter(character => (kanji + signs).has(character))
+  spoken = alphabet.filter(character => (kanji + signs + listable_marks).has(character))
   with_kana = alphabet + words[0] + some_word(edit rng, words)
   var case = Case {
     phrase: List.filled_by(rng.below(9), _ => pick(edit rng, with_kana)),
@@ -279,7 +290,7 @@ fn Case.read_aloud(self, edit rng: random.Rng, words: [List<Char>]) -> List<Char
       reading.push(pick(edit rng, if rng.below(8) == 0 { ['つ'] } else { @matches(at) }))
     } else if (is_kana(character) and not is_kanji(character)) or repeated.has(character) {
       reading.push(character)
-    } else if not punctuation.has(character) {
+    } else if not @is_punctuation(at) {
       listed = @readings(character)
       all = forms(some_word(edit rng, if listed.is_empty() { words } else { listed }), 'ん', 'か')
       reading += some_word(edit rng, all)
