@@ -30,7 +30,7 @@ demo/main.stet is a longer example, which also handles errors.
 | `annotate(phrase, reading, dictionary, known, if_ambiguous)` | Returns the phrase with each annotation as `[text\|reading]`. The last three are optional. |
 | `align(…)` | Takes the same arguments, and returns a list of `Segment { text, reading, needs_annotation }`, from which you can write HTML or any other format. |
 | `strip(annotated)` | Returns the phrase. It fails with `Malformed` if the brackets or escapes are broken. |
-| `Dictionary()`, `add(kanji, readings)` | Holds readings for single kanji, in plain hiragana or katakana. `add` fails with an `EntryError` for anything else. |
+| `Dictionary()`, `add(kanji, readings)` | Holds readings for single kanji, signs, symbols and punctuation marks, in plain hiragana or katakana. `add` fails with an `EntryError` for anything else, such as an entry for a space or a kana. |
 | `KnownKanji(text)` | Holds the characters that the learner knows. |
 
 If the phrase has a bracket, a bar or a backslash of its own, `annotate` puts a backslash before it.
@@ -38,7 +38,11 @@ If the phrase has a bracket, a bar or a backslash of its own, `annotate` puts a 
 ## How a reading is divided
 Spell the phrase's own kana as it does, so the particle は is は and not わ. Otherwise the call fails, or worse, finds that kana in some kanji's reading and puts the sounds around it in the wrong place. A ッ or ｯ directly after a kanji or a sign may be read つ or っ, as in `[四|よ]ッ[谷|や]` (よつや) and `[江戸|えど]ッ[子|こ]` (えどっこ).
 
-The reading may repeat a punctuation mark or a digit wherever the phrase has it, or nowhere. Symbols such as ○, − and 〜 count as punctuation, so if you read one aloud, its sound goes to the kanji next to it.
+The reading may repeat a punctuation mark or a digit wherever the phrase has it, or nowhere.
+
+Symbols such as ○, − and 〜 count as punctuation until you give them a reading in the dictionary. A listed mark is a sign, just as % is: unless the reading repeats it, it's part of a run and needs a sound, and a learner may know it. With ○ as まる, ○月 gives `[○月|まるがつ]`, and with 月 as がつ too it gives `[○|まる][月|がつ]`.
+
+So a listed mark can't be silent, and an unlisted one can't be spoken. Once 〜 is listed, ね〜 can't be read as ね. If you read an unlisted mark aloud, its sound goes to the kanji next to it, or the call fails if there's none. Marks that only look alike, such as 〜 (U+301C) and ～ (U+FF5E), each need an entry.
 
 A run of kanji is divided if the dictionary accounts for it in exactly one way. Otherwise it gets one shared annotation, as in `[今日|きょう]`, which stays until the learner knows all of its kanji. The dictionary needn't list these changes:
 
@@ -85,4 +89,4 @@ The proofs take the first two of these as given, so a mistake there would leave 
 - **When a phrase of several runs is `:ambiguous`.** The proofs would allow that even if its kana fit in just one place.
 - Which character or stretch an error names, and the readings that a new dictionary has for ヵ and ヶ.
 
-A model that lists every way of reading a small phrase is compared with `annotate`. Its phrases have kanji, kana, signs, punctuation, 々, ヵ, ヶ, ケ and ッ, and every kind of sound change. Real words are also joined into phrases whose right answers are known. Other tests have examples, and generated text with awkward characters. None has been run against a real dictionary, and the times and memory above are only measured.
+A model that lists every way of reading a small phrase is compared with `annotate`. Its phrases have kanji, kana, signs, listed and unlisted marks, 々, ヵ, ヶ, ケ and ッ, and every kind of sound change. Real words are also joined into phrases whose right answers are known. Other tests have examples, and generated text with awkward characters. None has been run against a real dictionary, and the times and memory above are only measured.

@@ -1,13 +1,15 @@
-// Holds the known readings of single kanji.
-import ./letters { small_ke, undecided_ke }
+// Holds the known readings of single kanji, signs and marks.
+import unicode
+import ./letters { Letter, small_ke, undecided_ke }
 
-pub type Dictionary { readings: Map<Char, List<List<Char>>> }
+// `marks` has the spelling of each punctuation mark that has a reading.
+pub type Dictionary { readings: Map<Char, List<List<Char>>>, marks: Set<Text> = Set() }
   claim every _, known in @readings {
     every sounds in known { sounds.size > 0 }
   }
 
 pub type EntryError =
-  // An entry is for one kanji, or for one sign such as a digit.
+  // An entry is for one kanji, one sign such as a digit, or one symbol or punctuation mark.
   | not_one_kanji(Text)
   // A reading is one or more kana, and nothing else.
   | not_kana(Text)
@@ -39,19 +41,28 @@ pub fn Dictionary.new() -> Dictionary {
 // Adds to a kanji's readings, which may be in hiragana or katakana. If it fails, it adds none.
 pub fn Dictionary.add(edit self, kanji: Str, readings: [Text]) fails EntryError {
   claim succeeds
-    == (key_of(kanji) is not none and every text in readings { sounds_of(text) is not none })
+    == (letter_of(kanji) is not none and every text in readings { sounds_of(text) is not none })
 
   // The kanji gains just these readings, and no kanji loses any.
   claim every owner: Char {
     every listed: List<Char> {
       is_added = succeeds
-        and key_of(kanji) == owner
+        and letter_of(kanji)?.key == owner
         and any text in readings { sounds_of(text) == listed }
       readings_of(self, owner).has(listed) == (is_added or readings_of(old self, owner).has(listed))
     }
   }
 
-  key = key_of(kanji) else fail :not_one_kanji(kanji)
+  // A mark is listed once it's been given a reading, and not before.
+  claim every mark: Text {
+    is_added = succeeds
+      and readings.size > 0
+      and letter_of(kanji)?.kind == :punctuation
+      and spelling_of(kanji) == mark
+    @marks.has(mark) == (is_added or (old @marks).has(mark))
+  }
+
+  letter = letter_of(kanji) else fail :not_one_kanji(kanji)
   var checked = List<List<Char>>()
   for at, reading in readings {
     invariant checked.size == at
@@ -61,7 +72,8 @@ pub fn Dictionary.add(edit self, kanji: Str, readings: [Text]) fails EntryError 
     checked.push(sounds_of(reading) else fail :not_kana(reading))
   }
 
-  add_new(edit @readings.get_or_insert(key, []), checked)
+  add_new(edit @readings.get_or_insert(letter.key, []), checked)
+  if letter.kind == :punctuation and not readings.is_empty() { @marks.add(spelling_of(kanji)) }
 }
 
 fn add_new(edit known: List<List<Char>>, more: [List<Char>]) {
@@ -78,9 +90,23 @@ fn add_new(edit known: List<List<Char>>, more: [List<Char>]) {
   }
 }
 
-fn key_of(kanji: Str) -> Char? {
+fn letter_of(kanji: Str) -> Letter? {
   [letter] = letters.split(kanji) else return none
-  if letter.kind is :kanji | :sign { letter.key } else { none }
+  match letter.kind {
+    :kanji | :sign => letter
+    :punctuation if has_shape(letter.key) => letter
+    :punctuation | :kana => none
+  }
+}
+
+fn has_shape(key: Char) -> Bool {
+  not key.is_space() and unicode.category(key) is not :control | :format | :nonspacing_mark
+}
+
+// A key can't say whether a mark is listed, since 🇯🇵 and 🇯🇲 share one. This tells those apart, and
+// still ignores a mark's width and whether it's drawn as an emoji.
+fn spelling_of(mark: Str) -> Text {
+  unicode.nfkc(mark).replace("\u{fe0e}", "").replace("\u{fe0f}", "")
 }
 
 fn sounds_of(reading: Str) -> List<Char>? {
@@ -94,4 +120,13 @@ pub fn readings_of(dictionary: Dictionary, key: Char) -> [List<Char>] {
   claim every sounds in result { sounds.size > 0 }
 
   if dictionary.readings.get(key) is some(found) { found } else { [] }
+}
+
+// Says whether this punctuation mark of the text has any readings.
+pub fn lists_mark(dictionary: Dictionary, mark: Letter, text: Str) -> Bool {
+  proved require letters.lie_in([mark], text.bytes)
+
+  // The key rules out most marks, and is quicker to look up.
+  dictionary.readings.has(mark.key)
+    and dictionary.marks.has(spelling_of(text[mark.start..mark.end]))
 }

@@ -3,7 +3,7 @@ import ./letters { Letter, small_ke }
 
 pub type KnownKanji { keys: Set<Char> }
 
-// The learner knows each kanji in this text, and each sign, such as a digit.
+// The learner knows each kanji in this text, and each sign or mark, such as a digit or ○.
 pub fn KnownKanji.new(text: Str = "") -> KnownKanji {
   claim every key: Char {
     result.knows(key) == any letter in letters_of(text) { letter.key == key }

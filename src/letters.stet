@@ -4,7 +4,8 @@ import unicode
 pub type Kind =
   | kana
   | kanji
-  // A digit, a letter of another script, or a symbol that's read aloud, such as %.
+  // A digit, a letter of another script, or a symbol that's read aloud, such as %. In a phrase, the
+  // dictionary can make one of any mark.
   | sign
   // Anything that has no sound, including spaces and emoji.
   | punctuation

@@ -7,6 +7,27 @@ import ./letters { Letter }
 pub fn split(phrase: Str, heard: [Letter], dictionary: Dictionary) -> List<Letter> {
   claim letters.lie_in(result, phrase.bytes)
 
-  written = letters.with_tsu(letters.split(phrase), phrase)
-  abbreviations.decide(written, phrase, heard, dictionary)
+  // The marks come first, since a ッ or a ケ depends on the kind of the letter before it.
+  written = with_spoken_marks(letters.split(phrase), phrase, heard, dictionary)
+  abbreviations.decide(letters.with_tsu(written, phrase), phrase, heard, dictionary)
+}
+
+// Makes a sign of each mark that the dictionary lists. One that the reading repeats isn't being
+// read aloud, so it stays punctuation.
+fn with_spoken_marks(
+  take written: List<Letter>,
+  phrase: Str,
+  heard: [Letter],
+  dictionary: Dictionary,
+) -> List<Letter> {
+  proved require letters.lie_in(written, phrase.bytes)
+  claim letters.lie_in(result, phrase.bytes)
+
+  repeated = Set.of(heard.filter(letter => letter.kind != :kana).map(letter => letter.key))
+  for edit letter in written {
+    if letter.kind != :punctuation or repeated.has(letter.key) { continue }
+    if dictionaries.lists_mark(dictionary, letter, phrase) { letter.kind = :sign }
+  }
+
+  written
 }
