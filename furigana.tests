@@ -287,3 +287,8 @@ test "a mark that the reading repeats is punctuation, listed or not" {
   expect annotate("○ッ星", "○つぼし", dictionary) fails :mismatch
   expect annotate("○ケ月", "○かげつ", dictionary) fails :mismatch
 }
+
+test "a trademark sign needs no sound" {
+  expect annotate("ポケモン™", "ぽけもん") == "ポケモン™"
+  expect annotate("東京™", "とうきょう") == "[東京|とうきょう]™"
+}
