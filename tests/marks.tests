@@ -44,3 +44,35 @@ test "an entry doesn't cover another mark that starts with the same character" {
   expect furigana.annotate("{listed}の{unlisted}", "まるの", dictionary)
     == "[{listed}|まる]の{unlisted}"
 }
+
+// Returns what becomes of a case whose each * is this mark, with * for the mark again.
+fn outcome(mark: Str, phrase: Str, reading: Str, is_listed: Bool) -> Text {
+  var dictionary = Dictionary()
+  dictionary.add("星", ["ほし"])
+  dictionary.add("空", ["そら"])
+  if is_listed { dictionary.add(mark, ["まる"]) }
+  annotated = furigana.annotate(
+    phrase.replace("*", mark),
+    reading.replace("*", mark),
+    dictionary,
+  ) catch error {
+    "{error}"
+  }
+
+  annotated.replace(mark, "*")
+}
+
+test "a mark of ownership is treated like any punctuation, wherever it stands" {
+  mark = each("©", "®", "℗", "™", "℠") + each("", "\u{fe0f}")
+  is_listed = each(false, true)
+  for phrase in "* *星 星* 星*空 *星空 ほし* *ッ星 *ケ星".words() {
+    for reading in "ほし ほし* ほしぞら *ぼしぞら まる まるほし まるつぼし *つぼし まるがほし".words() {
+      expect outcome(mark, phrase, reading, is_listed) == outcome("・", phrase, reading, is_listed)
+    }
+  }
+}
+
+test "another symbol that's made of letters still needs a sound" {
+  symbol = each("℃", "№", "℡", "㎏", "㍿")
+  expect furigana.annotate("の{symbol}", "の") fails :mismatch
+}
