@@ -26,6 +26,7 @@
 - The dictionary takes readings for any one symbol or punctuation mark. It refuses kana, white space, and control, format and nonspacing characters that stand alone.
 - A mark with at least one reading there is a sign, just as % is. A mark with none stays punctuation. So does one that the reading repeats, listed or not, so a ッ after it matches only っ.
 - An entry covers its mark in either width, and as text or as an emoji. Each flag or other emoji of several characters needs its own entry to be spoken. In all else, those that start with the same character count as one letter, so they share their readings, and a learner who knows one knows the others.
+- ™ and ℠ are punctuation, as ® is.
 - ＝ is always a sign, so ジャン＝ジャック is refused if the reading has nothing for it.
 - A reading repeats a sign or a punctuation mark wherever the phrase has it, or nowhere, so 1人で10個 can't be read as ひとりで10こ. What it repeats gets no annotation, as in `3[月|がつ]`.
 - Punctuation that the reading leaves out doesn't end a run, so it can fall under a shared annotation, as in `[山田 太郎|やまだたろう]`.

@@ -40,7 +40,7 @@ Spell the phrase's own kana as it does, so the particle は is は and not わ. 
 
 The reading may repeat a punctuation mark or a digit wherever the phrase has it, or nowhere.
 
-Symbols such as ○, − and 〜 count as punctuation until you give them a reading in the dictionary. A listed mark is a sign, just as % is: unless the reading repeats it, it's part of a run and needs a sound, and a learner may know it. With ○ as まる, ○月 gives `[○月|まるがつ]`, and with 月 as がつ too it gives `[○|まる][月|がつ]`.
+Symbols such as ○, −, 〜 and ™ count as punctuation until you give them a reading in the dictionary. A listed mark is a sign, just as % is: unless the reading repeats it, it's part of a run and needs a sound, and a learner may know it. With ○ as まる, ○月 gives `[○月|まるがつ]`, and with 月 as がつ too it gives `[○|まる][月|がつ]`.
 
 So a listed mark can't be silent, and an unlisted one can't be spoken. Once 〜 is listed, ね〜 can't be read as ね. If you read an unlisted mark aloud, its sound goes to the kanji next to it, or the call fails if there's none. Marks that only look alike, such as 〜 (U+301C) and ～ (U+FF5E), each need an entry.
 

@@ -163,8 +163,9 @@ fn classify(grapheme: Str) -> (Kind, Char) {
     return (if is_symbol { :sign } else { kind_of(key) }, key)
   }
 
-  // One character stands for several, as in ㌔, ℃ and …, and none of them can be its key.
-  is_silent = normal.char_list().all(char => kind_of(char) == :punctuation)
+  // One character stands for several, as in ㌔, ℃ and …, and none of them can be its key. The
+  // letters of ™ and ℠ aren't read aloud, any more than ® is.
+  is_silent = written is '™' | '℠' or normal.char_list().all(char => kind_of(char) == :punctuation)
   (if is_silent { :punctuation } else { :sign }, written)
 }
 
