@@ -122,11 +122,12 @@ pub fn readings_of(dictionary: Dictionary, key: Char) -> [List<Char>] {
   if dictionary.readings.get(key) is some(found) { found } else { [] }
 }
 
-// Says whether this punctuation mark of the text has any readings.
-pub fn lists_mark(dictionary: Dictionary, mark: Letter, text: Str) -> Bool {
-  proved require letters.lie_in([mark], text.bytes)
+// Says whether this letter of the text is a punctuation mark that has any readings.
+pub fn lists_mark(dictionary: Dictionary, letter: Letter, text: Str) -> Bool {
+  proved require letters.lie_in([letter], text.bytes)
 
   // The key rules out most marks, and is quicker to look up.
-  dictionary.readings.has(mark.key)
-    and dictionary.marks.has(spelling_of(text[mark.start..mark.end]))
+  letter.kind == :punctuation
+    and dictionary.readings.has(letter.key)
+    and dictionary.marks.has(spelling_of(text[letter.start..letter.end]))
 }

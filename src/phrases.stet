@@ -1,7 +1,7 @@
 // Splits a phrase into its letters. Unlike a reading's, some of them depend on more than their own
 // shape.
 import ./abbreviations
-import ./dictionaries { Dictionary }
+import ./dictionaries { Dictionary, lists_mark }
 import ./letters { Letter }
 
 pub fn split(phrase: Str, heard: [Letter], dictionary: Dictionary) -> List<Letter> {
@@ -23,10 +23,11 @@ fn with_spoken_marks(
   proved require letters.lie_in(written, phrase.bytes)
   claim letters.lie_in(result, phrase.bytes)
 
-  repeated = Set.of(heard.filter(letter => letter.kind != :kana).map(letter => letter.key))
+  if not written.any(letter => lists_mark(dictionary, letter, phrase)) { return written }
+  in_reading = Set.of(heard.map(letter => letter.key))
   for edit letter in written {
-    if letter.kind != :punctuation or repeated.has(letter.key) { continue }
-    if dictionaries.lists_mark(dictionary, letter, phrase) { letter.kind = :sign }
+    if in_reading.has(letter.key) { continue }
+    if lists_mark(dictionary, letter, phrase) { letter.kind = :sign }
   }
 
   written
