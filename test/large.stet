@@ -72,6 +72,23 @@ fn check_runs_of_every_size(sounds: Str, dictionary: Dictionary) {
   }
 }
 
+fn check_tsu_and_spoken_marks() {
+  var dictionary = Dictionary()
+  dictionary.add("○", ["まる"])
+  dictionary.add("月", ["がつ"])
+  check(
+    "a book with ッ and ○",
+    "○月に四ッ谷の江戸ッ子™を見た。".repeat(20_000),
+    "まるがつによつやのえどっこをみた。".repeat(20_000),
+    dictionary,
+    "[○|まる][月|がつ]に[四|よ]ッ[谷|や]の[江戸|えど]ッ[子|こ]™を[見|み]た。".repeat(20_000),
+  )
+
+  phrase = "亜ッ".repeat(999) + "亜"
+  sounds = "つつっ".repeat(1_500)
+  check("countless places for ッ", phrase, sounds, dictionary, "[{phrase}|{sounds}]")
+}
+
 fn main() {
   var dictionary = Dictionary()
   dictionary.add("学", ["がく", "まな"])
@@ -84,6 +101,7 @@ fn main() {
   check("a book", book, read_aloud, dictionary, annotated)
   check_mismatch("a book that's read twice", book, read_aloud.repeat(2), dictionary)
   check_slips_in_a_book(dictionary)
+  check_tsu_and_spoken_marks()
 
   check(
     "one long run",

@@ -16,6 +16,10 @@ const pieces: List<(Text, Text)> = [
   ("か\u{3099}", "ｶﾞ"),
   ("ー", "ー"),
   ("7", "なな"),
+  ("山ッ", "やまつ"),
+  ("○ｯ", "まるッ"),
+  ("○", "まる"),
+  ("™", ""),
   ("Ｘ", "X"),
   ("㌔", "きろ"),
   ("、", "、"),
@@ -29,7 +33,7 @@ const pieces: List<(Text, Text)> = [
   ("👩\u{200d}🏫", ""),
 ]
 
-fn is_phonetic(char: Char) -> Bool { "のまかｶﾞー\u{3099}".char_list().has(char) }
+fn is_phonetic(char: Char) -> Bool { "のまかッｯｶﾞー\u{3099}".char_list().has(char) }
 fn is_new_kanji(char: Char) -> Bool { char is '山' | '𠮷' | '\u{fa19}' }
 
 test "a phrase is never refused its own reading, and the rules hold" (picks: List<u8>) {
@@ -43,6 +47,7 @@ test "a phrase is never refused its own reading, and the rules hold" (picks: Lis
   var dictionary = Dictionary()
   dictionary.add("山", ["やま", "さん"])
   dictionary.add("葛", ["くず"])
+  dictionary.add("○", ["まる"])
 
   segments = furigana.align(phrase, reading, dictionary, known, :share)
   expect segments.map(segment => segment.text).join("") == phrase
