@@ -68,14 +68,14 @@ A book of 260,000 characters takes about 0.1 s. Time and memory are about quadra
 These hold for every phrase, reading, dictionary and learner:
 - No call panics or runs forever, though one can run out of memory. No rule relies on a check at run time.
 - The readings of `align`'s segments, in order, spell the supplied reading byte for byte, and their texts spell the phrase.
-- Each run of kanji gets some of the reading, and what lies between those parts matches the phrase's own kana, letter for letter.
+- Each run of kanji gets some of the reading, and what lies between those parts matches the phrase's own kana, letter for letter, with つ or っ for a ッ that may be either.
 - If the dictionary divides a run's part in exactly one way, each kanji gets its piece of that division. If there are several ways or none, the run is one segment.
 - Kana get no annotation, and nor does a sign or a punctuation mark that the reading repeats. A ケ that may stand for ヶ counts as a kanji, so with no dictionary you get `[受ケ方|うけかた]`.
 - Every kanji that the learner doesn't know is annotated, and every annotation is over some kanji or sign that they don't know.
 - A call fails with `:stray_character` just when the reading has one, and otherwise with `:mismatch` just when there's no way to fit the reading to the phrase. It never fails with `:ambiguous` if the phrase has only one run, or if you pass `:share`.
 - `annotate` writes exactly `align`'s segments, with `[text|reading]` for each that needs an annotation, and fails just as `align` does.
 - `strip` doesn't refuse what `annotate` wrote, and gives back the phrase byte for byte.
-- `Dictionary.add` adds just the readings that it's given, to just that kanji, and adds none if it fails.
+- `Dictionary.add` adds just the readings that it's given, to just that kanji, and adds none if it fails. It lists a mark only when it's given a reading for it. Finding that mark in a phrase, and making it a sign, is only tested.
 
 With `:share` the proofs say less. The one about kana getting no annotation doesn't apply, and several runs may count as one undivided run, along with the kana between them. That this only happens to an ambiguous stretch is tested.
 
@@ -83,7 +83,7 @@ The claims on `align` and `annotate` are in furigana.stet, and `stet prove --lis
 
 ## What's only tested
 The proofs take the first two of these as given, so a mistake there would leave them true.
-- **What the letters are.** That's how a text is split, which letters are kana, kanji, signs or punctuation, which count as the same, which ッ also matches つ, what 々 repeats, and whether a ケ stands for ヶ. The tests go through the hiragana, katakana and half-width kana, and the main blocks of kanji.
+- **What the letters are.** That's how a text is split, which letters are kana, kanji, signs or punctuation, which marks the dictionary makes signs, which letters count as the same, which ッ also matches つ, what 々 repeats, and whether a ケ stands for ヶ. The tests go through the hiragana, katakana and half-width kana, the main blocks of kanji, and Unicode's symbols and punctuation.
 - **Which sound changes are allowed.** It's only proved that an unchanged reading always is. The tests try every pair of hiragana as a change of a first sound, and every hiragana on each side of a doubling.
 - **Which place is chosen when the phrase's kana fit in several.** It's the one that the dictionary supports best, which can be wrong if the right reading isn't listed.
 - **When a phrase of several runs is `:ambiguous`.** The proofs would allow that even if its kana fit in just one place.
