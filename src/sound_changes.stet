@@ -1,8 +1,8 @@
-// Recognizes a kanji's known reading when it's changed by the sounds next to it.
+// Recognizes the known reading of a kanji or a word when it's changed by the sounds next to it.
 import ./letters { Letter }
 
 // Returns where a known reading ends, if the letters from `start` on begin with some form of it.
-pub fn end_of(sounds: [Char], reading: [Letter], start: Size) -> Size? {
+pub fn end_of(sounds: [Char], reading: [Letter], start: Size, is_word: Bool = false) -> Size? {
   // A reading is always recognized as it's listed, and no change leaves it without a sound.
   claim if start + sounds.size <= reading.size
       and (every at, sound in sounds { reading[start + at].key == sound }) {
@@ -11,16 +11,20 @@ pub fn end_of(sounds: [Char], reading: [Letter], start: Size) -> Size? {
 
   claim if result is some(end) and sounds.size > 0 { start < end <= reading.size }
 
-  if is_clipped_ten(sounds, reading, start) { return start + 2 }
-  end = start + sounds.size
+  ends_in_ten = if is_word { sounds.last_items(ten.size) == ten } else { sounds == ten }
+
+  // じゅう can lose a kana as it's cut short, as in 十回 (じっかい).
+  is_clipped = ends_in_ten and is_doubling(reading, start + sounds.size - 2)
+  size = if is_clipped { sounds.size - 1 } else { sounds.size }
+  end = start + size
   if end > reading.size { return none }
-  for at, sound in sounds {
+  for at, sound in sounds[..size] {
     heard = reading[start + at].key
     if heard == sound { continue }
     if at == 0 and start > 0 and can_follow(reading[start - 1], sound, heard) { continue }
     if at > 0
-        and at == sounds.size - 1
-        and can_be_cut_short(sounds)
+        and at == size - 1
+        and (ends_in_ten or can_be_cut_short(sound))
         and is_doubling(reading, end - 1) {
       continue
     }
@@ -63,24 +67,14 @@ table linked_form(vowel: Char) -> Char? {
 
 const ten: List<Char> = ['じ', 'ゅ', 'う']
 
-// Gemination, where a reading's last sound becomes っ, as in 学校 (がっこう) and 十回 (じゅっかい).
-fn can_be_cut_short(sounds: [Char]) -> Bool {
-  require sounds.size > 0
-
-  sounds[sounds.size - 1] is 'つ' | 'ち' | 'く' | 'き' | 'り' or sounds == ten
-}
-
-// じゅう can also lose its ゅ, as in 十回 (じっかい).
-fn is_clipped_ten(sounds: [Char], reading: [Letter], start: Size) -> Bool {
-  sounds == ten and letters.stand_at(['じ'], reading, start) and is_doubling(reading, start + 1)
-}
+// Gemination, where a reading's last sound becomes っ, as in 学校 (がっこう).
+fn can_be_cut_short(last: Char) -> Bool { last is 'つ' | 'ち' | 'く' | 'き' | 'り' }
 
 // Says whether there's a っ here, before a consonant that compounds double: k, s, t or p.
 fn is_doubling(reading: [Letter], at: Int) -> Bool {
-  require 0 <= at <= reading.size
+  require 0 <= at
 
-  next = reading.get(at + 1) else return false
-  reading[at].key == 'っ' and doubled_kana.has(next.key)
+  at < reading.size - 1 and reading[at].key == 'っ' and doubled_kana.has(reading[at + 1].key)
 }
 
 const doubled_kana = "かきくけこさしすせそたちつてとぱぴぷぺぽ".char_list()

@@ -1,7 +1,7 @@
 // Returns the form that a known reading takes between `before` and the rest of the reading.
-fn form(known: Str, before: Str, rest: Str) -> Text? {
+fn form(known: Str, before: Str, rest: Str, is_word: Bool = false) -> Text? {
   start = before.char_count()
-  end = try end_of(known.char_list(), letters.split("{before}{rest}"), start)
+  end = try end_of(known.char_list(), letters.split("{before}{rest}"), start, is_word)
   rest.first_chars(end - start)
 }
 
@@ -45,6 +45,21 @@ test "doubling needs a consonant to double, and a sound that can be cut short" {
   expect form("じゅう", "", "じっ") is none
   expect form("こう", "", "こっか") is none
   expect form("く", "", "っか") is none
+}
+
+test "a じゅう that ends a longer reading changes only in a word" {
+  changed = each("さんじゅっ", "さんじっ", "ざんじゅっ", "ざんじっ")
+  expect form("さんじゅう", "て", "{changed}かい", is_word: true) == changed
+  expect form("さんじゅう", "て", "{changed}かい") is none
+  expect form("さんじゅう", "て", changed + each("", "まい"), is_word: true) is none
+}
+
+test "a word's inner sounds stay as they're listed" {
+  expect form("じゅうさん", "", each("じゅっさん", "じっさん"), is_word: true) is none
+  expect form("にじゅう", "", each("にっかい", "にしっかい", "ごじっかい"), is_word: true) is none
+  expect form("がくこう", "", "がっこう", is_word: true) is none
+  expect form("てかみ", "", "てがみ", is_word: true) is none
+  expect form("やきゅう", "", each("やきゅっか", "やきっか"), is_word: true) is none
 }
 
 fn hiragana() -> List<Char> {
