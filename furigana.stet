@@ -10,6 +10,7 @@ must be proved
 import ./src/anchoring { Placement }
 import ./src/brackets
 import ./src/dictionaries
+import ./src/entries
 import ./src/learner
 import ./src/letters
 import ./src/outline { Outline }
@@ -20,7 +21,7 @@ import ./src/segments
 
 pub type Segment = segments.Segment
 pub type Dictionary = dictionaries.Dictionary
-pub type EntryError = dictionaries.EntryError
+pub type EntryError = entries.EntryError
 pub type KnownKanji = learner.KnownKanji
 pub type Malformed = brackets.Malformed
 

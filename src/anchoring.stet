@@ -151,7 +151,7 @@ fn known_routes(
       or every done in 0..at { run[done].kind == :punctuation }
 
     if letter.kind == :punctuation { continue }
-    routes = advance(routes, readings_of(dictionary, letter.key), reading, links)
+    routes = advance(routes, readings_of(dictionary, [letter]), reading, links)
   }
 
   routes

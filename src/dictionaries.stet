@@ -1,27 +1,20 @@
-// Holds the known readings of single kanji, signs and marks.
+// Holds the known readings of kanji, signs, marks and words.
 import unicode
+import ./entries { EntryError, Listing }
 import ./letters { Letter, small_ke, undecided_ke }
 
-// `marks` has the spelling of each punctuation mark that has a reading.
-pub type Dictionary { readings: Map<Char, List<List<Char>>>, marks: Set<Text> = Set() }
+pub type Dictionary {
+  // These are listed under the key of a letter, or the keys of a word.
+  readings: Map<List<Char>, List<List<Char>>>,
+  // The sizes of the words that start with each pair of keys. However many words start alike, it
+  // takes just one lookup for each size to find those that a phrase has.
+  word_sizes: Map<(Char, Char), List<Size>> = Map(),
+  // The spelling of each punctuation mark that has a reading.
+  marks: Set<Text> = Set(),
+}
   claim every _, known in @readings {
     every sounds in known { sounds.size > 0 }
   }
-
-pub type EntryError =
-  // An entry is for one kanji, one sign such as a digit, or one symbol or punctuation mark.
-  | not_one_kanji(Text)
-  // A reading is one or more kana, and nothing else.
-  | not_kana(Text)
-
-EntryError is Shown {
-  fn text(self) -> Text {
-    match self {
-      :not_one_kanji(text) => "\"{text}\" isn't a single kanji"
-      :not_kana(text) => "\"{text}\" isn't a reading in kana"
-    }
-  }
-}
 
 pub const small_ke_sounds: List<Char> = ['か', 'が', 'こ']
 
@@ -31,76 +24,48 @@ pub fn Dictionary.new() -> Dictionary {
   counter: List<List<Char>> = small_ke_sounds.map(sound => [sound])
   Dictionary {
     readings: Map.of_pairs([
-      ('ゕ', counter),
-      (small_ke, counter),
-      (undecided_ke, counter + [['け']]),
+      (['ゕ'], counter),
+      ([small_ke], counter),
+      ([undecided_ke], counter + [['け']]),
     ]),
   }
 }
 
-// Adds to a kanji's readings, which may be in hiragana or katakana. If it fails, it adds none.
+// Adds to the readings of a kanji or a word, which may be in hiragana or katakana. If it fails, it
+// adds none.
 pub fn Dictionary.add(edit self, kanji: Str, readings: [Text]) fails EntryError {
-  claim succeeds
-    == (letter_of(kanji) is not none and every text in readings { sounds_of(text) is not none })
+  spec given = entries.listings(kanji, readings)
 
-  // The kanji gains just these readings, and no kanji loses any.
-  claim every owner: Char {
-    every listed: List<Char> {
-      is_added = succeeds
-        and letter_of(kanji)?.key == owner
-        and any text in readings { sounds_of(text) == listed }
-      readings_of(self, owner).has(listed) == (is_added or readings_of(old self, owner).has(listed))
-    }
+  claim succeeds == (given succeeds)
+
+  // The dictionary gains just what the entry lists, and loses nothing.
+  claim every listing: Listing {
+    @lists(listing) == ((succeeds and given.has(listing)) or (old self).lists(listing))
   }
 
   // A mark is listed once it's been given a reading, and not before.
   claim every mark: Text {
-    is_added = succeeds
-      and readings.size > 0
-      and letter_of(kanji)?.kind == :punctuation
-      and spelling_of(kanji) == mark
+    is_added = succeeds and readings.size > 0 and is_mark(kanji) and spelling_of(kanji) == mark
     @marks.has(mark) == (is_added or (old @marks).has(mark))
   }
 
-  letter = letter_of(kanji) else fail :not_one_kanji(kanji)
-  var checked = List<List<Char>>()
-  for at, reading in readings {
-    invariant checked.size == at
-      and every done, sounds in checked { sounds_of(readings[done]) == sounds }
-    invariant every sounds in checked { sounds.size > 0 }
-
-    checked.push(sounds_of(reading) else fail :not_kana(reading))
-  }
-
-  add_new(edit @readings.get_or_insert(letter.key, []), checked)
-  if letter.kind == :punctuation and not readings.is_empty() { @marks.add(spelling_of(kanji)) }
+  for listing in entries.listings(kanji, readings) { @add_listing(listing) }
+  if not readings.is_empty() and is_mark(kanji) { @marks.add(spelling_of(kanji)) }
 }
 
-fn add_new(edit known: List<List<Char>>, more: [List<Char>]) {
-  claim every listed: List<Char> {
-    known.has(listed) == ((old known).has(listed) or more.has(listed))
-  }
-
-  for at, sounds in more {
-    invariant every listed: List<Char> {
-      known.has(listed) == ((old known).has(listed) or more[..at].has(listed))
-    }
-
-    known.push_unique(sounds)
+fn Dictionary.add_listing(edit self, listing: Listing) {
+  @readings.get_or_insert(listing.keys, []).push_unique(listing.sounds)
+  if listing.keys is [first, second, ..] {
+    @word_sizes.get_or_insert((first, second), []).push_unique(listing.keys.size)
   }
 }
 
-fn letter_of(kanji: Str) -> Letter? {
-  [letter] = letters.split(kanji) else return none
-  match letter.kind {
-    :kanji | :sign => letter
-    :punctuation if has_shape(letter.key) => letter
-    :punctuation | :kana => none
-  }
+spec fn Dictionary.lists(self, listing: Listing) -> Bool {
+  @readings.get(listing.keys) is some(known) and known.has(listing.sounds)
 }
 
-fn has_shape(key: Char) -> Bool {
-  not key.is_space() and unicode.category(key) is not :control | :format | :nonspacing_mark
+fn is_mark(entry: Str) -> Bool {
+  letters.split(entry) is [letter] and letter.kind == :punctuation
 }
 
 // A key can't say whether a mark is listed, since 🇯🇵 and 🇯🇲 share one. This tells those apart, and
@@ -109,17 +74,25 @@ fn spelling_of(mark: Str) -> Text {
   unicode.nfkc(mark).replace("\u{fe0e}", "").replace("\u{fe0f}", "")
 }
 
-fn sounds_of(reading: Str) -> List<Char>? {
-  kana = letters.split(reading)
-  if kana.is_empty() or kana.any(letter => letter.kind != :kana) { return none }
-  kana.map(letter => letter.key)
-}
-
-// Returns the readings of the letter that has this key, each as a list of keys.
-pub fn readings_of(dictionary: Dictionary, key: Char) -> [List<Char>] {
+// Returns the readings of one letter of a phrase, or of the word that several of them spell.
+pub fn readings_of(dictionary: Dictionary, written: [Letter]) -> [List<Char>] {
   claim every sounds in result { sounds.size > 0 }
 
-  if dictionary.readings.get(key) is some(found) { found } else { [] }
+  if written.any(letter => letter.kind == :punctuation) { return [] }
+  keys = if written.size == 1 { letters.keys_of(written) } else { written.map(key_in_word) }
+  if dictionary.readings.get(keys) is some(found) { found } else { [] }
+}
+
+// A word has no kana, so it can only have an undecided ケ as ヶ.
+fn key_in_word(letter: Letter) -> Char {
+  if letter.key == undecided_ke { small_ke } else { letter.key }
+}
+
+// Returns the sizes of the entries that these letters might start with, which always include 1.
+pub fn entry_sizes(dictionary: Dictionary, written: [Letter]) -> List<Size> {
+  [first, second, ..] = written else return [1]
+  sizes = dictionary.word_sizes.get((key_in_word(first), key_in_word(second))) else return [1]
+  [1] + sizes.filter(size => size <= written.size)
 }
 
 // Says whether this letter of the text is a punctuation mark that has any readings.
@@ -128,6 +101,6 @@ pub fn lists_mark(dictionary: Dictionary, letter: Letter, text: Str) -> Bool {
 
   // The key rules out most marks, and is quicker to look up.
   letter.kind == :punctuation
-    and dictionary.readings.has(letter.key)
+    and dictionary.readings.has([letter.key])
     and dictionary.marks.has(spelling_of(text[letter.start..letter.end]))
 }

@@ -1,32 +1,71 @@
 import unicode
 
-fn listed(dictionary: Dictionary, key: Char) -> Text {
-  readings_of(dictionary, key).map(sounds => Text.from_chars(sounds)).join(" ")
+fn sounds_of(dictionary: Dictionary, text: Str) -> Text {
+  readings_of(dictionary, letters.split(text)).map(sounds => Text.from_chars(sounds)).join(" ")
 }
 
 test "readings add up, in either script, and each is kept once" {
   var dictionary = Dictionary()
   dictionary.add("学", ["ガク"])
   dictionary.add("学", ["がく", "まな"])
-  expect listed(dictionary, '学') == "がく まな"
-  expect listed(dictionary, '校') == ""
+  expect sounds_of(dictionary, "学") == "がく まな"
+  expect sounds_of(dictionary, "校") == ""
 }
 
-test "an entry is for one kanji" {
+test "a word's readings add up too, apart from those of its kanji" {
   var dictionary = Dictionary()
-  text = each("", "学校", "あ", "。。")
+  dictionary.add("昨日", ["キノウ"])
+  dictionary.add("昨", ["さく"])
+  dictionary.add("昨日", ["きのう", "さくじつ"])
+  expect sounds_of(dictionary, "昨日") == "きのう さくじつ"
+  expect sounds_of(dictionary, "昨") == "さく"
+  expect sounds_of(dictionary, each("日", "日昨", "一昨日", "昨 日")) == ""
+}
+
+test "characters that count as the same do so in a word" {
+  (one, other) =
+    each(("20日", "２０日"), ("葛飾", "葛\u{e0100}飾"), ("神戸", "\u{fa19}戸"), ("時時", "時々"))
+
+  (entry, written) = each((one, other), (other, one))
+  var dictionary = Dictionary()
+  dictionary.add(entry, ["よみ"])
+  expect sounds_of(dictionary, written) == "よみ"
+}
+
+test "only the sizes of words that start alike, and have room, are worth looking up" {
+  var dictionary = Dictionary()
+  for word in "日本 日本語 日本人 日本語学校 日曜大工".words() { dictionary.add(word, ["よみ"]) }
+  expect entry_sizes(dictionary, letters.split("日本料理")) == [1, 2, 3]
+  expect entry_sizes(dictionary, letters.split(each("日", "日光浴"))) == [1]
+}
+
+test "an entry needs a kanji or a sign, unless it's one mark" {
+  var dictionary = Dictionary()
+  text = each("", "あ", "これ", "ひばりケ", "。。")
   expect dictionary.add(text, ["がく"]) fails :not_one_kanji(text)
+  expect dictionary.add(text, []) fails :not_one_kanji(text)
+}
+
+test "a word has no white space and no mark, even a listed one" {
+  var dictionary = Dictionary()
+  dictionary.add("○", ["まる"])
+  text = each("山・田", "山 田", "山　田", " 山", "山田\n", "○月", "食べる。")
+  expect dictionary.add(text, ["やまだ"]) fails :has_punctuation(text)
 }
 
 test "a bad reading is refused, along with the rest of its entry" {
   var dictionary = Dictionary()
+  entry = each("学", "学校")
   text = each("", "gaku", "まな.ぶ", "学")
-  expect dictionary.add("学", ["がく", text]) fails :not_kana(text)
-  expect listed(dictionary, '学') == ""
+  expect dictionary.add(entry, ["がく", text]) fails :not_kana(text)
+  expect dictionary == Dictionary()
 }
 
 test "each error explains itself" {
-  expect "{EntryError.not_one_kanji("学校")}" == `"学校" isn't a single kanji`
+  expect "{EntryError.not_one_kanji("これ")}"
+    == `"これ" has no kanji or sign, and isn't a single mark`
+  expect "{EntryError.has_punctuation("山・田")}"
+    == `"山・田" has white space or a punctuation mark`
   expect "{EntryError.not_kana("gaku")}" == `"gaku" isn't a reading in kana`
 }
 

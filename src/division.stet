@@ -37,7 +37,7 @@ pub fn divide(
     reached = if letter.kind == :punctuation {
       steps[at]
     } else {
-      advance(steps[at], readings_of(dictionary, letter.key), reading)
+      advance(steps[at], readings_of(dictionary, [letter]), reading)
     }
 
     proof one_more_letter(steps[at], reached, run[..at + 1], reading, start, dictionary)
@@ -160,7 +160,7 @@ pub spec fn is_read_as(
   dictionary: Dictionary,
 ) -> Bool {
   if letter.kind == :punctuation { return start == end }
-  is_heard(readings_of(dictionary, letter.key), reading, start, end)
+  is_heard(readings_of(dictionary, [letter]), reading, start, end)
 }
 
 spec fn is_heard(readings: [List<Char>], reading: [Letter], start: Size, end: Size) -> Bool {

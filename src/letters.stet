@@ -34,6 +34,8 @@ pub fn split(text: Str) -> List<Letter> {
   with_repeats(each_letter(text))
 }
 
+pub fn keys_of(letters: [Letter]) -> List<Char> { letters.map(letter => letter.key) }
+
 // The key of ヶ.
 pub const small_ke: Char = 'ゖ'
 

@@ -77,7 +77,7 @@ proof fn one_more_letter(
   require run.size > 0
 
   spec last = run[run.size - 1]
-  spec readings = readings_of(dictionary, last.key)
+  spec readings = readings_of(dictionary, [last])
 
   require counts_divisions(arrivals, run[..run.size - 1], reading, start, dictionary)
   require if last.kind == :punctuation {
