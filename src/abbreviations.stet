@@ -5,7 +5,7 @@
 // sounds.
 import ./anchoring { Placement }
 import ./dictionaries { Dictionary, small_ke_sounds }
-import ./division
+import ./division { Cut }
 import ./letters { Letter, small_ke, undecided_ke }
 import ./outline { Outline }
 import ./pairings
@@ -47,14 +47,15 @@ fn find_kana_in_run(
   proved require placement.start < placement.end <= heard.size
 
   Placement { start, end, .. } = placement
-  divided = division.divide(run, heard, start, end, dictionary)
+  if division.divide(run, heard, start, end, dictionary) is some(cuts) {
+    return find_kana_in_pieces(run, heard, cuts)
+  }
+
   is_kana_inside = end - start > 2 and must_be_kana(heard[start + 1..end - 1])
   var offsets = List<Size>()
   for at, letter in run {
     if letter.key != undecided_ke { continue }
-    is_kana = if divided is some(cuts) {
-      must_be_kana(heard[cuts[at]..cuts[at + 1]])
-    } else if at == 0 {
+    is_kana = if at == 0 {
       must_be_kana(heard[start..start + 1])
     } else if at == run.size - 1 {
       must_be_kana(heard[end - 1..end])
@@ -63,6 +64,21 @@ fn find_kana_in_run(
     }
 
     if is_kana { offsets.push(letter.start) }
+  }
+
+  offsets
+}
+
+fn find_kana_in_pieces(run: [Letter], heard: [Letter], cuts: [Cut]) -> List<Size> {
+  proved require division.gives_each_a_sound(cuts, run) and cuts[cuts.size - 1].heard <= heard.size
+
+  var offsets = List<Size>()
+  for at in 1..cuts.size {
+    (from, to) = (cuts[at - 1], cuts[at])
+    [letter] = run[from.written..to.written] else continue
+    if letter.key == undecided_ke and must_be_kana(heard[from.heard..to.heard]) {
+      offsets.push(letter.start)
+    }
   }
 
   offsets

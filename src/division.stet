@@ -6,6 +6,9 @@ import ./dictionaries { Dictionary, readings_of }
 import ./letters { Letter }
 import ./sound_changes
 
+// A place between two pieces, as a position in the run and one in the reading.
+pub data Cut { written: Size, heard: Size }
+
 // How the kanji so far can be read up to some position. `start` is where the last of them begins,
 // and `is_only_way` says that no other division gets there.
 data Arrival { start: Size, is_only_way: Bool }
@@ -13,15 +16,15 @@ data Arrival { start: Size, is_only_way: Bool }
 // The positions in the reading where the kanji so far can end.
 type Arrivals = Map<Size, Arrival>
 
-// Returns where to cut the reading from `start` up to `end`, or none if there are several ways to
-// divide it, or no way. The run's letter at `at` is read from `cuts[at]` up to `cuts[at + 1]`.
+// Returns where to cut a run that's read from `start` up to `end`, including at both its ends.
+// Returns none if there are several ways to divide it, or no way.
 pub fn divide(
   run: [Letter],
   reading: [Letter],
   start: Size,
   end: Size,
   dictionary: Dictionary,
-) -> List<Size>? {
+) -> List<Cut>? {
   claim (result is not none) == (division_count(run, reading, start, end, dictionary) == 1)
   claim if result is some(cuts) { is_division(cuts, run, reading, start, end, dictionary) }
   claim if result is some(cuts) { gives_each_a_sound(cuts, run) }
@@ -57,7 +60,7 @@ pub fn divide(
     cuts[at] = if run[at].kind == :punctuation { cuts[at + 1] } else { arrival.start }
   }
 
-  cuts
+  List.filled_by(cuts.size, at => Cut { written: at, heard: cuts[at] })
 }
 
 fn starting_at(start: Size) -> Arrivals {
@@ -107,7 +110,7 @@ fn arrive(edit reached: Arrivals, start: Size, is_only_way: Bool, ends: Set<Size
 
 // Whether these cuts give each letter of the run one of its own readings.
 pub spec fn is_division(
-  cuts: [Size],
+  cuts: [Cut],
   run: [Letter],
   reading: [Letter],
   start: Size,
@@ -115,20 +118,31 @@ pub spec fn is_division(
   dictionary: Dictionary,
 ) -> Bool {
   cuts.size == run.size + 1
-    and cuts[0] == start
-    and cuts[run.size] == end
+    and cuts[0].heard == start
+    and cuts[run.size].heard == end
+    and (every at, cut in cuts { cut.written == at })
     and every at, letter in run {
-      is_read_as(letter, reading, cuts[at], cuts[at + 1], dictionary)
+      is_read_as(letter, reading, cuts[at].heard, cuts[at + 1].heard, dictionary)
     }
 }
 
-// Whether the cuts are in order, with some of the reading for each kanji.
-pub spec fn gives_each_a_sound(cuts: [Size], run: [Letter]) -> Bool {
-  cuts.size == run.size + 1
+// Whether the cuts cross the whole run in order, with some of the reading for each piece that isn't
+// punctuation.
+pub spec fn gives_each_a_sound(cuts: [Cut], run: [Letter]) -> Bool {
+  cuts.size > 0
+    and cuts[0].written == 0
+    and cuts[cuts.size - 1].written == run.size
     and (every at, cut in cuts {
-      every earlier in 0..at { cuts[earlier] <= cut }
+      every earlier in 0..at {
+        cuts[earlier].written < cut.written and cuts[earlier].heard <= cut.heard
+      }
     })
-    and every at, letter in run { letter.kind == :punctuation or cuts[at] < cuts[at + 1] }
+    and every at in 1..cuts.size { has_sound(cuts[at - 1], cuts[at], run) }
+}
+
+spec fn has_sound(from: Cut, to: Cut, run: [Letter]) -> Bool {
+  first = run.get(from.written) else return false
+  if first.kind == :punctuation { to.written == from.written + 1 } else { from.heard < to.heard }
 }
 
 // The number of the run's divisions. It tries each place where the last letter could begin.

@@ -7,7 +7,10 @@ fn divided(run: Str, reading: Str, entries: [(Text, Text)]) -> Text? {
   heard = letters.split(reading)
   cuts = try divide(letters.split(run), heard, 0, heard.size, dictionary)
   List
-    .filled_by(cuts.size - 1, at => reading[heard[cuts[at]].start..heard[cuts[at + 1] - 1].end])
+    .filled_by(
+      cuts.size - 1,
+      at => reading[heard[cuts[at].heard].start..heard[cuts[at + 1].heard - 1].end],
+    )
     .join(" ")
 }
 

@@ -1,7 +1,7 @@
-// Pairs each kanji, or each stretch that can't be divided, with its part of the reading.
+// Pairs each piece of a run, or each stretch that can't be divided, with its part of the reading.
 import ./anchoring { Placement, fit, is_ambiguous }
 import ./dictionaries { Dictionary }
-import ./division
+import ./division { Cut }
 import ./learner { KnownKanji }
 import ./letters { Letter, are_in_order }
 import ./outline { Outline, describes, needs_reading, run_start }
@@ -67,7 +67,7 @@ pub fn letters_of(placement: Placement, plan: Outline, written: [Letter]) -> [Le
   written[plan.runs[placement.first_run].start..plan.runs[placement.last_run].end]
 }
 
-// Gives each kanji its own part of the reading, if there's just one way to.
+// Gives each piece its own part of the reading, if there's just one way to.
 fn pair_run(
   run: [Letter],
   heard: [Letter],
@@ -90,23 +90,26 @@ fn pair_run(
   [pair(run, heard[placement.start..placement.end], known)]
 }
 
-fn pair_each(run: [Letter], heard: [Letter], cuts: [Size], known: KnownKanji) -> List<Pairing> {
-  proved require division.gives_each_a_sound(cuts, run) and cuts[run.size] <= heard.size
+fn pair_each(run: [Letter], heard: [Letter], cuts: [Cut], known: KnownKanji) -> List<Pairing> {
+  proved require division.gives_each_a_sound(cuts, run) and cuts[cuts.size - 1].heard <= heard.size
   proved require are_in_order(run) and are_in_order(heard)
-  claim are_within(result, run, heard[cuts[0]..cuts[run.size]])
+  claim are_within(result, run, heard[cuts[0].heard..cuts[cuts.size - 1].heard])
   claim pairs_each(result, run, heard, cuts)
   claim every pairing in result { is_marked_if_new(pairing, run, known) }
   claim every letter in run { letter.kind == :punctuation or is_paired(letter, result) }
 
   var pairings = List<Pairing>()
-  for at, letter in run {
-    invariant are_within(pairings, run[..at], heard[cuts[0]..cuts[at]])
-    invariant pairs_each(pairings, run[..at], heard, cuts)
+  for at in 0..cuts.size - 1 {
+    invariant are_within(pairings, run[..cuts[at].written], heard[cuts[0].heard..cuts[at].heard])
+    invariant pairs_each(pairings, run, heard, cuts[..at + 1])
     invariant every pairing in pairings { is_marked_if_new(pairing, run, known) }
-    invariant every done in run[..at] { done.kind == :punctuation or is_paired(done, pairings) }
+    invariant every done in run[..cuts[at].written] {
+      done.kind == :punctuation or is_paired(done, pairings)
+    }
 
-    if letter.kind == :punctuation { continue }
-    pairings.push(pair(run[at..at + 1], heard[cuts[at]..cuts[at + 1]], known))
+    (from, to) = (cuts[at], cuts[at + 1])
+    if run[from.written].kind == :punctuation { continue }
+    pairings.push(pair(run[from.written..to.written], heard[from.heard..to.heard], known))
   }
 
   pairings
@@ -144,7 +147,7 @@ pub spec fn follows_division(
     and divides_or_shares(pairings, written[first.start..last.end], heard, placement, dictionary)
 }
 
-// If a run divides in exactly one way, each kanji is paired with its part. Otherwise the whole run
+// If a run divides in exactly one way, each piece is paired with its part. Otherwise the whole run
 // is paired with the whole of its reading.
 spec fn divides_or_shares(
   pairings: [Pairing],
@@ -155,7 +158,7 @@ spec fn divides_or_shares(
 ) -> Bool {
   Placement { first_run, last_run, start, end } = placement
   if first_run == last_run and division.division_count(run, heard, start, end, dictionary) == 1 {
-    any cuts: List<Size> {
+    any cuts: List<Cut> {
       division.is_division(cuts, run, heard, start, end, dictionary)
         and pairs_each(pairings, run, heard, cuts)
     }
@@ -166,10 +169,12 @@ spec fn divides_or_shares(
   }
 }
 
-spec fn pairs_each(pairings: [Pairing], run: [Letter], heard: [Letter], cuts: [Size]) -> Bool {
-  cuts.size > run.size and every at, letter in run {
-    letter.kind == :punctuation or any pairing in pairings {
-      spans(pairing.text, run, at, at + 1) and spans(pairing.reading, heard, cuts[at], cuts[at + 1])
+spec fn pairs_each(pairings: [Pairing], run: [Letter], heard: [Letter], cuts: [Cut]) -> Bool {
+  every at in 1..cuts.size {
+    (from, to) = (cuts[at - 1], cuts[at])
+    run.get(from.written)?.kind == :punctuation or any pairing in pairings {
+      spans(pairing.text, run, from.written, to.written)
+        and spans(pairing.reading, heard, from.heard, to.heard)
     }
   }
 }
