@@ -75,7 +75,7 @@ fn find_kana_in_pieces(run: [Letter], heard: [Letter], cuts: [Cut]) -> List<Size
   var offsets = List<Size>()
   for at in 1..cuts.size {
     (from, to) = (cuts[at - 1], cuts[at])
-    [letter] = run[from.written..to.written] else continue
+    [letter] = run[from.written..to.written] else continue  // In a word, it's ヶ.
     if letter.key == undecided_ke and must_be_kana(heard[from.heard..to.heard]) {
       offsets.push(letter.start)
     }

@@ -171,7 +171,7 @@ fn advance(
   for start, route in routes {
     invariant all_come_before(reached, links)
 
-    for end in division.ends_from(start, readings, reading) {
+    for end in division.ends_from(start, readings, reading, is_word: false) {
       reached[end] = better(route, reached.get(end), links)
     }
   }

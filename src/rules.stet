@@ -48,7 +48,7 @@ pub spec fn annotate_only_what_is_new(
   }
 }
 
-// Each run is one segment, or a segment for each kanji if it divides in exactly one way.
+// Each run is one segment, or a segment for each piece if it divides in exactly one way.
 pub spec fn divide_each_run(
   segments: [Segment],
   placements: [Placement],
