@@ -8,7 +8,7 @@
 part proofs/anchoring
 
 import ./ancestry { Tree }
-import ./dictionaries { Dictionary, readings_of }
+import ./dictionaries { Dictionary, entry_sizes, readings_of }
 import ./division
 import ./letters { Letter }
 import ./outline { Outline, Run, describes }
@@ -138,45 +138,47 @@ fn known_routes(
   proved require mirrors(links, stops) and run.any(letter => letter.kind != :punctuation)
   claim all_come_before(result, links)
 
-  var routes = Map<Size, Route>()
+  // There's a map of routes for each position in the run.
+  var steps = List.filled(run.size + 1, Map<Size, Route>())
   for through in first_open..stops.size {
-    invariant all_reach(routes, links)
-
-    routes[stops[through].next_start] = Route { cost: stops[through].route.cost, through }
+    steps[0][stops[through].next_start] = Route { cost: stops[through].route.cost, through }
   }
 
   // The stops advance together, so that the work after two of them meet is only done once.
   for at, letter in run {
-    invariant all_come_before(routes, links)
-      or every done in 0..at { run[done].kind == :punctuation }
-
-    if letter.kind == :punctuation { continue }
-    routes = advance(routes, readings_of(dictionary, [letter]), reading, links)
-  }
-
-  routes
-}
-
-// Takes each route past one more kanji, which has these readings.
-fn advance(
-  routes: Map<Size, Route>,
-  readings: [List<Char>],
-  reading: [Letter],
-  links: Tree,
-) -> Map<Size, Route> {
-  proved require all_reach(routes, links) and every sounds in readings { sounds.size > 0 }
-  claim all_come_before(result, links)
-
-  var reached = Map<Size, Route>()
-  for start, route in routes {
-    invariant all_come_before(reached, links)
-
-    for end in division.ends_from(start, readings, reading, is_word: false) {
-      reached[end] = better(route, reached.get(end), links)
+    routes = replace(edit steps[at], Map())
+    if letter.kind == :punctuation {
+      steps[at + 1] = routes
+    } else if not routes.is_empty() {
+      for size in entry_sizes(dictionary, run[at..]) {
+        advance(edit steps[at + size], routes, run[at..at + size], reading, links, dictionary)
+      }
     }
   }
 
-  reached
+  replace(edit steps[run.size], Map())
+}
+
+// Takes each route past these letters, as one entry.
+fn advance(
+  edit reached: Map<Size, Route>,
+  routes: Map<Size, Route>,
+  written: [Letter],
+  reading: [Letter],
+  links: Tree,
+  dictionary: Dictionary,
+) {
+  proved require all_reach(routes, links) and all_come_before(reached, links)
+  claim all_come_before(reached, links)
+
+  readings = readings_of(dictionary, written)
+  for start, route in routes {
+    invariant all_come_before(reached, links)
+
+    for end in division.ends_from(start, readings, reading, is_word: written.size > 1) {
+      reached[end] = better(route, reached.get(end), links)
+    }
+  }
 }
 
 // Returns the stops that a run leads to, in order, when it starts from any of those from

@@ -105,3 +105,24 @@ test "words settle whether a ケ is the kana" {
   expect annotate("今日受ケ方", "きょううけかた", "今日 きょう, 受 う, 方 かた")
     == "[今日|きょう][受|う]ケ[方|かた]"
 }
+
+test "words settle where the kana stand" {
+  expect furigana.annotate("今日は花見", "きょうははなみ") fails :ambiguous(_)
+  expect annotate("今日は花見", "きょうははなみ", each("今日 きょう", "花見 はなみ"))
+    == "[今日|きょう]は[花見|はなみ]"
+  expect annotate("20回は花見", "にじっかいははなみ", "20 にじゅう, 回 かい")
+    == "[20|にじっ][回|かい]は[花見|はなみ]"
+}
+
+test "a run is accounted for even if its words divide it in several ways" {
+  expect annotate(
+    "大学生は花見",
+    "だいがくせいははなみ",
+    "大学 だいがく, 学生 がくせい, 大 だい, 生 せい",
+  ) == "[大学生|だいがくせい]は[花見|はなみ]"
+}
+
+test "a word settles nothing if it's split, or is only part of its run" {
+  expect annotate("今 日は花見", "きょうははなみ", "今日 きょう") fails :ambiguous(_)
+  expect annotate("僕今日は花見", "ぼくきょうははなみ", "今日 きょう") fails :ambiguous(_)
+}
