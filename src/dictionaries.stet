@@ -31,8 +31,8 @@ pub fn Dictionary.new() -> Dictionary {
   }
 }
 
-// Adds to the readings of a kanji or a word, which may be in hiragana or katakana. If it fails, it
-// adds none.
+// Adds to the readings of a kanji or a word, which may be in hiragana or katakana. If the entry has
+// kana, as 食べ物 does, each of its runs gets its part of the readings. If it fails, it adds none.
 pub fn Dictionary.add(edit self, kanji: Str, readings: [Text]) fails EntryError {
   spec given = entries.listings(kanji, readings)
 

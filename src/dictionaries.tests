@@ -61,12 +61,48 @@ test "a bad reading is refused, along with the rest of its entry" {
   expect dictionary == Dictionary()
 }
 
+// Shows what an entry adds to a new dictionary.
+fn added_by(entry: Str, reading: Str) -> Text {
+  var dictionary = Dictionary()
+  dictionary.add(entry, [reading])
+  dictionary.readings.keys()[Dictionary().readings.size..]
+    .map(keys => Text.from_chars(keys))
+    .map(text => "{text} {sounds_of(dictionary, text)}")
+    .join(", ")
+}
+
+test added_by {
+  "手伝う", "てつだう"         => "手伝 てつだ"
+  "食べ物", "タベモノ"         => "食 た, 物 もの"
+  "お土産", "おみやげ"         => "土産 みやげ"
+  "日の日", "ひのにち"         => "日 ひ にち"
+  "Ｔシャツ", "てぃーしゃつ"   => "T てぃー"
+  "四ッ谷", "よつや"           => "四 よ, 谷 や"
+  "負ケ戦", "まけいくさ"       => "負 ま, 戦 いくさ"
+  "霞ケ関", "かすみがせき"     => "霞ゖ関 かすみがせき"
+  "ひばりケ丘", "ひばりがおか" => "ゖ丘 がおか"
+}
+
+test "a reading has to fit its entry in one way, with no help from other entries" {
+  var dictionary = Dictionary()
+  dictionary.add("物", ["もの"])
+  before = dictionary
+  expect dictionary.add("物の怪", ["もののけ"]) fails :fits_several_ways("もののけ")
+  expect dictionary.add("食べる", ["たべる", "のむ"]) fails :does_not_fit("のむ")
+  expect dictionary.add("食べる", ["べる"]) fails :does_not_fit("べる")
+  expect dictionary.add("3つ", ["3つ"]) fails :not_kana("3つ")
+  expect dictionary == before
+}
+
 test "each error explains itself" {
   expect "{EntryError.not_one_kanji("これ")}"
     == `"これ" has no kanji or sign, and isn't a single mark`
   expect "{EntryError.has_punctuation("山・田")}"
     == `"山・田" has white space or a punctuation mark`
   expect "{EntryError.not_kana("gaku")}" == `"gaku" isn't a reading in kana`
+  expect "{EntryError.does_not_fit("のむ")}" == `the reading "のむ" doesn't fit its entry`
+  expect "{EntryError.fits_several_ways("もののけ")}"
+    == `the entry's kana fit "もののけ" in several ways`
 }
 
 fn is_accepted(text: Str) -> Bool {

@@ -1,6 +1,11 @@
 // Checks an entry for the dictionary, and works out what it lists.
 import unicode
-import ./letters { Letter }
+import ./anchoring
+import ./dictionaries { Dictionary }
+import ./letters { Letter, keys_of }
+import ./outline { Outline }
+import ./pairings
+import ./phrases
 
 pub type EntryError =
   // The entry has no kanji or sign at all, and isn't one symbol or punctuation mark either.
@@ -9,6 +14,10 @@ pub type EntryError =
   | has_punctuation(Text)
   // A reading is one or more kana, and nothing else.
   | not_kana(Text)
+  // This reading can't be the entry's, as のむ can't be 食べる's.
+  | does_not_fit(Text)
+  // The entry's kana fit this reading in several ways, as the の of 物の怪 does in もののけ.
+  | fits_several_ways(Text)
 
 EntryError is Shown {
   fn text(self) -> Text {
@@ -16,6 +25,8 @@ EntryError is Shown {
       :not_one_kanji(entry) => "\"{entry}\" has no kanji or sign, and isn't a single mark"
       :has_punctuation(entry) => "\"{entry}\" has white space or a punctuation mark"
       :not_kana(reading) => "\"{reading}\" isn't a reading in kana"
+      :does_not_fit(reading) => "the reading \"{reading}\" doesn't fit its entry"
+      :fits_several_ways(reading) => "the entry's kana fit \"{reading}\" in several ways"
     }
   }
 }
@@ -43,7 +54,22 @@ fn fit(entry: Str, reading: Str) -> List<Listing> fails EntryError {
   written = letters.split(entry)
   heard = letters.split(reading)
   if not is_reading(heard) { fail :not_kana(reading) }
-  [Listing { keys: letters.keys_of(written), sounds: letters.keys_of(heard) }]
+  if written.any(letter => letter.kind == :kana) { return fit_runs(entry, reading, heard) }
+  [Listing { keys: keys_of(written), sounds: keys_of(heard) }]
+}
+
+// Lists each run of an entry that has kana. Earlier entries don't help to place those, or the order
+// of entries would matter.
+fn fit_runs(entry: Str, reading: Str, heard: [Letter]) -> List<Listing> fails EntryError {
+  no_entries = Dictionary()
+  written = phrases.split(entry, heard, no_entries)
+  plan = Outline(written, heard)
+  placements = anchoring.place(plan, written, heard, no_entries) else fail :does_not_fit(reading)
+  if placements.any(anchoring.is_ambiguous) { fail :fits_several_ways(reading) }
+  placements.map(placement => Listing {
+    keys: keys_of(pairings.letters_of(placement, plan, written)),
+    sounds: keys_of(heard[placement.start..placement.end]),
+  })
 }
 
 fn refusal(entry: Str) -> EntryError? {
@@ -51,7 +77,6 @@ fn refusal(entry: Str) -> EntryError? {
   if written is [mark] and mark.kind == :punctuation and has_shape(mark.key) { return none }
   if not written.any(letter => letter.kind is :kanji | :sign) { return :not_one_kanji(entry) }
   if written.any(letter => letter.kind == :punctuation) { return :has_punctuation(entry) }
-  if written.any(letter => letter.kind == :kana) { return :not_one_kanji(entry) }
   none
 }
 

@@ -94,7 +94,7 @@ test "a word never reaches across a space or punctuation" {
 
 test "ケ and 々 count in a word as what they stand for" {
   ke = each("ヶ", "ケ", "ｹ")
-  expect annotate("霞{ke}関駅", "かすみがせきえき", "霞ヶ関 かすみがせき, 駅 えき")
+  expect annotate("霞{ke}関駅", "かすみがせきえき", "霞{each("ヶ", "ケ")}関 かすみがせき, 駅 えき")
     == "[霞{ke}関|かすみがせき][駅|えき]"
   expect annotate("学生々活", "がくせいせいかつ", "学生 がくせい, 生活 せいかつ")
     == "[学生|がくせい][々活|せいかつ]"
@@ -125,4 +125,11 @@ test "a run is accounted for even if its words divide it in several ways" {
 test "a word settles nothing if it's split, or is only part of its run" {
   expect annotate("今 日は花見", "きょうははなみ", "今日 きょう") fails :ambiguous(_)
   expect annotate("僕今日は花見", "ぼくきょうははなみ", "今日 きょう") fails :ambiguous(_)
+}
+
+test "an entry's runs apply whatever kana are beside them" {
+  expect annotate("今日手伝った", "きょうてつだった", "今日 きょう, 手伝う てつだう")
+    == "[今日|きょう][手伝|てつだ]った"
+  expect annotate("今日食べた物", "きょうたべたもの", "今日 きょう, 食べ物 たべもの")
+    == "[今日|きょう][食|た]べた[物|もの]"
 }
