@@ -17,11 +17,13 @@ fn is_kana(character: Char) -> Bool {
   not (kanji.has(character) or signs.has(character) or punctuation.has(character))
 }
 
+data Entry { text: List<Char>, sounds: List<Char> }
+
 // A case is made of the characters above, hiragana, ケ and ッ.
 data Case {
   phrase: List<Char>,
   reading: List<Char>,
-  entries: List<(Char, List<Char>)>,
+  listed: List<Entry>,
   known: List<Char>,
   // Where a ケ that could stand for ヶ is the kana. It's none until that's been decided.
   kana_at: List<Int>? = none,
@@ -34,7 +36,7 @@ data Part { from: Int, to: Int, start: Int, end: Int }
 fn Case.is_sign(self, at: Int) -> Bool {
   written = @phrase[at]
   if not punctuation.has(written) { return signs.has(written) }
-  not (@readings(written).is_empty() or @reading.has(written))
+  not (@readings([written]).is_empty() or @reading.has(written))
 }
 
 fn Case.is_punctuation(self, at: Int) -> Bool { punctuation.has(@phrase[at]) and not @is_sign(at) }
@@ -67,10 +69,11 @@ fn Case.matches(self, at: Int) -> List<Char> {
   [@meaning(at)]
 }
 
-fn Case.readings(self, character: Char) -> List<List<Char>> {
-  if character == 'ケ' { return [['か'], ['が'], ['こ'], ['け']] }
-  listed = @entries.filter(entry => entry.0 == character).map(entry => entry.1)
-  built_in: List<List<Char>> = if character is 'ヶ' | 'ヵ' { [['か'], ['が'], ['こ']] } else { [] }
+fn Case.readings(self, text: [Char]) -> List<List<Char>> {
+  if text == ['ケ'] { return [['か'], ['が'], ['こ'], ['け']] }
+  spelled: List<Char> = text.map(character => if character == 'ケ' { 'ヶ' } else { character })
+  listed = @listed.filter(entry => entry.text == spelled).map(entry => entry.sounds)
+  built_in: List<List<Char>> = if text is ['ヶ' | 'ヵ'] { [['か'], ['が'], ['こ']] } else { [] }
   listed + built_in
 }
 
@@ -86,7 +89,7 @@ fn with_first_changed(sounds: [Char], changes: Str) -> List<List<Char>> {
 }
 
 // The forms that a known reading can take between two characters of the reading.
-fn forms(sounds: [Char], before: Char?, after: Char?) -> List<List<Char>> {
+fn forms(sounds: [Char], before: Char?, after: Char?, is_word: Bool = false) -> List<List<Char>> {
   var all: List<List<Char>> = [sounds]
   if before is some(character) and not punctuation.has(character) {
     all += with_first_changed(sounds, voicings)
@@ -94,30 +97,45 @@ fn forms(sounds: [Char], before: Char?, after: Char?) -> List<List<Char>> {
 
   if before == 'ん' { all += with_first_changed(sounds, linkings) }
   if after is not some('か' | 'き' | 'く' | 'け' | 'こ' | 'し' | 'ち' | 'つ' | 'ぱ') { return all }
-  if Text.from_chars(sounds) == "じゅう" { return all + [['じ', 'ゅ', 'っ'], ['じ', 'っ']] }
+  if Text.from_chars(sounds).ends_with("じゅう") and (is_word or sounds.size == 3) {
+    return all + [1, 2].flat_map(lost => all.map(form => form[..form.size - lost] + ['っ']))
+  }
+
   if sounds.size == 1 or sounds.last() is not some('つ' | 'ち' | 'く' | 'き' | 'り') { return all }
   all + all.map(form => form[..form.size - 1] + ['っ'])
 }
 
-// Whether the phrase's kanji at `at` can be heard as the reading from `start` up to `end`.
-fn Case.sounds_like(self, at: Int, start: Int, end: Int) -> Bool {
-  @readings(@meaning(at))
-    .flat_map(sounds => forms(sounds, @reading.get(start - 1), @reading.get(end)))
-    .any(form => form[..] == @reading[start..end])
+fn Case.meanings(self, part: Part) -> List<Char> {
+  List.filled_by(part.to - part.from, at => @meaning(part.from + at))
 }
 
-// Every way of giving each kanji of a run one of its known readings.
-fn Case.divisions(self, run: Part) -> List<List<Part>> {
+// Whether this part is a listed kanji or word, with a form of one of its readings.
+fn Case.is_listed(self, part: Part) -> Bool {
+  (before, after) = (@reading.get(part.start - 1), @reading.get(part.end))
+  @readings(@meanings(part))
+    .flat_map(sounds => forms(sounds, before, after, is_word: part.to - part.from > 1))
+    .any(form => form[..] == @reading[part.start..part.end])
+}
+
+// Every way of dividing a run into pieces that have at most `largest` characters.
+fn Case.divisions(self, run: Part, largest: Int = Int.max_value()) -> List<List<Part>> {
   if run.from == run.to {
     return if run.start == run.end { [[]] } else { [] }
   }
 
-  if @is_left_out(run.from) { return @divisions(Part { ..run, from: run.from + 1 }) }
+  if @is_left_out(run.from) {
+    return @divisions(Part { ..run, from: run.from + 1 }, largest)
+  }
+
   var ways = List<List<Part>>()
-  for cut in run.start + 1..=run.end {
-    if not @sounds_like(run.from, run.start, cut) { continue }
-    for rest in @divisions(Part { ..run, from: run.from + 1, start: cut }) {
-      ways.push([Part { ..run, to: run.from + 1, end: cut }] + rest)
+  for size in 1..=min(largest, run.to - run.from) {
+    if @readings(@meanings(Part { ..run, to: run.from + size })).is_empty() { continue }
+    for cut in run.start + 1..=run.end {
+      piece = Part { ..run, to: run.from + size, end: cut }
+      if not (@is_listed(piece) and @divisions(piece, size - 1).is_empty()) { continue }
+      for rest in @divisions(Part { ..run, from: piece.to, start: cut }, largest) {
+        ways.push([piece] + rest)
+      }
     }
   }
 
@@ -183,7 +201,9 @@ fn Case.agreed_parts(self) -> List<(Part, Bool)>? {
 // The sounds that the ケ at `at` could have, within its part.
 fn Case.sounds_of_ke(self, at: Int, whole: Part) -> List<Char> {
   if @divisions(whole) is [only] {
-    return only.filter(part => part.from == at).map(part => @reading[part.start])
+    return only
+      .filter(part => part.from == at and part.to == at + 1)
+      .map(part => @reading[part.start])
   }
 
   if at == whole.from { return [@reading[whole.start]] }
@@ -268,15 +288,14 @@ fn random_case(edit rng: random.Rng) -> Case {
   var case = Case {
     phrase: List.filled_by(rng.below(9), _ => pick(edit rng, with_kana)),
     reading: [],
-    entries: List.filled_by(
-      rng.below(8),
-      _ => (pick(edit rng, spoken), some_word(edit rng, words)),
-    ),
+    listed: List.filled_by(rng.below(8), _ => Entry {
+      text: [pick(edit rng, spoken)],
+      sounds: some_word(edit rng, words),
+    }),
     known: spoken.filter(_ => rng.below(4) == 0),
   }
 
   case.reading = case.read_aloud(edit rng, words)
-  case.decide_each_ke()
   case
 }
 
@@ -291,7 +310,7 @@ fn Case.read_aloud(self, edit rng: random.Rng, words: [List<Char>]) -> List<Char
     } else if (is_kana(character) and not is_kanji(character)) or repeated.has(character) {
       reading.push(character)
     } else if not @is_punctuation(at) {
-      listed = @readings(character)
+      listed = @readings([character])
       all = forms(some_word(edit rng, if listed.is_empty() { words } else { listed }), 'ん', 'か')
       reading += some_word(edit rng, all)
     }
@@ -305,6 +324,80 @@ fn Case.read_aloud(self, edit rng: random.Rng, words: [List<Char>]) -> List<Char
   reading
 }
 
+// These are stretches of the phrase, with about the sounds that they have there. A third of the
+// cases get none.
+fn Case.random_words(self, edit rng: random.Rng) -> List<Entry> {
+  if @phrase.size < 2 or rng.below(3) == 0 { return [] }
+  var entries = List<Entry>()
+  for _ in 0..=rng.below(2) {
+    starts = @random_starts(edit rng)
+    for _ in 0..=rng.below(8) {
+      from = rng.below(@phrase.size - 1)
+      to = min(from + 2 + rng.below(1 + rng.below(4)), @phrase.size)
+      var text = copy @phrase[from..to]
+      if rng.below(2) == 0 { text.retain(character => not punctuation.has(character)) }
+      entries.push(Entry { text, sounds: unchanged(@reading[starts[from]..starts[to]], edit rng) })
+    }
+  }
+
+  entries
+}
+
+// Guesses where each character starts in the reading, going by any placement and division that
+// there is.
+fn Case.random_starts(self, edit rng: random.Rng) -> List<Int> {
+  var parts = List<Part>()
+  for run in rng.choice(@placements(0, 0)) else [] {
+    parts += rng.choice(@divisions(run)) else [run]
+  }
+
+  var starts: List<Int> = [0]
+  for at in 0..@phrase.size {
+    size = if parts.first_where(part => part.from <= at < part.to) is some(part) {
+      (part.end - starts[at] + rng.below(part.to - at)) / (part.to - at)
+    } else {
+      if @is_left_out(at) { 0 } else { 1 }
+    }
+
+    starts.push(min(starts[at] + size, @reading.size))
+  }
+
+  starts
+}
+
+// Returns sounds that might have turned into these.
+fn unchanged(heard: [Char], edit rng: random.Rng) -> List<Char> {
+  var sounds = copy heard
+  for change in "{voicings} {linkings}".words().map(word => word.char_list()) {
+    if sounds.first() == change[1] and rng.below(2) == 0 { sounds[0] = change[0] }
+  }
+
+  if sounds.last() != 'っ' { return sounds }
+  endings = ["っ", "く", "つ", "う", "ゅう"]
+  sounds[..sounds.size - 1] + endings[rng.below(endings.size)].char_list()
+}
+
+// What an entry that isn't a mark lists, or none if it's refused.
+fn listed_by(entry: Entry) -> List<Entry>? {
+  if entry.text.all(is_kana) or entry.text.any(character => punctuation.has(character)) {
+    return none
+  }
+
+  if not entry.sounds.all(is_kana) { return none }
+  var alone = Case { phrase: entry.text, reading: entry.sounds, listed: [], known: [] }
+  alone.decide_each_ke()
+  parts = try alone.agreed_parts()
+  if parts.any(((_, is_one_run)) => not is_one_run) { return none }
+  parts.map(((part, _)) => Entry {
+    text: alone.meanings(part),
+    sounds: entry.sounds[part.start..part.end],
+  })
+}
+
+fn add(edit dictionary: Dictionary, entry: Entry) {
+  dictionary.add(Text.from_chars(entry.text), [Text.from_chars(entry.sounds)])
+}
+
 fn Case.first_stray(self) -> Char? {
   @reading.first_where(each => kanji.has(each) or not (is_kana(each) or @phrase.has(each)))
 }
@@ -312,13 +405,22 @@ fn Case.first_stray(self) -> Char? {
 test "the package agrees with the model" (seed: u32) {
   var rng = random.new(seed)
   for _ in 0..200 {
-    case = random_case(edit rng)
+    var case = random_case(edit rng)
     phrase = Text.from_chars(case.phrase)
     reading = Text.from_chars(case.reading)
     known = KnownKanji(case.known.map(character => "{character}").join(" "))
     var dictionary = Dictionary()
-    for (owner, sounds) in case.entries { dictionary.add("{owner}", [Text.from_chars(sounds)]) }
+    for entry in case.listed { add(edit dictionary, entry) }
+    for entry in case.random_words(edit rng) {
+      if listed_by(entry) is some(more) {
+        add(edit dictionary, entry)
+        case.listed += more
+      } else {
+        expect add(edit dictionary, entry) fails _
+      }
+    }
 
+    case.decide_each_ke()
     if case.first_stray() is some(stray) {
       expect furigana.annotate(phrase, reading, dictionary, known) fails :stray_character("{stray}")
       continue
