@@ -3,8 +3,8 @@
 import furigana { Dictionary }
 import random
 
-// Each letter that needs an annotation is followed by a colon and its reading, and so is a ッ whose
-// shape doesn't say whether it's つ or っ.
+// Each letter or indivisible word that needs an annotation is followed by a colon and its reading,
+// and so is a ッ whose shape doesn't say whether it's つ or っ.
 const words = """
   茅:ち ケ:が 崎:さき
   八:やつ ケ:が 岳:たけ
@@ -34,6 +34,11 @@ const words = """
   朝:あさ 〜:から 晩:ばん
   ☆:ほし の 数:かず
   ❤️:はーと
+  昨日:きのう
+  今日:きょう は
+  20日:はつか
+  お 土産:みやげ
+  腕:うで 時計:どけい
   警:けい 察:さつ
   県:けん
   学:がっ 校:こう
@@ -86,19 +91,53 @@ fn dictionary_of(pieces: [Piece]) -> Dictionary {
   dictionary
 }
 
+fn cuts_only_between(pieces: [Piece], dictionary: Dictionary) -> Bool {
+  whole = joined(pieces)
+  right_cuts = List.filled_by(pieces.size, at => joined(pieces[..at + 1]))
+  var so_far = Piece { text: "", reading: "" }
+  for segment in furigana.align(whole.text, whole.reading, dictionary, if_ambiguous: :share) {
+    so_far.text += segment.text
+    so_far.reading += segment.reading
+    if not right_cuts.has(so_far) { return false }
+  }
+
+  true
+}
+
 test "no sound is put over the wrong letter, however little the dictionary has" (seed: u32) {
   var rng = random.new(seed)
   for _ in 0..20 {
     pieces = random_phrase(edit rng)
-    whole = joined(pieces)
     dictionary = dictionary_of(pieces.filter(piece => is_spoken_mark(piece) or rng.below(2) == 0))
-    right_cuts = List.filled_by(pieces.size, at => joined(pieces[..at + 1]))
-    var so_far = Piece { text: "", reading: "" }
-    for segment in furigana.align(whole.text, whole.reading, dictionary, if_ambiguous: :share) {
-      so_far.text += segment.text
-      so_far.reading += segment.reading
-      expect right_cuts.has(so_far)
-    }
+    expect cuts_only_between(pieces, dictionary)
+  }
+}
+
+// Skips the words that can't be entries.
+fn with_words(take dictionary: Dictionary, entries: [Piece]) -> Dictionary {
+  for entry in entries {
+    dictionary.add(entry.text, [entry.reading]) catch _ {}
+  }
+
+  dictionary
+}
+
+test "nor is it if whole words are listed, and their order doesn't matter" (seed: u32) {
+  var rng = random.new(seed)
+  for _ in 0..20 {
+    pieces = random_phrase(edit rng)
+    letters = dictionary_of(pieces.filter(piece => is_spoken_mark(piece) or rng.below(2) == 0))
+    entries = words.lines().filter(_ => rng.below(2) == 0).map(word => joined(pieces_of(word)))
+    dictionary = with_words(letters, entries)
+    expect cuts_only_between(pieces, dictionary)
+
+    Piece { text, reading } = joined(pieces)
+    expect furigana.align(text, reading, dictionary, if_ambiguous: :share) == furigana.align(
+      text,
+      reading,
+      with_words(letters, entries.reversed()),
+      if_ambiguous: :share,
+    )
   }
 }
 
