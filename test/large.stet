@@ -5,11 +5,14 @@ import tasks
 data WrongAnswer { case: Text }
 data TooSlow { case: Text }
 
-// Returns none for a mismatch. No case should need a tenth of the time that it's allowed.
+// No case should need a tenth of this.
+const time_limit = tasks.Limits { cpu: :total(10s) }
+
+// Returns none for a mismatch.
 fn annotate_in_time(case: Str, phrase: Str, reading: Str, dictionary: Dictionary) -> Text? {
   started = Clock.monotonic()
   annotated = tasks.isolated(
-    limits: tasks.Limits { cpu: :total(10s) },
+    limits: time_limit,
     () => annotate(phrase, reading, dictionary),
   ) catch tasks.StopReport(_) {
     fail TooSlow { case }
@@ -89,6 +92,75 @@ fn check_tsu_and_spoken_marks() {
   check("countless places for ッ", phrase, sounds, dictionary, "[{phrase}|{sounds}]")
 }
 
+// Every word starts like one of the book's, and they come in 10 sizes. Half of them have kana.
+fn vocabulary() -> Dictionary {
+  stems = [("日本", "にほん"), ("本語", "ほんご"), ("学校", "がっこう"), ("昨日", "さくじつ")]
+  var dictionary = Dictionary()
+  for number in 0..200_000 / stems.size {
+    (kanji, sounds) = numeral(number.zero_pad(number % 10 + 1))
+    kana = if number % 2 == 0 { "する" } else { "" }
+    for (stem, reading) in stems {
+      dictionary.add("{stem}{kanji}{kana}", ["{reading}{sounds}{kana}"])
+    }
+  }
+
+  dictionary
+}
+
+// Returns these digits in kanji, and their reading.
+fn numeral(digits: Str) -> (Text, Text) {
+  kanji = "〇一二三四五六七八九".char_list()
+  sounds = "れい いち に さん よん ご ろく なな はち きゅう".words().list()
+  values = digits.bytes.map(digit => digit - '0')
+  (Text.from_chars(values.map(value => kanji[value])), values.map(value => sounds[value]).join(""))
+}
+
+fn check_vocabulary() {
+  started = Clock.monotonic()
+  var dictionary = tasks.isolated(
+    limits: time_limit,
+    () => vocabulary(),
+  ) catch tasks.StopReport(_) {
+    fail TooSlow { case: "loading words" }
+  }
+
+  Console.print("loading 200,000 words took {Clock.monotonic() - started}")
+  for entry in "昨日:きのう 日本:にほん 日本語:にほんご 語:ご 学校:がっこう 霞ヶ関:かすみがせき".words() {
+    (word, reading) = entry.cut(':')
+    dictionary.add(word, [reading else ""])
+  }
+
+  school = "[日本|にほん][語|ご][学校|がっこう]"
+  check(
+    "a book with words",
+    "昨日日本語学校で霞ケ関を見た。".repeat(17_000),
+    "きのうにほんごがっこうでかすみがせきをみた。".repeat(17_000),
+    dictionary,
+    "[昨日|きのう]{school}で[霞ケ関|かすみがせき]を[見|み]た。".repeat(17_000),
+  )
+
+  check(
+    "one long run of words",
+    "日本語学校".repeat(50_000),
+    "にほんごがっこう".repeat(50_000),
+    dictionary,
+    school.repeat(50_000),
+  )
+}
+
+// Asking whether smaller entries account for each word mustn't multiply the time.
+fn check_words_within_words() {
+  var dictionary = Dictionary()
+  for size in 1..=100 { dictionary.add("亜".repeat(size), ["あ".repeat(size)]) }
+  check(
+    "words within words",
+    "亜".repeat(2_000),
+    "あ".repeat(2_000),
+    dictionary,
+    "[亜|あ]".repeat(2_000),
+  )
+}
+
 fn main() {
   var dictionary = Dictionary()
   dictionary.add("学", ["がく", "まな"])
@@ -102,6 +174,8 @@ fn main() {
   check_mismatch("a book that's read twice", book, read_aloud.repeat(2), dictionary)
   check_slips_in_a_book(dictionary)
   check_tsu_and_spoken_marks()
+  check_vocabulary()
+  check_words_within_words()
 
   check(
     "one long run",
