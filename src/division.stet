@@ -57,8 +57,8 @@ fn advance(
   readings = readings_of(dictionary, written)
   for start, before in steps[at] {
     from = Cut { written: at, heard: start }
-    ends = if is_silent(written) {
-      Set.of([start])
+    ends: List<Size> = if is_silent(written) {
+      [start]
     } else {
       ends_from(start, readings, reading, is_word: written.size > 1)
     }
@@ -73,18 +73,19 @@ fn advance(
 // Punctuation inside a run has no sound.
 fn is_silent(written: [Letter]) -> Bool { written is [letter] and letter.kind == :punctuation }
 
-// Two readings may take the same form, as ほん and ぼん do, and that's still one division.
+// An end is repeated if two readings take the same form, as ほん and ぼん do. That's still one
+// division, since an arrival replaces itself.
 pub fn ends_from(
   start: Size,
   readings: [List<Char>],
   reading: [Letter],
   is_word: Bool,
-) -> Set<Size> {
+) -> List<Size> {
   claim every end: Size {
     result.has(end) == is_heard(readings, reading, start, end, is_word)
   }
 
-  Set.of(readings.filter_map(sounds => sound_changes.end_of(sounds, reading, start, is_word)))
+  readings.filter_map(sounds => sound_changes.end_of(sounds, reading, start, is_word))
 }
 
 // Says whether the way through `from` leaves no rival, since it only divides the rival's last word.
