@@ -141,16 +141,27 @@ fn known_routes(
   // There's a map of routes for each position in the run.
   var steps = List.filled(run.size + 1, Map<Size, Route>())
   for through in first_open..stops.size {
+    invariant steps.size == run.size + 1 and all_reach(steps[0], links)
+    invariant every later in 1..steps.size { all_come_before(steps[later], links) }
+
     steps[0][stops[through].next_start] = Route { cost: stops[through].route.cost, through }
   }
 
   // The stops advance together, so that the work after two of them meet is only done once.
   for at, letter in run {
+    invariant steps.size == run.size + 1 and all_reach(steps[at], links)
+    invariant every later in at + 1..steps.size { all_come_before(steps[later], links) }
+    invariant all_come_before(steps[at], links)
+      or every done in 0..at { run[done].kind == :punctuation }
+
     routes = replace(edit steps[at], Map())
     if letter.kind == :punctuation {
       steps[at + 1] = routes
     } else if not routes.is_empty() {
       for size in entry_sizes(dictionary, run[at..]) {
+        invariant steps.size == run.size + 1
+        invariant every later in at + 1..steps.size { all_come_before(steps[later], links) }
+
         advance(edit steps[at + size], routes, run[at..at + size], reading, links, dictionary)
       }
     }

@@ -15,6 +15,12 @@ pub type Dictionary {
   claim every _, known in @readings {
     every sounds in known { sounds.size > 0 }
   }
+  claim every keys, _ in @readings {
+    keys.size < 2 or (@word_sizes.get((keys[0], keys[1])) is some(sizes) and sizes.has(keys.size))
+  }
+  claim every _, sizes in @word_sizes {
+    every size in sizes { size >= 2 }
+  }
 
 pub const small_ke_sounds: List<Char> = ['か', 'が', 'こ']
 
@@ -49,11 +55,24 @@ pub fn Dictionary.add(edit self, kanji: Str, readings: [Text]) fails EntryError 
     @marks.has(mark) == (is_added or (old @marks).has(mark))
   }
 
-  for listing in entries.listings(kanji, readings) { @add_listing(listing) }
+  listings = entries.listings(kanji, readings)
+  for at, listing in listings {
+    invariant every other: Listing {
+      @lists(other) == (listings[..at].has(other) or (old self).lists(other))
+    }
+
+    @add_listing(listing)
+  }
+
   if not readings.is_empty() and is_mark(kanji) { @marks.add(spelling_of(kanji)) }
 }
 
 fn Dictionary.add_listing(edit self, listing: Listing) {
+  proved require listing.sounds.size > 0
+  claim every other: Listing {
+    @lists(other) == (other == listing or (old self).lists(other))
+  }
+
   @readings.get_or_insert(listing.keys, []).push_unique(listing.sounds)
   if listing.keys is [first, second, ..] {
     @word_sizes.get_or_insert((first, second), []).push_unique(listing.keys.size)
@@ -78,9 +97,23 @@ fn spelling_of(mark: Str) -> Text {
 pub fn readings_of(dictionary: Dictionary, written: [Letter]) -> [List<Char>] {
   claim every sounds in result { sounds.size > 0 }
 
+  // They're just those that were added for these letters. A word never reaches across punctuation.
+  claim every listing: Listing {
+    if spells(written, listing.keys) {
+      result.has(listing.sounds)
+        == (dictionary.lists(listing) and every letter in written { letter.kind != :punctuation })
+    }
+  }
+
   if written.any(letter => letter.kind == :punctuation) { return [] }
   keys = if written.size == 1 { letters.keys_of(written) } else { written.map(key_in_word) }
   if dictionary.readings.get(keys) is some(found) { found } else { [] }
+}
+
+spec fn spells(written: [Letter], keys: [Char]) -> Bool {
+  keys.size == written.size and every at, letter in written {
+    keys[at] == if letter.key == undecided_ke and written.size > 1 { small_ke } else { letter.key }
+  }
 }
 
 // A word has no kana, so it can only have an undecided ケ as ヶ.
@@ -90,6 +123,12 @@ fn key_in_word(letter: Letter) -> Char {
 
 // Returns the sizes of the entries that these letters might start with, which always include 1.
 pub fn entry_sizes(dictionary: Dictionary, written: [Letter]) -> List<Size> {
+  proved require written.size > 0
+  claim every size in result { 1 <= size <= written.size }
+  claim every size in 1..=written.size {
+    result.has(size) or (size > 1 and readings_of(dictionary, written[..size]).is_empty())
+  }
+
   [first, second, ..] = written else return [1]
   sizes = dictionary.word_sizes.get((key_in_word(first), key_in_word(second))) else return [1]
   [1] + sizes.filter(size => size <= written.size)

@@ -3,6 +3,9 @@
 // A word isn't a piece where smaller entries account for it, but that takes no search of its own.
 // Entries are tried in the order that they start. So if a later one ends where a word did, and the
 // way to it passes the word's start, it has only divided that word further.
+
+part proofs/division
+
 import ./dictionaries { Dictionary, entry_sizes, readings_of }
 import ./letters { Letter }
 import ./sound_changes
@@ -17,6 +20,9 @@ data Arrival { from: Cut, is_only_way: Bool }
 // The positions in the reading where the letters so far can end.
 type Arrivals = Map<Size, Arrival>
 
+// A run that's being divided, from the cut at its start.
+data Search { run: [Letter], reading: [Letter], dictionary: read Dictionary, first: Cut }
+
 // Returns where to cut a run that's read from `start` up to `end`, including at both its ends.
 // Returns none if there are several ways to divide it, or no way.
 pub fn divide(
@@ -30,44 +36,83 @@ pub fn divide(
   claim if result is some(cuts) { is_division(cuts, run, reading, start, end, dictionary) }
   claim if result is some(cuts) { gives_each_a_sound(cuts, run) }
 
-  var steps = List.filled(run.size + 1, Map<Size, Arrival>())
-  steps[0][start] = Arrival { from: Cut { written: 0, heard: start }, is_only_way: true }
-  for at in 0..run.size {
-    if steps[at].is_empty() { continue }
-    for size in entry_sizes(dictionary, run[at..]) {
-      var reached = replace(edit steps[at + size], Map())
-      advance(edit reached, steps, at, run[at..at + size], reading, dictionary)
-      steps[at + size] = reached
-    }
-  }
-
+  search = Search { run, reading, dictionary, first: Cut { written: 0, heard: start } }
+  steps = search.find_arrivals()
   if not (try steps[run.size].get(end)).is_only_way { return none }
-  trace_back(Cut { written: run.size, heard: end }, steps)
+  search.trace_back(Cut { written: run.size, heard: end }, steps)
 }
 
-// Takes each arrival at `at` past these letters, as one entry.
-fn advance(
-  edit reached: Arrivals,
-  steps: [Arrivals],
-  at: Size,
-  written: [Letter],
-  reading: [Letter],
-  dictionary: Dictionary,
-) {
-  readings = readings_of(dictionary, written)
-  for start, before in steps[at] {
+// Returns the arrivals at each position in the run.
+fn Search.find_arrivals(self) -> List<Arrivals> {
+  proved require @first.written == 0
+  claim @is_settled_up_to(@run.size, result)
+
+  var steps = List.filled(@run.size + 1, Map<Size, Arrival>())
+  steps[0][@first.heard] = Arrival { from: @first, is_only_way: true }
+  for at in 0..@run.size {
+    invariant steps.size == @run.size + 1 and @is_settled_up_to(at, steps)
+    invariant every to in at + 1..steps.size { @are_sound(steps[to], to, at) }
+    invariant every to in at + 1..steps.size { @cover_up_to(at - 1, steps[to], to) }
+
+    sizes: List<Size> = if steps[at].is_empty() { [] } else { entry_sizes(@dictionary, @run[at..]) }
+    for done, size in sizes {
+      invariant steps.size == @run.size + 1 and @is_settled_up_to(at, steps)
+      invariant every to in at + 1..steps.size { @are_sound(steps[to], to, at) }
+      invariant every to in at + 1..steps.size { @cover_up_to(at - 1, steps[to], to) }
+      invariant every tried in sizes[..done] { @cover_up_to(at, steps[at + tried], at + tried) }
+
+      reached = replace(edit steps[at + size], Map())
+      steps[at + size] = @advance(reached, at, at + size, steps)
+    }
+
+    prove every to in at + 1..steps.size { @cover_up_to(at, steps[to], to) } by {
+      if not sizes.has(to - at) {
+        prove @run[at..][..to - at] == @run[at..to]
+        no_entry(self, steps[at], steps[to], at, to)
+      }
+    }
+
+    proof settle_all(self, steps[at + 1], at + 1)
+  }
+
+  steps
+}
+
+// Takes each arrival at `at` past the letters up to `to`, as one entry.
+fn Search.advance(self, take reached: Arrivals, at: Size, to: Size, steps: [Arrivals]) -> Arrivals {
+  proved require at < to <= @run.size and @is_settled_up_to(at, steps)
+  proved require @are_sound(reached, to, at) and @cover_up_to(at - 1, reached, to)
+  claim @are_sound(result, to, at) and @cover_up_to(at, result, to)
+
+  written = @run[at..to]
+  readings = readings_of(@dictionary, written)
+  arrivals = steps[at]
+  for start, _ in arrivals {
+    invariant @are_sound(reached, to, at) and @cover_all_but(_rest, at, reached, to)
+
     from = Cut { written: at, heard: start }
     ends: List<Size> = if is_silent(written) {
       [start]
     } else {
-      ends_from(start, readings, reading, is_word: written.size > 1)
+      ends_from(start, readings, @reading, is_word: written.size > 1)
     }
 
-    for end in ends {
-      is_only_way = before.is_only_way and replaces(from, reached.get(end), steps)
-      reached[end] = Arrival { from, is_only_way }
+    prove every heard: Size {
+      ends.has(heard) == @leads_to(from, Cut { written: to, heard })
+    }
+
+    spec before = reached
+    for done, end in ends {
+      invariant @are_sound(reached, to, at)
+      invariant every heard: Size { @covers_as_much(reached.get(heard), before.get(heard)) }
+      invariant every heard in ends[..done] { @covers(reached.get(heard), from) }
+
+      reached[end] =
+        @arrive(from, proof_only(Cut { written: to, heard: end }), reached.get(end), steps)
     }
   }
+
+  reached
 }
 
 // Punctuation inside a run has no sound.
@@ -88,23 +133,73 @@ pub fn ends_from(
   readings.filter_map(sounds => sound_changes.end_of(sounds, reading, start, is_word))
 }
 
-// Says whether the way through `from` leaves no rival, since it only divides the rival's last word.
-fn replaces(from: Cut, rival: Arrival?, steps: [Arrivals]) -> Bool {
-  other = rival else return true
-  if not other.is_only_way { return false }
-  var cut = from
-  while cut.written > other.from.written {
-    decreases cut.written
+// An earlier arrival is no second way if the new one passes its start, and so just divides its
+// word.
+fn Search.arrive(
+  self,
+  from: Cut,
+  to: ProofOnly<Cut>,
+  earlier: Arrival?,
+  steps: [Arrivals],
+) -> Arrival {
+  proved require @is_settled_up_to(from.written, steps) and @leads_to(from, to)
+  proved require @is_sound(earlier, to, from.written)
+  claim @is_sound(result, to, from.written)
+  claim @covers(result, from) and @covers_as_much(result, earlier)
 
-    cut = cut_before(cut, steps)
+  is_only_way = steps[from.written][from.heard].is_only_way
+    and if earlier is some(rival) {
+      rival.is_only_way and @passes(rival.from, from, steps)
+    } else {
+      true
+    }
+
+  spec other = earlier?.from else from
+  proof if @count(to) == 1 { on_the_only_way(self, other, from, to) }
+  prove every cut: Cut {
+    if is_only_way and @reaches(cut, other) { @reaches(cut, from) }
+  } by {
+    join(self, cut, other, from)
   }
 
-  cut == other.from
+  Arrival { from, is_only_way }
 }
 
-fn trace_back(last: Cut, steps: [Arrivals]) -> List<Cut> {
+// Says whether the only way to `last` has this cut.
+fn Search.passes(self, wanted: Cut, last: Cut, steps: [Arrivals]) -> Bool {
+  proved require @is_settled_up_to(last.written, steps)
+  proved require @count(last) == 1 and @reaches(@first, wanted)
+  claim result == @reaches(wanted, last)
+
+  var cut = last
+  while cut.written > wanted.written {
+    invariant cut.written <= last.written and @count(cut) == 1
+    invariant @reaches(wanted, cut) == @reaches(wanted, last)
+    decreases cut.written
+
+    before = cut_before(cut, steps)
+    proof only_piece(self, wanted, before, cut)
+    cut = before
+  }
+
+  cut == wanted
+}
+
+fn Search.trace_back(self, last: Cut, steps: [Arrivals]) -> List<Cut> {
+  proved require @is_settled_up_to(last.written, steps) and @reaches(@first, last)
+  claim result.first() == @first and result.last() == last
+  claim every at in 1..result.size { @is_piece(result[at - 1], result[at]) }
+  claim ascend(result)
+
   var cuts: List<Cut> = [last], cut = last
   while cut.written > 0 {
+    invariant cut.written <= last.written and @reaches(@first, cut)
+    invariant cuts.first() == last and cuts.last() == cut
+    invariant every at in 1..cuts.size { @is_piece(cuts[at], cuts[at - 1]) }
+    invariant every at, each in cuts {
+      every later in cuts[..at] { precedes(each, later) }
+    }
+
     decreases cut.written
 
     cut = cut_before(cut, steps)
@@ -134,9 +229,10 @@ pub spec fn is_division(
   end: Size,
   dictionary: Dictionary,
 ) -> Bool {
-  cuts.first() == Cut { written: 0, heard: start }
+  search = Search { run, reading, dictionary, first: Cut { written: 0, heard: start } }
+  cuts.first() == search.first
     and cuts.last() == Cut { written: run.size, heard: end }
-    and every at in 1..cuts.size { is_piece(cuts[at - 1], cuts[at], run, reading, dictionary) }
+    and every at in 1..cuts.size { search.is_piece(cuts[at - 1], cuts[at]) }
 }
 
 // Whether the cuts cross the whole run in order, with some of the reading for each piece that isn't
@@ -145,12 +241,18 @@ pub spec fn gives_each_a_sound(cuts: [Cut], run: [Letter]) -> Bool {
   cuts.size > 0
     and cuts[0].written == 0
     and cuts[cuts.size - 1].written == run.size
-    and (every at, cut in cuts {
-      every earlier in 0..at {
-        cuts[earlier].written < cut.written and cuts[earlier].heard <= cut.heard
-      }
-    })
+    and ascend(cuts)
     and every at in 1..cuts.size { has_sound(cuts[at - 1], cuts[at], run) }
+}
+
+spec fn ascend(cuts: [Cut]) -> Bool {
+  every at, cut in cuts {
+    every earlier in 0..at { precedes(cuts[earlier], cut) }
+  }
+}
+
+spec fn precedes(from: Cut, to: Cut) -> Bool {
+  from.written < to.written and from.heard <= to.heard
 }
 
 spec fn has_sound(from: Cut, to: Cut, run: [Letter]) -> Bool {
@@ -165,84 +267,57 @@ pub spec fn division_count(
   end: Size,
   dictionary: Dictionary,
 ) -> Int {
-  first = Cut { written: 0, heard: start }
-  count_between(first, Cut { written: run.size, heard: end }, run, reading, dictionary)
+  search = Search { run, reading, dictionary, first: Cut { written: 0, heard: start } }
+  search.count(Cut { written: run.size, heard: end })
 }
 
-// The number of ways to divide what's between two cuts into pieces. It tries each place where the
-// last piece could begin.
-spec fn count_between(
-  first: Cut,
-  last: Cut,
-  run: [Letter],
-  reading: [Letter],
-  dictionary: Dictionary,
-) -> Int {
-  decreases last.written
+// The number of ways to divide the run up to this cut.
+spec fn Search.count(self, to: Cut) -> Int {
+  if to == @first { 1 } else { @count_before(to.written, to) }
+}
+
+// The number of those whose last piece begins before `limit`. It tries each place where that could
+// be.
+spec fn Search.count_before(self, limit: Size, to: Cut) -> Int {
+  decreases limit
   claim result >= 0
 
-  if first == last { return 1 }
-  range_list(0, last.written).sum(written => range_list(0, last.heard + 1).sum(heard => {
-    if not (0 <= written < last.written and 0 <= heard <= last.heard) { return 0 }
-    cut = Cut { written, heard }
-    if is_piece(cut, last, run, reading, dictionary) {
-      count_between(first, cut, run, reading, dictionary)
+  if limit == 0 { return 0 }
+  written = limit - 1
+  @count_before(written, to) + range_list(0, to.heard + 1).sum(heard => {
+    if 0 <= heard <= to.heard and @is_piece(Cut { written, heard }, to) {
+      from = Cut { written, heard }
+      if from == @first { 1 } else { @count_before(written, from) }
     } else {
       0
     }
-  }))
+  })
 }
 
 // An entry is a piece unless smaller ones account for the same letters and sounds.
-spec fn is_piece(
-  from: Cut,
-  to: Cut,
-  run: [Letter],
-  reading: [Letter],
-  dictionary: Dictionary,
-) -> Bool {
-  is_entry(from, to, run, reading, dictionary) and not any cut: Cut {
-    cut != from
-      and accounts_for(from, cut, run, reading, dictionary)
-      and is_entry(cut, to, run, reading, dictionary)
-  }
+spec fn Search.is_piece(self, from: Cut, to: Cut) -> Bool {
+  @is_entry(from, to)
+    and not any cut: Cut { cut != from and @reaches(from, cut) and @is_entry(cut, to) }
 }
 
 // Whether entries, one after another, lead from one cut to the other.
-spec fn accounts_for(
-  from: Cut,
-  to: Cut,
-  run: [Letter],
-  reading: [Letter],
-  dictionary: Dictionary,
-) -> Bool {
+spec fn Search.reaches(self, from: Cut, to: Cut) -> Bool {
   decreases to.written
+  claim if result { from == to or from.written < to.written }
 
-  from == to or any cut: Cut {
-    is_entry(cut, to, run, reading, dictionary)
-      and accounts_for(from, cut, run, reading, dictionary)
-  }
+  from == to or any cut: Cut { @is_entry(cut, to) and @reaches(from, cut) }
 }
 
-// Whether the letters between two cuts are a listed kanji or word that's read as some form of one
-// of its readings, or are a silent mark.
-spec fn is_entry(
-  from: Cut,
-  to: Cut,
-  run: [Letter],
-  reading: [Letter],
-  dictionary: Dictionary,
-) -> Bool {
-  if not from.written < to.written <= run.size { return false }
-  written = run[from.written..to.written]
+// Whether what's between two cuts is a silent mark, or else a listed kanji or word with some form
+// of one of its readings.
+spec fn Search.is_entry(self, from: Cut, to: Cut) -> Bool {
+  claim if result { precedes(from, to) and has_sound(from, to, @run) }
+
+  if not from.written < to.written <= @run.size { return false }
+  written = @run[from.written..to.written]
   if is_silent(written) { return from.heard == to.heard }
-  is_heard(
-    readings_of(dictionary, written),
-    reading,
-    from.heard,
-    to.heard,
-    is_word: written.size > 1,
-  )
+  readings = readings_of(@dictionary, written)
+  is_heard(readings, @reading, from.heard, to.heard, is_word: written.size > 1)
 }
 
 spec fn is_heard(
@@ -253,6 +328,7 @@ spec fn is_heard(
   is_word: Bool,
 ) -> Bool {
   // Every real list is this short, but a program that imports the package has to be told so.
-  reading.size <= Size.max_items()
-    and any sounds in readings { sound_changes.end_of(sounds, reading, start, is_word) == end }
+  reading.size <= Size.max_items() and any sounds in readings {
+    sounds.size <= Size.max_items() and sound_changes.end_of(sounds, reading, start, is_word) == end
+  }
 }

@@ -43,6 +43,10 @@ pub fn listings(entry: Str, readings: [Text]) -> List<Listing> fails EntryError 
     }
   }
 
+  claim if succeeds {
+    every listing in result { listing.sounds.size > 0 }
+  }
+
   if refusal(entry) is some(error) { fail error }
   var found = List<Listing>()
   for reading in readings { found.append(fit(entry, reading)) }
@@ -51,6 +55,20 @@ pub fn listings(entry: Str, readings: [Text]) -> List<Listing> fails EntryError 
 
 // Returns what one reading of the entry lists.
 fn fit(entry: Str, reading: Str) -> List<Listing> fails EntryError {
+  spec in_entry = letters.split(entry)
+  spec in_reading = letters.split(reading)
+
+  // An entry with no kana takes any reading in kana, and is listed whole.
+  // - What one with kana lists is only tested.
+  claim (fails :not_kana(_)) == not is_reading(in_reading)
+  claim if is_reading(in_reading) and in_entry.all(letter => letter.kind != :kana) {
+    succeeds and result == [Listing { keys: keys_of(in_entry), sounds: keys_of(in_reading) }]
+  }
+
+  claim if succeeds {
+    every listing in result { listing.sounds.size > 0 }
+  }
+
   written = letters.split(entry)
   heard = letters.split(reading)
   if not is_reading(heard) { fail :not_kana(reading) }
