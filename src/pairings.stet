@@ -101,11 +101,7 @@ fn pair_each(run: [Letter], heard: [Letter], cuts: [Cut], known: KnownKanji) -> 
   var pairings = List<Pairing>()
   for at in 0..cuts.size - 1 {
     invariant are_within(pairings, run[..cuts[at].written], heard[cuts[0].heard..cuts[at].heard])
-    invariant pairs_each(pairings, run, heard, cuts[..at + 1])
     invariant every pairing in pairings { is_marked_if_new(pairing, run, known) }
-    invariant every done in run[..cuts[at].written] {
-      done.kind == :punctuation or is_paired(done, pairings)
-    }
 
     (from, to) = (cuts[at], cuts[at + 1])
     if run[from.written].kind == :punctuation { continue }

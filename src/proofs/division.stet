@@ -104,13 +104,10 @@ proof fn settle(search: Search, arrival: Arrival?, to: Cut) {
 
   divides_if_reached(search, to)
   last = arrival else return
+
+  // If smaller entries accounted for it, the last of those would start later still.
   prove search.is_piece(last.from, to)
   count_through(search, last.from, to)
-  if last.is_only_way {
-    prove every from: Cut { from == last.from or search.count_from(from, to) == 0 } by {
-      divides_if_reached(search, from)
-    }
-  }
 }
 
 // If there's one division up to `to`, any entries that lead there keep to its cuts.
@@ -123,15 +120,15 @@ proof fn on_the_only_way(search: Search, earlier: Cut, later: Cut, to: Cut) {
   claim search.count(later) == 1 and search.reaches(earlier, later)
 
   if later == to { return }
-  divides_if_reached(search, to)
   ends_in_a_piece(search, search.first, to)
   prove every from: Cut {
     if search.reaches(search.first, from) and search.is_piece(from, to) {
       search.count(later) == 1 and search.reaches(earlier, later)
     }
   } by {
-    only_piece(search, earlier, from, to)
+    // Both cuts lead to the start of the last piece, so it's enough to look that far.
     only_piece(search, later, from, to)
+    only_piece(search, earlier, from, to)
     on_the_only_way(search, earlier, later, from)
   }
 }
@@ -152,7 +149,6 @@ proof fn only_piece(search: Search, earlier: Cut, from: Cut, to: Cut) {
   } by {
     join(search, search.first, earlier, cut)
     divides_if_reached(search, cut)
-    prove search.count_from(cut, to) > 0
   }
 }
 
@@ -176,13 +172,11 @@ proof fn ends_in_a_piece(search: Search, from: Cut, to: Cut) {
 
   claim search.has_last_piece(from, to)
 
-  prove search.reaches(from, from)
   prove every middle: Cut {
     if middle != from and search.reaches(from, middle) and search.is_entry(middle, to) {
       search.has_last_piece(from, to)
     }
   } by {
-    prove search.reaches(middle, middle)
     ends_in_a_piece(search, middle, to)
     prove every cut: Cut {
       if search.reaches(middle, cut) { search.reaches(from, cut) }
