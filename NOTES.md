@@ -1,7 +1,7 @@
 # Notes
 
 ## Open questions about the spec
-None.
+- **Does a listed word with ヶ claim a ケ that could be read け?** We say yes, if the word is a piece of its run, since anchoring on the wrong け would teach a wrong reading. So with 竹ヶ鼻 (たけはな) listed, 竹ケ鼻 gives `[竹ケ鼻|たけはな]`, where it otherwise gives `[竹|た]ケ[鼻|はな]`.
 
 ## Rules that must always hold
 1. The parts of the reading, in order, spell the reading that I gave, exactly.

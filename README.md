@@ -17,6 +17,11 @@ fn main() {
   dictionary.add("校", ["コウ"])
   Console.print(furigana.annotate("学校", "がっこう", dictionary))  // [学|がっ][校|こう]
 
+  // A word that can't be read kanji by kanji is listed whole.
+  dictionary.add("昨日", ["きのう"])
+  sentence = furigana.annotate("昨日学校へ", "きのうがっこうへ", dictionary)
+  Console.print(sentence)  // [昨日|きのう][学|がっ][校|こう]へ
+
   // The learner gets no help with the kanji that they know.
   annotated = furigana.annotate("学校", "がっこう", dictionary, KnownKanji("学"))
   Console.print(annotated)  // 学[校|こう]
@@ -30,13 +35,30 @@ demo/main.stet is a longer example, which also handles errors.
 | `annotate(phrase, reading, dictionary, known, if_ambiguous)` | Returns the phrase with each annotation as `[text\|reading]`. The last three are optional. |
 | `align(…)` | Takes the same arguments, and returns a list of `Segment { text, reading, needs_annotation }`, from which you can write HTML or any other format. |
 | `strip(annotated)` | Returns the phrase. It fails with `Malformed` if the brackets or escapes are broken. |
-| `Dictionary()`, `add(kanji, readings)` | Holds readings for single kanji, signs, symbols and punctuation marks, in plain hiragana or katakana. `add` fails with an `EntryError` for anything else, such as an entry for a space or a kana. |
+| `Dictionary()`, `add(kanji, readings)` | Holds readings for words, and for single kanji, signs, symbols and punctuation marks, in plain hiragana or katakana. |
 | `KnownKanji(text)` | Holds the characters that the learner knows. |
 
 If the phrase has a bracket, a bar or a backslash of its own, `annotate` puts a backslash before it.
 
+## Entries
+A word is two or more kanji or signs, such as 昨日, 霞ヶ関 or 20日. Readings add up, and the order of entries doesn't matter.
+
+An entry may have kana too. It's fitted to each reading as that phrase would be with no dictionary, and each of its runs is listed with its part. So 手伝う (てつだう) lists 手伝 as てつだ, which also applies in 手伝った, and 食べ物 (たべもの) lists 食 and 物.
+
+`add` fails with an `EntryError`, and then adds nothing:
+
+| Error | When |
+|-|-|
+| `:not_one_kanji(entry)` | The entry has no kanji or sign at all, and isn't a single mark. It may be empty, a space, or all kana. |
+| `:has_punctuation(entry)` | The entry has white space or a mark, listed or not, beside its kanji or signs, as in 山・田. |
+| `:not_kana(reading)` | A reading is empty, or has something other than kana. |
+| `:does_not_fit(reading)` | A reading can't be this entry's, as with 食べる and のむ. |
+| `:fits_several_ways(reading)` | The entry's kana fit a reading in several places, as with 物の怪 and もののけ. List its runs on their own instead. |
+
 ## How a reading is divided
 Spell the phrase's own kana as it does, so the particle は is は and not わ. Otherwise the call fails, or worse, finds that kana in some kanji's reading and puts the sounds around it in the wrong place. A ッ or ｯ directly after a kanji or a sign may be read つ or っ, as in `[四|よ]ッ[谷|や]` (よつや) and `[江戸|えど]ッ[子|こ]` (えどっこ).
+
+A full-size ケ may stand for ヶ, as in 霞ケ関. But before katakana it's always the kana, so write ヶ there, as in 8ヶマッチ.
 
 The reading may repeat a punctuation mark or a digit wherever the phrase has it, or nowhere.
 
@@ -44,7 +66,11 @@ Symbols such as ○, −, 〜 and ™ count as punctuation until you give them a
 
 So a listed mark can't be silent, and an unlisted one can't be spoken. Once 〜 is listed, ね〜 can't be read as ね. If you read an unlisted mark aloud, its sound goes to the kanji next to it, or the call fails if there's none. Marks that only look alike, such as 〜 (U+301C) and ～ (U+FF5E), each need an entry.
 
-A run of kanji is divided if the dictionary accounts for it in exactly one way. Otherwise it gets one shared annotation, as in `[今日|きょう]`, which stays until the learner knows all of its kanji. The dictionary needn't list these changes:
+A run of kanji is divided if the dictionary accounts for it in exactly one way. Otherwise it gets one shared annotation, as in `[今日|きょう]`, which stays until the learner knows all of its kanji.
+
+A listed word can be a piece of a division, and its annotation stays in the same way. Its characters have to stand side by side, with no punctuation or space between them. It isn't a piece where smaller entries account for the same characters and sounds, so listing 学校 beside 学 and 校 still gives `[学|がっ][校|こう]`.
+
+The dictionary needn't list these changes, at either end of a kanji or a word:
 
 | Change | Examples |
 |-|-|
@@ -52,7 +78,7 @@ A run of kanji is divided if the dictionary accounts for it in exactly one way. 
 | A last つ, ち, く, き or り, or the end of じゅう, becomes っ | 学校 が**っ**こう, 十回 じゅ**っ**かい or じ**っ**かい |
 | A vowel takes on the ん before it | 反応 はん**の**う |
 
-It does have to list other forms, such as あま for 雨.
+The じゅう may end a word's reading, as in 20回 (にじっかい), but has to be all of a single character's. The dictionary does have to list other forms, such as あま for 雨.
 
 `annotate` and `align` fail with an `AlignError`:
 
@@ -62,20 +88,21 @@ It does have to list other forms, such as あま for 雨.
 | `:stray_character(text)` | The reading has a kanji, or something else that isn't kana and isn't in the phrase. |
 | `:ambiguous(stretch)` | The phrase's kana fit in several places, as the の of 物の怪 does in もののけ. A known reading for 物 or 怪 settles that. Or pass `if_ambiguous: :share` to get `[物の怪\|もののけ]`. |
 
-A book of 260,000 characters takes about 0.1 s. Time and memory are about quadratic for text that fits its reading in very many ways, such as 亜あ亜あ… read as ああああ…, where 2,000 characters take up to 0.5 s and about 100 MB. A long reading that has no punctuation and repeats a passage by mistake is like that too, and 37,000 characters can then take 2 GB. So keep the punctuation in a long reading, or pass a sentence at a time.
+Loading 200,000 words takes about 0.5 s. A book of 260,000 characters takes about 0.1 s, or up to 0.9 s if it's nearly all long runs of those words. Time and memory are about quadratic for text that fits its reading in very many ways, such as 亜あ亜あ… read as ああああ…, where 2,000 characters take up to 0.5 s and about 100 MB, or longer if words such as 亜亜 match throughout. A long reading that has no punctuation and repeats a passage by mistake is like that too, and 37,000 characters can then take 2 GB. So keep the punctuation in a long reading, or pass a sentence at a time.
 
 ## What's proved
 These hold for every phrase, reading, dictionary and learner:
 - No call panics or runs forever, though one can run out of memory. No rule relies on a check at run time.
 - The readings of `align`'s segments, in order, spell the supplied reading byte for byte, and their texts spell the phrase.
 - Each run of kanji gets some of the reading, and what lies between those parts matches the phrase's own kana, letter for letter, with つ or っ for a ッ that may be either.
-- If the dictionary divides a run's part in exactly one way, each kanji gets its piece of that division. If there are several ways or none, the run is one segment.
+- If the dictionary divides a run's part in exactly one way, each piece of that division is a segment. If there are several ways or none, the run is one segment.
+- A listed word counts as a piece just where the run has its characters side by side, the reading has a form of one of its readings, and smaller entries can't account for it.
 - Kana get no annotation, and nor does a sign or a punctuation mark that the reading repeats. A ケ that may stand for ヶ counts as a kanji, so with no dictionary you get `[受ケ方|うけかた]`.
 - Every kanji that the learner doesn't know is annotated, and every annotation is over some kanji or sign that they don't know.
 - A call fails with `:stray_character` just when the reading has one, and otherwise with `:mismatch` just when there's no way to fit the reading to the phrase. It never fails with `:ambiguous` if the phrase has only one run, or if you pass `:share`.
 - `annotate` writes exactly `align`'s segments, with `[text|reading]` for each that needs an annotation, and fails just as `align` does.
 - `strip` doesn't refuse what `annotate` wrote, and gives back the phrase byte for byte.
-- `Dictionary.add` adds just the readings that it's given, to just that kanji, and adds none if it fails. It lists a mark only when it's given a reading for it. Finding that mark in a phrase, and making it a sign, is only tested.
+- `Dictionary.add` never removes a reading, and adds none if it fails. If it takes an entry that has no kana, it adds just the readings that it's given, to just that character or word. It lists a mark only when it's given a reading for it. Finding that mark in a phrase, and making it a sign, is only tested.
 
 With `:share` the proofs say less. The one about kana getting no annotation doesn't apply, and several runs may count as one undivided run, along with the kana between them. That this only happens to an ambiguous stretch is tested.
 
@@ -87,6 +114,8 @@ The proofs take the first two of these as given, so a mistake there would leave 
 - **Which sound changes are allowed.** It's only proved that an unchanged reading always is. The tests try every pair of hiragana as a change of a first sound, and every hiragana on each side of a doubling.
 - **Which place is chosen when the phrase's kana fit in several.** It's the one that the dictionary supports best, which can be wrong if the right reading isn't listed.
 - **When a phrase of several runs is `:ambiguous`.** The proofs would allow that even if its kana fit in just one place.
+- **Which entries are refused, and what one with kana lists.** That includes a word that's written with a full-size ケ.
+- That the order of entries makes no difference to where the kana are placed.
 - Which character or stretch an error names, and the readings that a new dictionary has for ヵ and ヶ.
 
-A model that lists every way of reading a small phrase is compared with `annotate`. Its phrases have kanji, kana, signs, listed and unlisted marks, 々, ヵ, ヶ, ケ and ッ, and every kind of sound change. Real words are also joined into phrases whose right answers are known. Other tests have examples, and generated text with awkward characters. None has been run against a real dictionary, and the times and memory above are only measured.
+A model that lists every way of reading a small phrase is compared with `annotate`. Its phrases have kanji, kana, signs, listed and unlisted marks, 々, ヵ, ヶ, ケ and ッ, and every kind of sound change. Its dictionaries have words that overlap, words within words, and entries with kana. Real words are also joined into phrases whose right answers are known. Other tests have examples, and generated text with awkward characters. None has been run against a real dictionary, and the times and memory above are only measured.

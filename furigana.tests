@@ -214,6 +214,7 @@ test "a ケ may stand for ヶ next to hiragana, but not next to katakana" {
   expect annotate("カラオケ会館", "からおけかいかん") == "カラオケ[会館|かいかん]"
   expect annotate("カラオケ", "からおこ") fails :mismatch
   expect annotate("8ケマッチ", "はっこまっち") fails :mismatch
+  expect annotate("8ヶマッチ", "はっこまっち") == "[8ヶ|はっこ]マッチ"
 }
 
 test "a ッ that's read つ doesn't take a っ from elsewhere in the reading" {
