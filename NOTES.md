@@ -1,7 +1,7 @@
 # Notes
 
 ## Open questions about the spec
-- **Does a listed word with ヶ claim a ケ that could be read け?** We say yes, if the word is a piece of its run, since anchoring on the wrong け would teach a wrong reading. So with 竹ヶ鼻 (たけはな) listed, 竹ケ鼻 gives `[竹ケ鼻|たけはな]`, where it otherwise gives `[竹|た]ケ[鼻|はな]`.
+- **May a segment's reading have a space in the middle?** You asked that no annotation have one, but rule 1 says that the parts spell the reading exactly. The two clash when a space falls inside one annotation, as when 山田太郎 is read `やまだ たろう` with no dictionary. We keep rule 1 there, so that segment's reading is `やまだ たろう`. Brackets don't have to spell the spaces, so they give `[山田太郎|やまだたろう]`. To drop the space from the segment too, rule 1 would have to say "apart from spaces".
 
 ## Rules that must always hold
 1. The parts of the reading, in order, spell the reading that I gave, exactly.
@@ -11,13 +11,17 @@
 5. A run that divides just one way is divided, even if its sounds change inside the compound.
 6. Every kanji that I don't know is annotated, and no annotation is over only kanji that I know.
 7. A listed word is a piece only where the phrase has that word, my reading has one of its readings there, allowing for sound changes, and smaller entries can't account for it.
+8. If my phrase has no spaces, putting some in its reading never changes which characters are annotated, which kana each annotation has, or whether I'm refused.
 
 ## Other rules
 - Hiragana, katakana and half-width kana match each other, and so do composed and decomposed forms. The output keeps each as it was given, so the plain text in 消しゴム stays ゴム even if the reading has ごむ.
+- A space is U+0020, U+3000 or another that counts as the same: U+00A0, U+2000 to U+200A, U+202F and U+205F. A tab, a line break and a zero-width space aren't spaces.
+- If the phrase has no space, the reading's spaces are taken out before anything else is done. So they don't place kana, divide a run or stop a sound from changing, and `ｶ ﾞ` is still ｶﾞ. An error is just the one that the reading gets without them, so an ambiguous stretch is named without its spaces.
+- Such a space is in a plain segment, whose text may be empty, unless it's in the middle of one piece's or one shared annotation's reading. Brackets never have it.
 - A ッ or ｯ directly after a kanji or a sign matches つ as well as っ, each one on its own. It's still phonetic, and is placed like any other kana, with neither sound preferred. Any other ッ, and every hiragana っ, matches only っ.
 - A written カ doesn't match が, so 三カ日 can't be read as さんがにち.
 - A long vowel has to be spelled as the phrase or the dictionary spells it: ー doesn't match う.
-- A first sound isn't voiced at the start of the reading, or after punctuation that the reading has. A last sound becomes っ only before a k, s, t or p sound, and only if the known reading has two kana or more.
+- A first sound isn't voiced at the start of the reading, or after punctuation that the reading repeats. A last sound becomes っ only before a k, s, t or p sound, and only if the known reading has two kana or more.
 - Where the kana fit in several places, we prefer the place where the fewest runs start with a small kana, ん or ー that no known reading explains, and then the one where the known readings of kanji and words account for the most runs. Only a tie is ambiguous.
 - Kana that fit in several places equally well are never placed by a guess. The phrase is refused, and the error names the stretch. `:share` is the caller's exception to rule 3.
 - A kanji with no known readings doesn't take what the others leave, since that would divide 今朝 (けさ) into け and さ. Nor does it take what a word or a mark leaves, so with only 〜 listed we give `3[月〜|がつから]5[月|がつ]`. A run is divided only if the known readings account for all of it.
@@ -40,5 +44,6 @@
 - 々 has the readings of the kanji before it, and is known if that kanji is. A variant form of a kanji, made with a variation selector or a compatibility character, counts as that kanji.
 - The small ヵ and ヶ count as kanji that are read か, が or こ.
 - So does a ケ or ｹ that's after a kanji, a sign or hiragana and not before katakana, unless it's read け. If the known readings divide its run, they decide, and a ケ in a piece that's a word is ヶ. Otherwise it's read け if its place in the run's reading could have a け and none of those three. A learner knows it if what they know has ヶ, or such a ケ, as in 3ケ月. What they know is read without the dictionary, so the ケ of ○ケ月 doesn't count.
+- A listed word with ヶ claims a ケ that could be read け, if the word is a piece of its run. So with 竹ヶ鼻 (たけはな) listed, 竹ケ鼻 gives `[竹ケ鼻|たけはな]`, where it otherwise gives `[竹|た]ケ[鼻|はな]`.
 - A ケ before katakana is always the kana, so 8ケマッチ (はっこまっち) is refused.
 - A ケ that could be either letter is taken for ヶ, so with no dictionary 受ケ方 gives `[受ケ方|うけかた]`.
