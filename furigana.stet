@@ -18,6 +18,7 @@ import ./src/pairings
 import ./src/phrases
 import ./src/rules
 import ./src/segments
+import ./src/spacing
 
 pub type Segment = segments.Segment
 pub type Dictionary = dictionaries.Dictionary
@@ -36,7 +37,8 @@ pub type IfAmbiguous =
 pub data Stretch { text: Text, reading: Text }
 
 pub type AlignError =
-  // The reading has a kanji, or a sign or punctuation that the phrase doesn't have.
+  // The reading has a kanji, or a sign or punctuation that the phrase doesn't have, other than a
+  // space.
   | stray_character(Text)
   // The reading isn't this phrase's: it lacks some of the phrase's kana, or leaves a kanji with no
   // sound, or has sounds left over.
@@ -78,7 +80,8 @@ pub fn annotate(
 // Takes away what `annotate` added, and returns the phrase.
 pub fn strip(annotated: Str) -> Text fails Malformed { brackets.strip(annotated) }
 
-// Splits a phrase into segments, each with its part of the reading.
+// Splits a phrase into segments, each with its part of the reading. If the phrase has no spaces,
+// the reading may have them anywhere, and is aligned as it would be without them.
 pub fn align(
   phrase: Str,
   reading: Str,
@@ -86,7 +89,7 @@ pub fn align(
   known: KnownKanji = KnownKanji(),
   if_ambiguous: IfAmbiguous = :refuse,
 ) -> List<Segment> fails AlignError {
-  spec in_reading = letters.split(reading)
+  spec in_reading = letters.split(spacing.bare_reading(reading, phrase))
   spec in_phrase = phrases.split(phrase, in_reading, dictionary)
   spec runs = Outline(in_phrase, in_reading)
   spec placed = anchoring.place(runs, in_phrase, in_reading, dictionary)
@@ -123,10 +126,11 @@ pub fn align(
       and rules.divide_each_run(result, chosen, runs, in_phrase, in_reading, dictionary)
   }
 
-  heard = letters.split(reading)
+  bare = spacing.bare_reading(reading, phrase)
+  heard = letters.split(bare)
   written = phrases.split(phrase, heard, dictionary)
   if outline.first_stray(written, heard) is some(stray) {
-    fail :stray_character(reading[stray.start..stray.end])
+    fail :stray_character(bare[stray.start..stray.end])
   }
 
   plan = Outline(written, heard)
@@ -136,10 +140,10 @@ pub fn align(
     sounds = pairings.span_of(heard[doubt.start..doubt.end])
     fail :ambiguous(Stretch {
       text: phrase[text.start..text.end],
-      reading: reading[sounds.start..sounds.end],
+      reading: bare[sounds.start..sounds.end],
     })
   }
 
   paired = pairings.pair_all(placements, plan, written, heard, dictionary, known)
-  segments.cut(phrase, reading, paired)
+  segments.cut(phrase, reading, spacing.restore(paired, reading, phrase))
 }

@@ -2,7 +2,8 @@
 
 // A piece of the phrase, with the piece of the reading that belongs to it. Both are exactly as they
 // were given. `needs_annotation` is false for what the reader can sound out already, which is kana
-// and the kanji that they know.
+// and the kanji that they know. `text` is empty if the reading is just spaces that the phrase
+// lacks.
 pub data Segment { text: Text, reading: Text, needs_annotation: Bool }
 
 // The segments' text, one after another.

@@ -1,0 +1,96 @@
+// Examples of readings with spaces, as a user of the package sees them.
+import furigana { Dictionary, KnownKanji, Segment, Stretch, align, annotate }
+
+fn plain(text: Str, reading: Str) -> Segment { Segment { text, reading, needs_annotation: false } }
+fn ruby(text: Str, reading: Str) -> Segment { Segment { text, reading, needs_annotation: true } }
+
+// Each entry is followed by a colon and its reading.
+fn listing(entries: Str) -> Dictionary {
+  var dictionary = Dictionary()
+  for entry in entries.words() {
+    (word, reading) = entry.cut(':')
+    dictionary.add(word, [reading else ""])
+  }
+
+  dictionary
+}
+
+test "a reading may have spaces between its words" {
+  gap = each(" ", "\u{3000}", "  ", "\u{3000}\u{3000}", "\u{a0}", "\u{2009} ")
+  expect annotate("私は学校へ行きます。", "わたしは{gap}がっこうへ{gap}いきます。")
+    == "[私|わたし]は[学校|がっこう]へ[行|い]きます。"
+  expect annotate("これはペンです", "これは{gap}ペン{gap}です") == "これはペンです"
+  expect annotate("3月に行く", "3{gap}がつに{gap}いく") == "3[月|がつ]に[行|い]く"
+}
+
+test "it may have them inside a word, and at either end" {
+  expect annotate("食べる", each("た べ る", " たべる", "たべる ", " たべる ")) == "[食|た]べる"
+  expect annotate("", " ") == ""
+}
+
+test "a space between two pieces belongs to neither" {
+  names = listing("山田:やまだ 太郎:たろう")
+  expect annotate("山田太郎", "ヤマダ\u{3000}タロウ", names) == "[山田|ヤマダ][太郎|タロウ]"
+  expect annotate("山田太郎", "ヤマダ\u{3000}タロウ", names, KnownKanji("山田"))
+    == "山田[太郎|タロウ]"
+  expect align("山田太郎", " ヤマダ\u{3000}タロウ ", names) == [
+    plain("", " "),
+    ruby("山田", "ヤマダ"),
+    plain("", "\u{3000}"),
+    ruby("太郎", "タロウ"),
+    plain("", " "),
+  ]
+
+  expect align("食べ物", "た べ もの")
+    == [ruby("食", "た"), plain("べ", " べ "), ruby("物", "もの")]
+}
+
+test "a segment keeps a space in its middle, or the segments wouldn't spell the reading" {
+  expect align("山田太郎", "やまだ たろう") == [ruby("山田太郎", "やまだ たろう")]
+}
+
+test "a space doesn't stop a sound from changing" {
+  expect annotate("腕時計を買う", "うで どけいを かう", listing("腕:うで 時計:とけい"))
+    == "[腕|うで][時計|どけい]を[買|か]う"
+  expect annotate("学校", "がっ こう", listing("学:がく 校:こう")) == "[学|がっ][校|こう]"
+  expect annotate("反応", "はん のう", listing("反:はん 応:おう")) == "[反|はん][応|のう]"
+}
+
+test "a space doesn't part a kana from its voicing mark" {
+  expect annotate("山が", each("やまｶ ﾞ", "やまか\u{3000}\u{3099}")) == "[山|やま]が"
+  expect annotate("山か", each("やまｶ ﾞ", "やまか\u{3000}\u{3099}")) fails :mismatch
+}
+
+test "a space doesn't help to place kana" {
+  expect annotate("今日は花見", "きょうは はなみ") fails :ambiguous(Stretch {
+    text: "今日は花見",
+    reading: "きょうははなみ",
+  })
+
+  expect annotate("今日は花見", "きょうは はなみ", listing("今日:きょう"))
+    == "[今日|きょう]は[花見|はなみ]"
+}
+
+test "a reading is refused as it would be without its spaces" {
+  expect annotate("食べる", "の む") fails :mismatch
+  expect annotate("山", " ") fails :mismatch
+  expect annotate("がっこう", " がっ 校") fails :stray_character("校")
+}
+
+test "a phrase with a space of its own needs it repeated everywhere or nowhere" {
+  gap = each(" ", "\u{3000}", "\u{a0}")
+  expect annotate("山田{gap}太郎", "やまだ たろう") == "[山田|やまだ]{gap}[太郎|たろう]"
+  expect annotate("私は{gap}学校へ行く", "わたしは がっこうへ いく") fails :mismatch
+}
+
+test "other white space is still stray, and doesn't count as the phrase's space" {
+  blank = each("\t", "\n", "\r\n", "\u{200b}", "\u{1680}")
+  expect annotate("食べる", "た{blank}べる") fails :stray_character(blank)
+  expect annotate("山{blank}川", "やま {blank} かわ") == "[山|やま]{blank}[川|かわ]"
+}
+
+test "an entry's reading can't have a space" {
+  var dictionary = Dictionary()
+  expect dictionary.add("山田", ["やま だ"]) fails :not_kana("やま だ")
+  expect dictionary.add("食べる", ["た べる"]) fails :not_kana("た べる")
+}
