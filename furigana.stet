@@ -67,14 +67,18 @@ pub fn annotate(
 ) -> Text fails AlignError {
   spec aligned = align(phrase, reading, dictionary, known, if_ambiguous)
 
-  // It writes just what `align` returns, and refuses just what that refuses.
-  claim if aligned succeeds { succeeds and result.bytes == brackets.bracketed(aligned) }
+  // It writes just what `align` returns, less any extra spaces, and refuses just what that refuses.
+  claim if aligned succeeds {
+    succeeds and result.bytes == brackets.bracketed(spacing.hide(aligned, reading, phrase))
+  }
+
   claim if aligned fails error { fails error }
 
   // Taking the annotations away leaves the phrase.
   claim if succeeds { brackets.strips_to(result.bytes, phrase.bytes) }
 
-  brackets.write(align(phrase, reading, dictionary, known, if_ambiguous))
+  exact = align(phrase, reading, dictionary, known, if_ambiguous)
+  brackets.write(spacing.hide(exact, reading, phrase))
 }
 
 // Takes away what `annotate` added, and returns the phrase.

@@ -2,7 +2,7 @@
 //
 // They're taken out before the reading is split into letters, so nothing that aligns it can depend
 // on them. They're put back when it's cut into segments, since those have to spell it exactly.
-import ./segments { Pairing, Span }
+import ./segments { Pairing, Segment, Span }
 
 // If the phrase has a space of its own, the reading's are punctuation like any other.
 fn has_extra_spaces(reading: Str, phrase: Str) -> Bool {
@@ -27,6 +27,13 @@ pub fn restore(take pairings: List<Pairing>, reading: Str, phrase: Str) -> List<
   }
 
   moved
+}
+
+// Takes the extra spaces out of the segments' readings, for brackets, which needn't spell them.
+pub fn hide(take segments: List<Segment>, reading: Str, phrase: Str) -> List<Segment> {
+  if not has_extra_spaces(reading, phrase) { return segments }
+  for edit segment in segments { segment.reading = without_spaces(segment.reading) }
+  segments
 }
 
 // Returns the offset that's `size` bytes after `start`, not counting spaces.

@@ -49,6 +49,13 @@ test "a segment keeps a space in its middle, or the segments wouldn't spell the 
   expect align("山田太郎", "やまだ たろう") == [ruby("山田太郎", "やまだ たろう")]
 }
 
+test "brackets leave out a space in the middle of an annotation" {
+  expect annotate("山田太郎", "やまだ たろう") == "[山田太郎|やまだたろう]"
+  expect annotate("学校", "が っ こ\u{3000}う", listing("学:がく 校:こう")) == "[学|がっ][校|こう]"
+  expect annotate("物の怪", "もの の け", if_ambiguous: :share) == "[物の怪|もののけ]"
+  expect annotate("画", "ｶ ﾞ") == "[画|ｶﾞ]"
+}
+
 test "a space doesn't stop a sound from changing" {
   expect annotate("腕時計を買う", "うで どけいを かう", listing("腕:うで 時計:とけい"))
     == "[腕|うで][時計|どけい]を[買|か]う"
