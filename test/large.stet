@@ -92,6 +92,25 @@ fn check_tsu_and_spoken_marks() {
   check("countless places for ッ", phrase, sounds, dictionary, "[{phrase}|{sounds}]")
 }
 
+fn check_spaces(dictionary: Dictionary) {
+  check(
+    "a book with spaces",
+    "私は学校へ行きます。".repeat(26_000),
+    "わたしは がっ こうへ\u{3000}いきます。 ".repeat(26_000),
+    dictionary,
+    "[私|わたし]は[学|がっ][校|こう]へ[行|い]きます。".repeat(26_000),
+  )
+
+  gap = " ".repeat(1_000_000)
+  check(
+    "countless spaces",
+    "学校",
+    "{gap}が{gap}っ{gap}こう{gap}",
+    dictionary,
+    "[学|がっ][校|こう]",
+  )
+}
+
 // Every word starts like one of the book's, and they come in 10 sizes. Half of them have kana.
 fn vocabulary() -> Dictionary {
   stems = [("日本", "にほん"), ("本語", "ほんご"), ("学校", "がっこう"), ("昨日", "さくじつ")]
@@ -174,6 +193,7 @@ fn main() {
   check_mismatch("a book that's read twice", book, read_aloud.repeat(2), dictionary)
   check_slips_in_a_book(dictionary)
   check_tsu_and_spoken_marks()
+  check_spaces(dictionary)
   check_vocabulary()
   check_words_within_words()
 

@@ -8,7 +8,7 @@ const signs = "3%".char_list()
 
 // Only these marks are ever given an entry.
 const listable_marks = "○〜".char_list()
-const punctuation = "、・".char_list() + listable_marks
+const punctuation = "、・ ".char_list() + listable_marks
 
 // No ケ means itself, except while it's undecided.
 fn is_kanji(meaning: Char) -> Bool { kanji.has(meaning) or meaning == 'ケ' }
@@ -273,7 +273,7 @@ const vocabularies: List<Text> = [
 // And it takes its kanji, signs and punctuation from one of these.
 const alphabets: List<Text> = [
   "一一二二三三、", "一一二々々、", "一一ヶヵケケ々3", "一二33%、・", "一一二ッッッ3、々ケ",
-  "一一○○〜、%ッケ々",
+  "一一○○〜、%ッケ々", "一一二二 、ッケ",
 ]
 
 fn some_word(edit rng: random.Rng, words: [List<Char>]) -> List<Char> {
@@ -402,12 +402,23 @@ fn Case.first_stray(self) -> Char? {
   @reading.first_where(each => kanji.has(each) or not (is_kana(each) or @phrase.has(each)))
 }
 
+// Scatters spaces through a third of the readings, whether or not the phrase has any.
+fn with_spaces(take reading: List<Char>, edit rng: random.Rng) -> List<Char> {
+  if rng.below(3) > 0 { return reading }
+  for _ in 0..=rng.below(4) { reading.insert(rng.below(reading.size + 1), ' ') }
+  reading
+}
+
 test "the package agrees with the model" (seed: u32) {
   var rng = random.new(seed)
   for _ in 0..200 {
     var case = random_case(edit rng)
     phrase = Text.from_chars(case.phrase)
-    reading = Text.from_chars(case.reading)
+    printed = with_spaces(case.reading, edit rng)
+    reading = Text.from_chars(printed)
+
+    // If the phrase has no space, it's annotated as it would be if the reading had none.
+    case.reading = printed.filter(character => character != ' ' or case.phrase.has(' '))
     known = KnownKanji(case.known.map(character => "{character}").join(" "))
     var dictionary = Dictionary()
     for entry in case.listed { add(edit dictionary, entry) }

@@ -1,5 +1,6 @@
 // Tries the rules on awkward text: marks that combine, brackets, other scripts and emoji.
-import furigana { Dictionary, KnownKanji }
+import furigana { Dictionary, KnownKanji, Segment }
+import random
 
 // Each piece of a phrase, with a reading that fits it.
 const pieces: List<(Text, Text)> = [
@@ -36,6 +37,14 @@ const pieces: List<(Text, Text)> = [
 fn is_phonetic(char: Char) -> Bool { "のまかッｯｶﾞー\u{3099}".char_list().has(char) }
 fn is_new_kanji(char: Char) -> Bool { char is '山' | '𠮷' | '\u{fa19}' }
 
+fn a_few_entries() -> Dictionary {
+  var dictionary = Dictionary()
+  dictionary.add("山", ["やま", "さん"])
+  dictionary.add("葛", ["くず"])
+  dictionary.add("○", ["まる"])
+  dictionary
+}
+
 test "a phrase is never refused its own reading, and the rules hold" (picks: List<u8>) {
   // A long search makes phrases of thousands of letters, which fit in very many ways.
   set_time_limit(120s)
@@ -44,10 +53,7 @@ test "a phrase is never refused its own reading, and the rules hold" (picks: Lis
   phrase = chosen.map(piece => piece.0).join("")
   reading = chosen.map(piece => piece.1).join("")
   known = KnownKanji("葛")
-  var dictionary = Dictionary()
-  dictionary.add("山", ["やま", "さん"])
-  dictionary.add("葛", ["くず"])
-  dictionary.add("○", ["まる"])
+  dictionary = a_few_entries()
 
   segments = furigana.align(phrase, reading, dictionary, known, :share)
   expect segments.map(segment => segment.text).join("") == phrase
@@ -63,6 +69,59 @@ test "a phrase is never refused its own reading, and the rules hold" (picks: Lis
   expect strict == segments
   for segment in strict {
     if segment.text.char_list().any(is_phonetic) { expect not segment.needs_annotation }
+  }
+}
+
+const spaces: List<Text> = [" ", "\u{3000}", "\u{a0}", "\u{2009}"]
+
+// Spaces may come anywhere, even inside a letter that's made of several characters.
+fn with_spaces(reading: Str, edit rng: random.Rng) -> Text {
+  var parts = reading.char_list().map(char => "{char}")
+  for _ in 0..=rng.below(8) {
+    parts.insert(rng.below(parts.size + 1), spaces[rng.below(spaces.size)])
+  }
+
+  parts.join("")
+}
+
+// Leaves out the segments that had nothing else.
+fn without_spaces(segments: [Segment]) -> List<Segment> {
+  var bare = copy segments
+  for edit segment in bare {
+    for space in spaces { segment.reading = segment.reading.replace(space, "") }
+  }
+
+  bare.filter(segment => not (segment.text.is_empty() and segment.reading.is_empty()))
+}
+
+test "spaces change nothing else, and the segments still spell them" (seed: u32) {
+  var rng = random.new(seed)
+  choices = pieces.filter(piece => piece.0 != " ")
+  (dictionary, known) = (a_few_entries(), KnownKanji("葛"))
+  for _ in 0..20 {
+    chosen = List.filled_by(rng.below(12), _ => choices[rng.below(choices.size)])
+    phrase = chosen.map(piece => piece.0).join("")
+
+    // Now and then a piece isn't read, so that the reading may be refused.
+    reading = chosen.filter(_ => rng.below(16) > 0).map(piece => piece.1).join("")
+    spaced = with_spaces(reading, edit rng)
+    if_ambiguous: furigana.IfAmbiguous = if rng.below(2) == 0 { :refuse } else { :share }
+    expected = furigana.align(phrase, reading, dictionary, known, if_ambiguous) catch error {
+      expect furigana.align(phrase, spaced, dictionary, known, if_ambiguous) fails error
+      continue
+    }
+
+    segments = furigana.align(phrase, spaced, dictionary, known, if_ambiguous)
+    expect without_spaces(segments) == expected
+    expect segments.map(segment => segment.reading).join("") == spaced
+    for segment in segments.filter(segment => segment.needs_annotation) {
+      expect not spaces.any(
+        gap => segment.reading.starts_with(gap) or segment.reading.ends_with(gap)
+      )
+    }
+
+    expect furigana.annotate(phrase, spaced, dictionary, known, if_ambiguous)
+      == furigana.annotate(phrase, reading, dictionary, known, if_ambiguous)
   }
 }
 
