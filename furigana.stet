@@ -127,7 +127,9 @@ pub fn align(
     placed is some(chosen)
       and anchoring.fit(chosen, runs, in_reading)
       and (if_ambiguous == :share or every each in chosen { each.first_run == each.last_run })
-      and rules.divide_each_run(result, chosen, runs, in_phrase, in_reading, dictionary)
+      and rules.divide_each_run(
+        result, chosen, runs, in_phrase, in_reading, dictionary, phrase, reading,
+      )
   }
 
   bare = spacing.bare_reading(reading, phrase)

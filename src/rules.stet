@@ -1,6 +1,6 @@
 // The rules that `align` claims of its segments. None of this is compiled.
 //
-// `written` is the phrase's letters, and `heard` is the reading's.
+// `written` is the phrase's letters, and `heard` is the bare reading's.
 import ./anchoring { Placement }
 import ./dictionaries { Dictionary }
 import ./learner { KnownKanji, is_new }
@@ -8,6 +8,7 @@ import ./letters { Letter }
 import ./outline { Outline, is_anchor }
 import ./pairings { follows_division }
 import ./segments { Pairing, Segment, are_cut_at, text_offset }
+import ./spacing { are_restored }
 
 // No annotation is over any part of a kana, or of a sign or punctuation that the reading repeats.
 pub spec fn leave_kana_plain(segments: [Segment], written: [Letter], heard: [Letter]) -> Bool {
@@ -56,11 +57,15 @@ pub spec fn divide_each_run(
   written: [Letter],
   heard: [Letter],
   dictionary: Dictionary,
+  phrase: [u8],
+  reading: [u8],
 ) -> Bool {
-  any paired: List<Pairing> {
-    are_cut_at(segments, paired) and every placement in placements {
-      follows_division(paired, placement, plan, written, heard, dictionary)
-    }
+  any paired: List<Pairing>, moved: List<Pairing> {
+    are_cut_at(segments, moved)
+      and are_restored(moved, paired, reading, phrase)
+      and every placement in placements {
+        follows_division(paired, placement, plan, written, heard, dictionary)
+      }
   }
 }
 

@@ -43,7 +43,7 @@ pub spec fn are_ascending(pairings: [Pairing]) -> Bool {
   }
 }
 
-spec fn can_slice(text: [u8], span: Span) -> Bool {
+pub spec fn can_slice(text: [u8], span: Span) -> Bool {
   span.start <= span.end and text.is_boundary(span.start) and text.is_boundary(span.end)
 }
 

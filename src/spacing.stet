@@ -2,7 +2,7 @@
 //
 // They're taken out before the reading is split into letters, so nothing that aligns it can depend
 // on them. They're put back when it's cut into segments, since those have to spell it exactly.
-import ./segments { Pairing, Segment, Span }
+import ./segments { Pairing, Segment, Span, are_ascending, can_slice, joined_text }
 
 // If the phrase has a space of its own, the reading's are punctuation like any other.
 fn has_extra_spaces(reading: Str, phrase: Str) -> Bool {
@@ -11,16 +11,35 @@ fn has_extra_spaces(reading: Str, phrase: Str) -> Bool {
 
 // Returns the reading as it's aligned with this phrase.
 pub fn bare_reading(reading: Str, phrase: Str) -> Text {
+  claim result.bytes == if is_spaced(phrase) { reading.bytes } else { unspaced(reading) }
+
   if has_extra_spaces(reading, phrase) { without_spaces(reading) } else { reading }
 }
 
-// Moves pairings from the bare reading to the one that was given. None starts or ends with a space.
+// Moves pairings from the bare reading to the one that was given.
 pub fn restore(take pairings: List<Pairing>, reading: Str, phrase: Str) -> List<Pairing> {
+  spec given = old pairings
+  spec bare = bare_reading(reading, phrase)
+
+  proved require are_ascending(pairings)
+  proved require every pairing in pairings {
+    pairing.reading.start < pairing.reading.end and can_slice(bare.bytes, pairing.reading)
+  }
+
+  claim are_restored(result, given, reading, phrase) and are_ascending(result)
+  claim every pairing in result { can_slice(reading.bytes, pairing.reading) }
+
   if not has_extra_spaces(reading, phrase) { return pairings }
   var moved = List<Pairing>(), bare_at = 0, given_at = 0
-  for pairing in pairings {
-    start = skip_spaces(reading, skip_bare(reading, given_at, pairing.reading.start - bare_at))
-    end = skip_bare(reading, start, pairing.reading.end - pairing.reading.start)
+  for at, pairing in pairings {
+    invariant bare_at == if at == 0 { 0 } else { pairings[at - 1].reading.end }
+    invariant given_at == if at == 0 { 0 } else { moved[at - 1].reading.end }
+    invariant is_at(reading, given_at, bare_at)
+    invariant are_restored(moved, pairings[..at], reading, phrase) and are_ascending(moved)
+
+    start = skip_spaces(reading, advance(reading, given_at, bare_at, pairing.reading.start))
+    end = advance(reading, start, pairing.reading.start, pairing.reading.end)
+    proof has_same_sounds(reading, Span { start, end }, pairing.reading)
     moved.push(Pairing { ..pairing, reading: Span { start, end } })
     bare_at = pairing.reading.end
     given_at = end
@@ -31,42 +50,85 @@ pub fn restore(take pairings: List<Pairing>, reading: Str, phrase: Str) -> List<
 
 // Takes the extra spaces out of the segments' readings, for brackets, which needn't spell them.
 pub fn hide(take segments: List<Segment>, reading: Str, phrase: Str) -> List<Segment> {
+  spec given = old segments
+
+  claim result.size == given.size and every at, segment in result {
+    segment.text == given[at].text
+      and segment.needs_annotation == given[at].needs_annotation
+      and segment.reading.bytes
+        == if is_spaced(reading) and not is_spaced(phrase) {
+          unspaced(given[at].reading)
+        } else {
+          given[at].reading.bytes
+        }
+  }
+
+  claim joined_text(result) == joined_text(given)
+
   if not has_extra_spaces(reading, phrase) { return segments }
   for edit segment in segments { segment.reading = without_spaces(segment.reading) }
   segments
 }
 
-// Returns the offset that's `size` bytes after `start`, not counting spaces.
-fn skip_bare(reading: Str, start: Size, size: Size) -> Size {
-  var rest = reading[start..], left: Int = size
-  while left > 0 and rest.next_char() is some(char) {
-    if not is_space(char) { left -= char.utf8_size() }
+// `start` in the reading is `from` in the bare reading. Returns the first offset that's `to` there.
+fn advance(reading: Str, start: Size, from: Size, to: Size) -> Size {
+  proved require is_at(reading, start, from) and from <= to and unspaced(reading).is_boundary(to)
+  claim start <= result and is_at(reading, result, to)
+
+  var rest = reading[start..], bare_at = from
+  while bare_at < to {
+    invariant rest.size <= reading.size - start
+      and rest.bytes == reading.bytes[reading.size - rest.size..]
+    invariant bare_at <= to and is_at(reading, reading.size - rest.size, bare_at)
+    decreases rest.size
+
+    proof step(reading, reading.size - rest.size, bare_at)
+    size = rest.size
+    char = rest.next_char() else never  // The bare reading has more, so this one does.
+    if not is_space(char) { bare_at += size - rest.size }
   }
 
   reading.size - rest.size
 }
 
 fn skip_spaces(reading: Str, start: Size) -> Size {
-  var end = start
-  for char in reading[start..].chars {
-    if not is_space(char) { break }
-    end += char.utf8_size()
+  proved require reading.bytes.is_boundary(start)
+  claim start <= result and reading.bytes.is_boundary(result)
+  claim unspaced(reading.bytes[..result]) == unspaced(reading.bytes[..start])
+
+  var rest = reading[start..], end = start
+  while rest.next_char() is some(char) and is_space(char) {
+    invariant start <= end and reading.bytes.is_boundary(end) and rest.bytes == reading.bytes[end..]
+    invariant unspaced(reading.bytes[..end]) == unspaced(reading.bytes[..start])
+    decreases rest.size
+
+    proof step(reading, end, unspaced(reading.bytes[..end]).size)
+    end = reading.size - rest.size
   }
 
   end
 }
 
 fn without_spaces(text: Str) -> Text {
+  claim result.bytes == unspaced(text)
+
   var bare = ""
   for char in text.chars {
+    invariant utf8_chars(bare) + utf8_chars(unspaced(_rest)) == utf8_chars(unspaced(text))
+
     if not is_space(char) { bare.push_char(char) }
   }
 
+  proof utf8_back(bare, unspaced(text))
   bare
 }
 
 fn has_space(text: Str) -> Bool {
+  claim result == is_spaced(text)
+
   for char in text.chars {
+    invariant is_spaced(text) == is_spaced(_rest)
+
     if is_space(char) { return true }
   }
 
@@ -76,4 +138,112 @@ fn has_space(text: Str) -> Bool {
 // These are the characters whose key is the ordinary space.
 fn is_space(char: Char) -> Bool {
   char is ' ' | '\u{a0}' | '\u{2000}'..='\u{200a}' | '\u{202f}' | '\u{205f}' | '\u{3000}'
+}
+
+// The claims above are written in terms of these definitions, which are never compiled.
+
+spec fn is_space_code(code: Int) -> Bool {
+  code is 0x20 | 0xa0 | 0x2000..=0x200a | 0x202f | 0x205f | 0x3000
+}
+
+pub spec fn is_spaced(text: [u8]) -> Bool {
+  any code in utf8_chars(text) { is_space_code(code) }
+}
+
+// The text's other characters, in order.
+pub spec fn unspaced(text: [u8]) -> [u8] {
+  claim is_utf8(result) and result.size <= text.size
+  claim utf8_chars(result) == utf8_chars(text).filter(code => not is_space_code(code))
+  claim if is_utf8(text) and not is_spaced(text) { result == text }
+  decreases text.size
+
+  if text.size == 0 or not utf8_whole(text, 0) { return [] }
+  size = utf8_width(text[0])
+  if is_space_code(utf8_point(text, 0)) { return unspaced(text[size..]) }
+  text[..size] + unspaced(text[size..])
+}
+
+// Each pairing has the same text and the same sounds as it had in the bare reading.
+pub spec fn are_restored(moved: [Pairing], bare: [Pairing], reading: [u8], phrase: [u8]) -> Bool {
+  moved.size == bare.size and every at, pairing in moved {
+    pairing.text == bare[at].text
+      and pairing.needs_annotation == bare[at].needs_annotation
+      and if is_spaced(reading) and not is_spaced(phrase) {
+        is_same_part(reading, pairing.reading, bare[at].reading)
+      } else {
+        pairing.reading == bare[at].reading
+      }
+  }
+}
+
+spec fn is_same_part(reading: [u8], given: Span, bare: Span) -> Bool {
+  is_at(reading, given.start, bare.start)
+    and is_at(reading, given.end, bare.end)
+    and can_slice(reading, given)
+    and can_slice(unspaced(reading), bare)
+    and unspaced(reading[given.start..given.end]) == unspaced(reading)[bare.start..bare.end]
+}
+
+// Whether this offset in the reading becomes that one when its spaces are taken out.
+spec fn is_at(reading: [u8], given: Int, bare: Int) -> Bool {
+  reading.is_boundary(given) and unspaced(reading[..given]).size == bare
+}
+
+proof fn unspaced_join(first: [u8], second: [u8]) {
+  require is_utf8(first), is_utf8(second)
+
+  claim unspaced(first + second) == unspaced(first) + unspaced(second)
+
+  utf8_chars_join(first, second)
+  utf8_chars_join(unspaced(first), unspaced(second))
+  utf8_back(unspaced(first + second), unspaced(first) + unspaced(second))
+}
+
+proof fn unspaced_cut(text: [u8], at: Int) {
+  require is_utf8(text), text.is_boundary(at)
+
+  claim unspaced(text) == unspaced(text[..at]) + unspaced(text[at..])
+
+  utf8_chars_cut(text, at)
+  unspaced_join(text[..at], text[at..])
+}
+
+// The next character is the bare reading's next one too, unless it's a space.
+proof fn step(reading: [u8], given: Int, bare: Int) {
+  require is_utf8(reading), is_at(reading, given, bare)
+
+  claim if given == reading.size { bare == unspaced(reading).size }
+  claim if given < reading.size {
+    rest = reading[given..]
+    size = utf8_width(rest[0])
+    utf8_whole(rest, 0)
+      and reading.is_boundary(given + size)
+      and if is_space_code(utf8_point(rest, 0)) {
+        unspaced(reading[..given + size]) == unspaced(reading[..given])
+      } else {
+        is_at(reading, given + size, bare + size)
+          and bare + size <= unspaced(reading).size
+          and every inside in bare + 1..bare + size { not unspaced(reading).is_boundary(inside) }
+      }
+  }
+
+  if given < reading.size {
+    size = utf8_width(reading[given])
+    utf8_chars_cut(reading, given)
+    utf8_rest(reading[given..])
+    unspaced_cut(reading, given)
+    utf8_chars_cut(reading, given + size)
+    unspaced_cut(reading[..given + size], given)
+  }
+}
+
+proof fn has_same_sounds(reading: [u8], given: Span, bare: Span) {
+  require is_utf8(reading), can_slice(reading, given), can_slice(unspaced(reading), bare)
+  require is_at(reading, given.start, bare.start), is_at(reading, given.end, bare.end)
+
+  claim is_same_part(reading, given, bare)
+
+  utf8_chars_cut(reading, given.end)
+  unspaced_cut(reading, given.end)
+  unspaced_cut(reading[..given.end], given.start)
 }
