@@ -2,7 +2,13 @@
 //
 // They're taken out before the reading is split into letters, so nothing that aligns it can depend
 // on them. They're put back when it's cut into segments, since those have to spell it exactly.
-import ./segments { Pairing, Segment, Span, are_ascending, can_slice, joined_text }
+
+part proofs/spacing
+
+import ./segments {
+  Pairing, Segment, Span, are_ascending, are_cut_at, can_slice, is_segment, joined_reading,
+  joined_text, reading_offset, text_offset,
+}
 
 // If the phrase has a space of its own, the reading's are punctuation like any other.
 fn has_extra_spaces(reading: Str, phrase: Str) -> Bool {
@@ -16,7 +22,8 @@ pub fn bare_reading(reading: Str, phrase: Str) -> Text {
   if has_extra_spaces(reading, phrase) { without_spaces(reading) } else { reading }
 }
 
-// Moves pairings from the bare reading to the one that was given.
+// Moves pairings from the bare reading to the one that was given. None starts or ends with a space,
+// but one in its middle has to stay there for the segments to spell the reading.
 pub fn restore(take pairings: List<Pairing>, reading: Str, phrase: Str) -> List<Pairing> {
   spec given = old pairings
   spec bare = bare_reading(reading, phrase)
@@ -187,63 +194,4 @@ spec fn is_same_part(reading: [u8], given: Span, bare: Span) -> Bool {
 // Whether this offset in the reading becomes that one when its spaces are taken out.
 spec fn is_at(reading: [u8], given: Int, bare: Int) -> Bool {
   reading.is_boundary(given) and unspaced(reading[..given]).size == bare
-}
-
-proof fn unspaced_join(first: [u8], second: [u8]) {
-  require is_utf8(first), is_utf8(second)
-
-  claim unspaced(first + second) == unspaced(first) + unspaced(second)
-
-  utf8_chars_join(first, second)
-  utf8_chars_join(unspaced(first), unspaced(second))
-  utf8_back(unspaced(first + second), unspaced(first) + unspaced(second))
-}
-
-proof fn unspaced_cut(text: [u8], at: Int) {
-  require is_utf8(text), text.is_boundary(at)
-
-  claim unspaced(text) == unspaced(text[..at]) + unspaced(text[at..])
-
-  utf8_chars_cut(text, at)
-  unspaced_join(text[..at], text[at..])
-}
-
-// The next character is the bare reading's next one too, unless it's a space.
-proof fn step(reading: [u8], given: Int, bare: Int) {
-  require is_utf8(reading), is_at(reading, given, bare)
-
-  claim if given == reading.size { bare == unspaced(reading).size }
-  claim if given < reading.size {
-    rest = reading[given..]
-    size = utf8_width(rest[0])
-    utf8_whole(rest, 0)
-      and reading.is_boundary(given + size)
-      and if is_space_code(utf8_point(rest, 0)) {
-        unspaced(reading[..given + size]) == unspaced(reading[..given])
-      } else {
-        is_at(reading, given + size, bare + size)
-          and bare + size <= unspaced(reading).size
-          and every inside in bare + 1..bare + size { not unspaced(reading).is_boundary(inside) }
-      }
-  }
-
-  if given < reading.size {
-    size = utf8_width(reading[given])
-    utf8_chars_cut(reading, given)
-    utf8_rest(reading[given..])
-    unspaced_cut(reading, given)
-    utf8_chars_cut(reading, given + size)
-    unspaced_cut(reading[..given + size], given)
-  }
-}
-
-proof fn has_same_sounds(reading: [u8], given: Span, bare: Span) {
-  require is_utf8(reading), can_slice(reading, given), can_slice(unspaced(reading), bare)
-  require is_at(reading, given.start, bare.start), is_at(reading, given.end, bare.end)
-
-  claim is_same_part(reading, given, bare)
-
-  utf8_chars_cut(reading, given.end)
-  unspaced_cut(reading, given.end)
-  unspaced_cut(reading[..given.end], given.start)
 }
