@@ -11,6 +11,10 @@ fn main() {
   Console.print(furigana.annotate("食べ物", "たべもの"))  // [食|た]べ[物|もの]
   Console.print(furigana.annotate("学校", "がっこう"))  // [学校|がっこう]
 
+  // If the phrase has no spaces, and only then, its reading may have them anywhere.
+  spaced = furigana.annotate("私は学校へ行きます。", "わたしは がっこうへ いきます。")
+  Console.print(spaced)  // [私|わたし]は[学校|がっこう]へ[行|い]きます。
+
   // Known readings divide a run of kanji, even where their sounds change.
   var dictionary = Dictionary()
   dictionary.add("学", ["ガク", "まな"])
@@ -55,6 +59,13 @@ An entry may have kana too. It's fitted to each reading as that phrase would be 
 | `:does_not_fit(reading)` | A reading can't be this entry's, as with 食べる and のむ. |
 | `:fits_several_ways(reading)` | The entry's kana fit a reading in several places, as with 物の怪 and もののけ. List its runs on their own instead. |
 
+## Spaces in a reading
+If the phrase has no space of its own, its reading may have any number of them, anywhere. They may be ordinary, full-width or another width, but not tabs or line breaks. The phrase is annotated, or refused, as it would be without them. So they don't help to place kana or to divide a run, and they don't stop a sound from changing.
+
+This is only for a phrase with no spaces. If it has one, the reading repeats the phrase's spaces everywhere or nowhere, and has no others. An entry's reading can't have any.
+
+Brackets never have these spaces. But `align`'s segments still spell the reading exactly, so a space between two annotations is a plain segment with no text, and **one in the middle of an annotation stays in that segment's reading.** With no dictionary, 山田太郎 read `やまだ たろう` is one segment with that reading, and `annotate` gives `[山田太郎|やまだたろう]`.
+
 ## How a reading is divided
 Spell the phrase's own kana as it does, so the particle は is は and not わ. Otherwise the call fails, or worse, finds that kana in some kanji's reading and puts the sounds around it in the wrong place. A ッ or ｯ directly after a kanji or a sign may be read つ or っ, as in `[四|よ]ッ[谷|や]` (よつや) and `[江戸|えど]ッ[子|こ]` (えどっこ).
 
@@ -85,28 +96,29 @@ The じゅう may end a word's reading, as in 20回 (にじっかい), but has t
 | Error | When |
 |-|-|
 | `:mismatch` | The reading can't be this phrase's, as with 食べる and のむ. |
-| `:stray_character(text)` | The reading has a kanji, or something else that isn't kana and isn't in the phrase. |
+| `:stray_character(text)` | The reading has a kanji, or something else that isn't kana or a space and isn't in the phrase. |
 | `:ambiguous(stretch)` | The phrase's kana fit in several places, as the の of 物の怪 does in もののけ. A known reading for 物 or 怪 settles that. Or pass `if_ambiguous: :share` to get `[物の怪\|もののけ]`. |
 
 Loading 200,000 words takes about 0.5 s. A book of 260,000 characters takes about 0.1 s, or up to 0.9 s if it's nearly all long runs of those words. Time and memory are about quadratic for text that fits its reading in very many ways, such as 亜あ亜あ… read as ああああ…, where 2,000 characters take up to 0.5 s and about 100 MB, or longer if words such as 亜亜 match throughout. A long reading that has no punctuation and repeats a passage by mistake is like that too, and 37,000 characters can then take 2 GB. So keep the punctuation in a long reading, or pass a sentence at a time.
 
 ## What's proved
-These hold for every phrase, reading, dictionary and learner:
+These hold for every phrase, reading, dictionary and learner. If the phrase has no spaces, those about fitting and dividing the reading take it without its own.
 - No call panics or runs forever, though one can run out of memory. No rule relies on a check at run time.
 - The readings of `align`'s segments, in order, spell the supplied reading byte for byte, and their texts spell the phrase.
+- If the phrase has no spaces, those in its reading never change which characters `align` annotates, which kana each annotation has, or the error that it fails with. `annotate` writes none of them.
 - Each run of kanji gets some of the reading, and what lies between those parts matches the phrase's own kana, letter for letter, with つ or っ for a ッ that may be either.
 - If the dictionary divides a run's part in exactly one way, each piece of that division is a segment. If there are several ways or none, the run is one segment.
 - A listed word counts as a piece just where the run has its characters side by side, the reading has a form of one of its readings, and smaller entries can't account for it.
 - Kana get no annotation, and nor does a sign or a punctuation mark that the reading repeats. A ケ that may stand for ヶ counts as a kanji, so with no dictionary you get `[受ケ方|うけかた]`.
 - Every kanji that the learner doesn't know is annotated, and every annotation is over some kanji or sign that they don't know.
 - A call fails with `:stray_character` just when the reading has one, and otherwise with `:mismatch` just when there's no way to fit the reading to the phrase. It never fails with `:ambiguous` if the phrase has only one run, or if you pass `:share`.
-- `annotate` writes exactly `align`'s segments, with `[text|reading]` for each that needs an annotation, and fails just as `align` does.
+- `annotate` writes exactly `align`'s segments, less those spaces, with `[text|reading]` for each that needs an annotation, and fails just as `align` does.
 - `strip` doesn't refuse what `annotate` wrote, and gives back the phrase byte for byte.
 - `Dictionary.add` never removes a reading, and adds none if it fails. If it takes an entry that has no kana, it adds just the readings that it's given, to just that character or word. It lists a mark only when it's given a reading for it. Finding that mark in a phrase, and making it a sign, is only tested.
 
 With `:share` the proofs say less. The one about kana getting no annotation doesn't apply, and several runs may count as one undivided run, along with the kana between them. That this only happens to an ambiguous stretch is tested.
 
-The claims on `align` and `annotate` are in furigana.stet, and `stet prove --list-claims -v` shows the definitions that they use. Your own `stet prove` repeats some of the package's proofs, which takes about 15 s the first time.
+The claims on `align` and `annotate` are in furigana.stet and proved.stet, and `stet prove --list-claims -v` shows the definitions that they use. Your own `stet prove` repeats some of the package's proofs, which takes about 15 s the first time.
 
 ## What's only tested
 The proofs take the first two of these as given, so a mistake there would leave them true.
@@ -115,7 +127,8 @@ The proofs take the first two of these as given, so a mistake there would leave 
 - **Which place is chosen when the phrase's kana fit in several.** It's the one that the dictionary supports best, which can be wrong if the right reading isn't listed.
 - **When a phrase of several runs is `:ambiguous`.** The proofs would allow that even if its kana fit in just one place.
 - **Which entries are refused, and what one with kana lists.** That includes a word that's written with a full-size ケ.
+- That an annotated segment's reading never starts or ends with a space, and that the spaces are just the characters that match the ordinary one.
 - That the order of entries makes no difference to where the kana are placed.
 - Which character or stretch an error names, and the readings that a new dictionary has for ヵ and ヶ.
 
-A model that lists every way of reading a small phrase is compared with `annotate`. Its phrases have kanji, kana, signs, listed and unlisted marks, 々, ヵ, ヶ, ケ and ッ, and every kind of sound change. Its dictionaries have words that overlap, words within words, and entries with kana. Real words are also joined into phrases whose right answers are known. Other tests have examples, and generated text with awkward characters. None has been run against a real dictionary, and the times and memory above are only measured.
+A model that lists every way of reading a small phrase is compared with `annotate`. Its phrases have kanji, kana, signs, spaces, listed and unlisted marks, 々, ヵ, ヶ, ケ and ッ, and its readings have extra spaces and every kind of sound change. Its dictionaries have words that overlap, words within words, and entries with kana. Real words are also joined into phrases whose right answers are known. Other tests have examples, and generated text with awkward characters. None has been run against a real dictionary, and the times and memory above are only measured.
