@@ -59,7 +59,7 @@ pub spec fn are_cut_at(segments: [Segment], pairings: [Pairing]) -> Bool {
     }
 }
 
-pub spec fn is_segment(pairing: Pairing, segments: [Segment], at: Int) -> Bool {
+spec fn is_segment(pairing: Pairing, segments: [Segment], at: Int) -> Bool {
   0 <= at < segments.size
     and pairing.needs_annotation == segments[at].needs_annotation
     and pairing.text.start == text_offset(segments, at)

@@ -6,8 +6,8 @@
 part proofs/spacing
 
 import ./segments {
-  Pairing, Segment, Span, are_ascending, are_cut_at, can_slice, is_segment, joined_reading,
-  joined_text, reading_offset, text_offset,
+  Pairing, Segment, Span, are_ascending, are_cut_at, can_slice, joined_reading, joined_text,
+  reading_offset, text_offset,
 }
 
 // If the phrase has a space of its own, the reading's are punctuation like any other.
@@ -106,7 +106,6 @@ fn skip_spaces(reading: Str, start: Size) -> Size {
   var rest = reading[start..], end = start
   while rest.next_char() is some(char) and is_space(char) {
     invariant start <= end and reading.bytes.is_boundary(end) and rest.bytes == reading.bytes[end..]
-    invariant unspaced(reading.bytes[..end]) == unspaced(reading.bytes[..start])
     decreases rest.size
 
     proof step(reading, end, unspaced(reading.bytes[..end]).size)

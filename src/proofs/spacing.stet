@@ -7,8 +7,6 @@ proof fn unspaced_join(first: [u8], second: [u8]) {
 
   claim unspaced(first + second) == unspaced(first) + unspaced(second)
 
-  utf8_chars_join(first, second)
-  utf8_chars_join(unspaced(first), unspaced(second))
   utf8_back(unspaced(first + second), unspaced(first) + unspaced(second))
 }
 
@@ -17,7 +15,6 @@ proof fn unspaced_cut(text: [u8], at: Int) {
 
   claim unspaced(text) == unspaced(text[..at]) + unspaced(text[at..])
 
-  utf8_chars_cut(text, at)
   unspaced_join(text[..at], text[at..])
 }
 
@@ -41,12 +38,9 @@ proof fn step(reading: [u8], given: Int, bare: Int) {
   }
 
   if given < reading.size {
-    size = utf8_width(reading[given])
     utf8_chars_cut(reading, given)
     utf8_rest(reading[given..])
     unspaced_cut(reading, given)
-    utf8_chars_cut(reading, given + size)
-    unspaced_cut(reading[..given + size], given)
   }
 }
 
@@ -56,8 +50,6 @@ proof fn has_same_sounds(reading: [u8], given: Span, bare: Span) {
 
   claim is_same_part(reading, given, bare)
 
-  utf8_chars_cut(reading, given.end)
-  unspaced_cut(reading, given.end)
   unspaced_cut(reading[..given.end], given.start)
 }
 
@@ -108,14 +100,6 @@ pub proof fn segments_follow_pairings(
   prove every at in 0..segments.size { is_a_slice(segments, at) } by {
     each_is_a_slice(segments, at)
   }
-
-  prove every index in 0..paired.size {
-    every at in 0..segments.size {
-      if is_segment(moved[index], segments, at) {
-        is_made_from(segments, at, paired[index], phrase, unspaced(reading))
-      }
-    }
-  }
 }
 
 spec fn is_a_slice(segments: [Segment], at: Int) -> Bool {
@@ -133,8 +117,6 @@ proof fn each_is_a_slice(segments: [Segment], at: Int) {
   require 0 <= at < segments.size
 
   claim is_a_slice(segments, at)
-
-  prove segments == segments[..at] + [segments[at]] + segments[at + 1..]
 }
 
 pub proof fn spaces_come_from_the_whole(segments: [Segment]) {
@@ -146,9 +128,6 @@ pub proof fn spaces_come_from_the_whole(segments: [Segment]) {
   if segments.last() is some(last) {
     before = segments[..segments.size - 1]
     spaces_come_from_the_whole(before)
-    prove segments == before + [last]
-    prove joined_reading(segments) == joined_reading(before) + last.reading.bytes
     utf8_join(joined_reading(before), last.reading)
-    utf8_chars_join(joined_reading(before), last.reading)
   }
 }
