@@ -17,6 +17,7 @@
 - Hiragana, katakana and half-width kana match each other, and so do composed and decomposed forms. The output keeps each as it was given, so the plain text in 消しゴム stays ゴム even if the reading has ごむ.
 - A space is U+0020, U+3000 or another that counts as the same: U+00A0, U+2000 to U+200A, U+202F and U+205F. A tab, a line break and a zero-width space aren't spaces.
 - If the phrase has no space, the reading's spaces are taken out before anything else is done. So they don't place kana, divide a run or stop a sound from changing, and `ｶ ﾞ` is still ｶﾞ. An error is just the one that the reading gets without them, so an ambiguous stretch is named without its spaces.
+- That holds even after a character that joins whatever follows it, such as the Arabic number sign U+0600. It joins the letter after the space, as rule 8 needs.
 - Such a space is in a plain segment, whose text may be empty, unless it's in the middle of one piece's or one shared annotation's reading. Brackets never have it.
 - A ッ or ｯ directly after a kanji or a sign matches つ as well as っ, each one on its own. It's still phonetic, and is placed like any other kana, with neither sound preferred. Any other ッ, and every hiragana っ, matches only っ.
 - A written カ doesn't match が, so 三カ日 can't be read as さんがにち.

@@ -118,7 +118,7 @@ These hold for every phrase, reading, dictionary and learner. If the phrase has 
 
 With `:share` the proofs say less. The one about kana getting no annotation doesn't apply, and several runs may count as one undivided run, along with the kana between them. That this only happens to an ambiguous stretch is tested.
 
-The claims on `align` and `annotate` are in furigana.stet and proved.stet, and `stet prove --list-claims -v` shows the definitions that they use. Your own `stet prove` repeats some of the package's proofs, which takes about 15 s the first time.
+The claims on `align` and `annotate` are in furigana.stet and proved.stet, and `stet prove --list-claims -v` shows the definitions that they use. Your own `stet prove` repeats some of the package's proofs, which can take most of a minute the first time.
 
 ## What's only tested
 The proofs take the first two of these as given, so a mistake there would leave them true.
