@@ -102,26 +102,29 @@ The じゅう may end a word's reading, as in 20回 (にじっかい), but has t
 Loading 200,000 words takes about 0.5 s. A book of 260,000 characters takes about 0.1 s, or up to 0.9 s if it's nearly all long runs of those words. Time and memory are about quadratic for text that fits its reading in very many ways, such as 亜あ亜あ… read as ああああ…, where 2,000 characters take up to 0.5 s and about 100 MB, or longer if words such as 亜亜 match throughout. A long reading that has no punctuation and repeats a passage by mistake is like that too, and 37,000 characters can then take 2 GB. So keep the punctuation in a long reading, or pass a sentence at a time.
 
 ## What's proved
-These hold for every phrase, reading, dictionary and learner. If the phrase has no spaces, those about fitting and dividing the reading take it without its own.
+These hold for every phrase, reading, dictionary and learner, within the three limits below. A *run* is a stretch of kanji or signs that needs a reading. A reading's spaces are *extra* if the phrase has none, and they're ignored in fitting and dividing it.
+
 - No call panics or runs forever, though one can run out of memory. No rule relies on a check at run time.
 - The readings of `align`'s segments, in order, spell the supplied reading byte for byte, and their texts spell the phrase.
-- If the phrase has no spaces, those in its reading never change which characters `align` annotates, which kana each annotation has, or the error that it fails with. `annotate` writes none of them.
-- Each run of kanji gets some of the reading, and what lies between those parts matches the phrase's own kana, letter for letter, with つ or っ for a ッ that may be either.
-- If the dictionary divides a run's part in exactly one way, each piece of that division is a segment. If there are several ways or none, the run is one segment.
-- A listed word counts as a piece just where the run has its characters side by side, the reading has a form of one of its readings, and smaller entries can't account for it.
-- Kana get no annotation, and nor does a sign or a punctuation mark that the reading repeats. A ケ that may stand for ヶ counts as a kanji, so with no dictionary you get `[受ケ方|うけかた]`.
+- Extra spaces never change which characters are annotated, which kana each annotation has, or whether and why a call fails.
+- Each run gets some of the reading. What lies between those parts matches the phrase's own kana, and any signs or marks that the reading repeats, letter for letter.
+- If the dictionary divides a run's reading in exactly one way, each piece of that division is a segment. If there are several ways or none, the run is one segment.
+- A division may use a listed word just where the run has its characters side by side, the reading has one of its readings there, allowing for sound changes, and smaller entries can't account for it.
+- Unless you pass `:share`, kana get no annotation, and nor does a sign or a punctuation mark that the reading repeats.
 - Every kanji that the learner doesn't know is annotated, and every annotation is over some kanji or sign that they don't know.
 - A call fails with `:stray_character` just when the reading has one, and otherwise with `:mismatch` just when there's no way to fit the reading to the phrase. It never fails with `:ambiguous` if the phrase has only one run, or if you pass `:share`.
-- `annotate` writes exactly `align`'s segments, less those spaces, with `[text|reading]` for each that needs an annotation, and fails just as `align` does.
+- `annotate` writes exactly `align`'s segments, without any extra spaces, and with `[text|reading]` for each that needs an annotation. It fails just as `align` does.
 - `strip` doesn't refuse what `annotate` wrote, and gives back the phrase byte for byte.
-- `Dictionary.add` never removes a reading, and adds none if it fails. If it takes an entry that has no kana, it adds just the readings that it's given, to just that character or word. It lists a mark only when it's given a reading for it. Finding that mark in a phrase, and making it a sign, is only tested.
+- `Dictionary.add` never removes a reading, and adds none if it fails. If it takes an entry that has no kana, it adds just the readings that it's given, to just that character or word. It lists a mark only when it's given a reading for it.
 
-With `:share` the proofs say less. The one about kana getting no annotation doesn't apply, and several runs may count as one undivided run, along with the kana between them. That this only happens to an ambiguous stretch is tested.
+The limits are:
+- **The proofs take the letters and the sound changes as given.** Deciding which letters are kana, kanji or signs, and which sound changes are allowed, is only tested. That matters most for a full-size ケ. One that's taken for ヶ counts as a kanji and can be annotated, as in `[受ケ方|うけかた]`. One that's taken for the kana ends its run, which can give wrong readings, as in `[池|い]ケ[谷|のや]` for いけのや.
+- **They say that the kana fit the reading, not that they're in the right place.** Where they fit in several, the choice is only tested.
+- **With `:share`, they'd let any neighboring runs share one annotation,** along with the kana between them. That this happens just to an ambiguous stretch is only tested.
 
 The claims on `align` and `annotate` are in furigana.stet and proved.stet, and `stet prove --list-claims -v` shows the definitions that they use. Your own `stet prove` repeats some of the package's proofs, which can take most of a minute the first time.
 
 ## What's only tested
-The proofs take the first two of these as given, so a mistake there would leave them true.
 - **What the letters are.** That's how a text is split, which letters are kana, kanji, signs or punctuation, which marks the dictionary makes signs, which letters count as the same, which ッ also matches つ, what 々 repeats, and whether a ケ stands for ヶ. The tests go through the hiragana, katakana and half-width kana, the main blocks of kanji, and Unicode's symbols and punctuation.
 - **Which sound changes are allowed.** It's only proved that an unchanged reading always is. The tests try every pair of hiragana as a change of a first sound, and every hiragana on each side of a doubling.
 - **Which place is chosen when the phrase's kana fit in several.** It's the one that the dictionary supports best, which can be wrong if the right reading isn't listed.
