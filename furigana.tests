@@ -195,6 +195,20 @@ test "a ケ that could be either letter shares its run's annotation, unless know
   expect annotate("池ケ谷", "いけがや", dictionary) == "[池|いけ][ケ|が][谷|や]"
 }
 
+test "a ケ inside a run isn't judged by the sounds of the kanji around it" {
+  dictionary = dictionary_of(each("", "池田 いけだ\n谷 や"))
+  expect annotate("池田ケ谷", "いけだのや", dictionary) == "[池田ケ谷|いけだのや]"
+  expect annotate("出掛ケ先", "でかけさき") == "[出掛|でか]ケ[先|さき]"
+  expect annotate("仕掛ケ花火", "しかけはなび") == "[仕掛|しか]ケ[花火|はなび]"
+}
+
+test "a kanji or a stretch of signs may have just one kana, so the rest could be the ケ's" {
+  expect annotate("1000ケ受付", "せんこうけつけ") == "[1000ケ受付|せんこうけつけ]"
+
+  // This guess is wrong, which is why the README says to write ヶ here.
+  expect annotate("池ケ谷", "いけのや") == "[池|い]ケ[谷|のや]"
+}
+
 test "the reading may repeat an emoji that has a kanji in it" {
   expect annotate("おめでとう㊗️", "おめでとう㊗️") == "おめでとう㊗️"
   expect annotate("空室🈳", "くうしつ🈳") == "[空室|くうしつ]🈳"
