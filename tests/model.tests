@@ -206,11 +206,27 @@ fn Case.sounds_of_ke(self, at: Int, whole: Part) -> List<Char> {
       .map(part => @reading[part.start])
   }
 
-  if at == whole.from { return [@reading[whole.start]] }
-  if at == whole.to - 1 { return [@reading[whole.end - 1]] }
   var sounds = List<Char>()
-  for inside in whole.start + 1..whole.end - 1 { sounds.push(@reading[inside]) }
+  for place in whole.start..whole.end {
+    if at == whole.from and place != whole.start { continue }
+    if at > whole.from and at == whole.to - 1 and place != whole.end - 1 { continue }
+    before = Part { ..whole, to: at, end: place }
+    after = Part { ..whole, from: at + 1, start: place + 1 }
+    if @has_room(before) and @has_room(after) { sounds.push(@reading[place]) }
+  }
+
   sounds
+}
+
+// Whether there's a kana for each kanji, each written kana and each unbroken stretch of signs.
+fn Case.has_room(self, part: Part) -> Bool {
+  var spare = part.end - part.start
+  for at in part.from..part.to {
+    is_in_stretch = at > part.from and @is_sign(at - 1) and @is_sign(at)
+    if not (@is_punctuation(at) or is_in_stretch) { spare -= 1 }
+  }
+
+  spare >= 0
 }
 
 fn Case.decide_each_ke(edit self) {
