@@ -51,22 +51,62 @@ fn find_kana_in_run(
     return find_kana_in_pieces(run, heard, cuts)
   }
 
-  is_kana_inside = end - start > 2 and must_be_kana(heard[start + 1..end - 1])
+  guess_kana(run, heard[start..end])
+}
+
+// Judges each ケ by the sounds that it could stand on. If it could be either letter, it's left
+// under its run's annotation, since anchoring it on the wrong け would teach a wrong reading.
+fn guess_kana(run: [Letter], sounds: [Letter]) -> List<Size> {
+  takers = sound_takers(run)
+  spare = sounds.size - takers.size
+  if spare < 0 { return [] }
+
+  (as_kana, as_small_ke) = (places_of(['け'], sounds), places_of(small_ke_sounds, sounds))
   var offsets = List<Size>()
-  for at, letter in run {
+  for before, letter in takers {
     if letter.key != undecided_ke { continue }
-    is_kana = if at == 0 {
-      must_be_kana(heard[start..start + 1])
-    } else if at == run.size - 1 {
-      must_be_kana(heard[end - 1..end])
+
+    // At either end of the run, it leaves all the spare sounds to the other letters.
+    (first, last) = if before == 0 {
+      (0, 0)
+    } else if before == takers.size - 1 {
+      (before + spare, before + spare)
     } else {
-      is_kana_inside
+      (before, before + spare)
     }
 
-    if is_kana { offsets.push(letter.start) }
+    if has_any_in(as_kana, first, last) and not has_any_in(as_small_ke, first, last) {
+      offsets.push(letter.start)
+    }
   }
 
   offsets
+}
+
+// Returns the letters that each need a kana. An unbroken stretch of signs needs just one, since
+// 1000 has fewer kana than digits.
+fn sound_takers(run: [Letter]) -> List<Letter> {
+  var takers = List<Letter>()
+  for at, letter in run {
+    is_in_stretch = at > 0 and letter.kind == :sign and run[at - 1].kind == :sign
+    if letter.kind != :punctuation and not is_in_stretch { takers.push(letter) }
+  }
+
+  takers
+}
+
+fn places_of(keys: [Char], sounds: [Letter]) -> List<Size> {
+  var places = List<Size>()
+  for at, sound in sounds {
+    if keys.has(sound.key) { places.push(at) }
+  }
+
+  places
+}
+
+// The places are in order, which keeps a run with very many ケ from taking quadratic time.
+fn has_any_in(places: [Size], first: Int, last: Int) -> Bool {
+  places.get(places.partition_point(place => place < first)) is some(next) and next <= last
 }
 
 fn find_kana_in_pieces(run: [Letter], heard: [Letter], cuts: [Cut]) -> List<Size> {
@@ -84,8 +124,7 @@ fn find_kana_in_pieces(run: [Letter], heard: [Letter], cuts: [Cut]) -> List<Size
   offsets
 }
 
-// The ケ is read as one of these sounds. If it could be either letter, it's left under its run's
-// annotation, since anchoring it on the wrong け would teach a wrong reading.
+// The ケ is read as one of these sounds.
 fn must_be_kana(sounds: [Letter]) -> Bool {
   sounds.any(sound => sound.key == 'け') and not sounds.any(sound => small_ke_sounds.has(sound.key))
 }

@@ -205,6 +205,10 @@ fn main() {
     "[学|がっ][校|こう]".repeat(100_000),
   )
 
+  counted = "山ケ".repeat(100_000)
+  counted_aloud = "やまが".repeat(100_000)
+  check("one long run with ケ", counted, counted_aloud, dictionary, "[{counted}|{counted_aloud}]")
+
   run = "亜".repeat(2_000)
   sounds = "あ".repeat(3_000)
   check("countless divisions", run, sounds, dictionary, "[{run}|{sounds}]")
