@@ -209,6 +209,18 @@ test "a kanji or a stretch of signs may have just one kana, so the rest could be
   expect annotate("池ケ谷", "いけのや") == "[池|い]ケ[谷|のや]"
 }
 
+test "a reading that's listed for ヶ counts for a full-size ケ" {
+  dictionary = dictionary_of("池 いけ\nヶ の\n谷 や")
+  expect annotate("池ケ谷", "いけのや", dictionary) == "[池|いけ][ケ|の][谷|や]"
+  expect annotate("池ｹ谷", "ｲｹﾉﾔ", dictionary) == "[池|ｲｹ][ｹ|ﾉ][谷|ﾔ]"
+}
+
+test "a ケ is the kana if its own piece is read け, and not if that only has a け in it" {
+  dictionary = dictionary_of("負 ま\n戦 いくさ\nヶ の け たけ")
+  expect annotate("負ケ戦", "まけいくさ", dictionary) == "[負|ま]ケ[戦|いくさ]"
+  expect annotate("負ケ戦", "またけいくさ", dictionary) == "[負|ま][ケ|たけ][戦|いくさ]"
+}
+
 test "the reading may repeat an emoji that has a kanji in it" {
   expect annotate("おめでとう㊗️", "おめでとう㊗️") == "おめでとう㊗️"
   expect annotate("空室🈳", "くうしつ🈳") == "[空室|くうしつ]🈳"
