@@ -97,11 +97,13 @@ fn spelling_of(mark: Str) -> Text {
 pub fn readings_of(dictionary: Dictionary, written: [Letter]) -> [List<Char>] {
   claim every sounds in result { sounds.size > 0 }
 
-  // They're just those that were added for these letters. A word never reaches across punctuation.
+  // They're just those that were added for these letters, with ヶ for an undecided ケ, which on its
+  // own may also be け. A word never reaches across punctuation.
   claim every listing: Listing {
     if spells(written, listing.keys) {
-      result.has(listing.sounds)
-        == (dictionary.lists(listing) and every letter in written { letter.kind != :punctuation })
+      is_the_kana = written.size == 1 and written[0].key == undecided_ke and listing.sounds == ['け']
+      result.has(listing.sounds) == ((dictionary.lists(listing) or is_the_kana)
+        and every letter in written { letter.kind != :punctuation })
     }
   }
 
@@ -112,7 +114,7 @@ pub fn readings_of(dictionary: Dictionary, written: [Letter]) -> [List<Char>] {
 
 spec fn spells(written: [Letter], keys: [Char]) -> Bool {
   keys.size == written.size and every at, letter in written {
-    keys[at] == if letter.key == undecided_ke and written.size > 1 { small_ke } else { letter.key }
+    keys[at] == if letter.key == undecided_ke { small_ke } else { letter.key }
   }
 }
 

@@ -70,7 +70,7 @@ fn Case.matches(self, at: Int) -> List<Char> {
 }
 
 fn Case.readings(self, text: [Char]) -> List<List<Char>> {
-  if text == ['ケ'] { return [['か'], ['が'], ['こ'], ['け']] }
+  if text == ['ケ'] { return @readings(['ヶ']) + [['け']] }
   spelled: List<Char> = text.map(character => if character == 'ケ' { 'ヶ' } else { character })
   listed = @listed.filter(entry => entry.text == spelled).map(entry => entry.sounds)
   built_in: List<List<Char>> = if text is ['ヶ' | 'ヵ'] { [['か'], ['が'], ['こ']] } else { [] }
@@ -198,14 +198,19 @@ fn Case.agreed_parts(self) -> List<(Part, Bool)>? {
   agreed
 }
 
-// The sounds that the ケ at `at` could have, within its part.
-fn Case.sounds_of_ke(self, at: Int, whole: Part) -> List<Char> {
+fn Case.is_ke_the_kana(self, at: Int, whole: Part) -> Bool {
   if @divisions(whole) is [only] {
-    return only
-      .filter(part => part.from == at and part.to == at + 1)
-      .map(part => @reading[part.start])
+    return only.any(
+      part => part.from == at and part.to == at + 1 and @reading[part.start..part.end] == ['け']
+    )
   }
 
+  sounds = @sounds_of_ke(at, whole).filter(sound => sound is 'か' | 'が' | 'こ' | 'け')
+  Set.of(sounds).keys() == ['け']
+}
+
+// The sounds that the ケ at `at` could stand on, within its part.
+fn Case.sounds_of_ke(self, at: Int, whole: Part) -> List<Char> {
   var sounds = List<Char>()
   for place in whole.start..whole.end {
     if at == whole.from and place != whole.start { continue }
@@ -233,9 +238,7 @@ fn Case.decide_each_ke(edit self) {
   var kana_at = List<Int>()
   for (whole, _) in @agreed_parts() else [] {
     for at in whole.from..whole.to {
-      if @meaning(at) != 'ケ' { continue }
-      sounds = @sounds_of_ke(at, whole).filter(sound => sound is 'か' | 'が' | 'こ' | 'け')
-      if Set.of(sounds).keys() == ['け'] { kana_at.push(at) }
+      if @meaning(at) == 'ケ' and @is_ke_the_kana(at, whole) { kana_at.push(at) }
     }
   }
 
@@ -283,6 +286,7 @@ const vocabularies: List<Text> = [
   "ん あん あ お おん の な んな",
   "じゅう じ じゅ う か うか っか ゅう",
   "こ き こき り きり か が け",
+  "け の けの のけ か",
   "つ っ つつ かつ かっ か つか っか",
 ]
 
