@@ -69,7 +69,7 @@ Brackets never have these spaces. But `align`'s segments still spell the reading
 ## How a reading is divided
 Spell the phrase's own kana as it does, so the particle は is は and not わ. Otherwise the call fails, or worse, finds that kana in some kanji's reading and puts the sounds around it in the wrong place. A ッ or ｯ directly after a kanji or a sign may be read つ or っ, as in `[四|よ]ッ[谷|や]` (よつや) and `[江戸|えど]ッ[子|こ]` (えどっこ).
 
-A full-size ケ may stand for ヶ, as in 霞ケ関. Where known readings don't divide its run, it's judged by the kana that it could stand on, once each kanji and each unbroken stretch of signs on either side has been left one. It's the kana if those have a け and no か, が or こ.
+A full-size ケ may stand for ヶ, as in 霞ケ関, and has whatever readings you list for ヶ. Where known readings don't divide its run, it's judged by the kana that it could stand on, once each kanji and each unbroken stretch of signs on either side has been left one. It's the kana if those have a け and no か, が or こ.
 
 That's a guess, so **write ヶ, in phrases and in entries, where it's silent or read の.** Otherwise 池ケ谷 (いけのや) gives `[池|い]ケ[谷|のや]`, and as an entry it lists 池 as い. Write ヶ before katakana too, as in 8ヶマッチ, since a ケ there is always the kana.
 

@@ -116,15 +116,9 @@ fn find_kana_in_pieces(run: [Letter], heard: [Letter], cuts: [Cut]) -> List<Size
   for at in 1..cuts.size {
     (from, to) = (cuts[at - 1], cuts[at])
     [letter] = run[from.written..to.written] else continue  // In a word, it's ヶ.
-    if letter.key == undecided_ke and must_be_kana(heard[from.heard..to.heard]) {
-      offsets.push(letter.start)
-    }
+    [sound] = heard[from.heard..to.heard] else continue
+    if letter.key == undecided_ke and sound.key == 'け' { offsets.push(letter.start) }
   }
 
   offsets
-}
-
-// The ケ is read as one of these sounds.
-fn must_be_kana(sounds: [Letter]) -> Bool {
-  sounds.any(sound => sound.key == 'け') and not sounds.any(sound => small_ke_sounds.has(sound.key))
 }

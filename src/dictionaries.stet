@@ -11,7 +11,13 @@ pub type Dictionary {
   word_sizes: Map<(Char, Char), List<Size>> = Map(),
   // The spelling of each punctuation mark that has a reading.
   marks: Set<Text> = Set(),
+  // What an undecided ケ may be read as.
+  ke_readings: List<List<Char>>,
 }
+  claim every sounds: List<Char> {
+    @ke_readings.has(sounds)
+      == (sounds == ['け'] or (@readings.get([small_ke]) is some(known) and known.has(sounds)))
+  }
   claim every _, known in @readings {
     every sounds in known { sounds.size > 0 }
   }
@@ -29,11 +35,8 @@ pub const small_ke_sounds: List<Char> = ['か', 'が', 'こ']
 pub fn Dictionary.new() -> Dictionary {
   counter: List<List<Char>> = small_ke_sounds.map(sound => [sound])
   Dictionary {
-    readings: Map.of_pairs([
-      (['ゕ'], counter),
-      ([small_ke], counter),
-      ([undecided_ke], counter + [['け']]),
-    ]),
+    readings: Map.of_pairs([(['ゕ'], counter), ([small_ke], counter)]),
+    ke_readings: counter + [['け']],
   }
 }
 
@@ -74,6 +77,7 @@ fn Dictionary.add_listing(edit self, listing: Listing) {
   }
 
   @readings.get_or_insert(listing.keys, []).push_unique(listing.sounds)
+  if listing.keys == [small_ke] { @ke_readings.push_unique(listing.sounds) }
   if listing.keys is [first, second, ..] {
     @word_sizes.get_or_insert((first, second), []).push_unique(listing.keys.size)
   }
@@ -101,15 +105,17 @@ pub fn readings_of(dictionary: Dictionary, written: [Letter]) -> [List<Char>] {
   // own may also be け. A word never reaches across punctuation.
   claim every listing: Listing {
     if spells(written, listing.keys) {
-      is_the_kana = written.size == 1 and written[0].key == undecided_ke and listing.sounds == ['け']
-      result.has(listing.sounds) == ((dictionary.lists(listing) or is_the_kana)
-        and every letter in written { letter.kind != :punctuation })
+      is_the_kana =
+        written.size == 1 and written[0].key == undecided_ke and listing.sounds == ['け']
+      result.has(listing.sounds)
+        == ((dictionary.lists(listing) or is_the_kana)
+          and every letter in written { letter.kind != :punctuation })
     }
   }
 
   if written.any(letter => letter.kind == :punctuation) { return [] }
-  keys = if written.size == 1 { letters.keys_of(written) } else { written.map(key_in_word) }
-  if dictionary.readings.get(keys) is some(found) { found } else { [] }
+  if written is [letter] and letter.key == undecided_ke { return dictionary.ke_readings }
+  if dictionary.readings.get(written.map(key_in_word)) is some(found) { found } else { [] }
 }
 
 spec fn spells(written: [Letter], keys: [Char]) -> Bool {
