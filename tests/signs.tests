@@ -1,0 +1,48 @@
+// Examples of raised, lowered, circled and squared characters, as a user of the package sees them.
+import furigana { Dictionary, KnownKanji, annotate }
+
+test "a reading may repeat a plain digit, and still read a raised or circled one aloud" {
+  expect annotate("20m²の部屋", "20へいほうめーとるのへや")
+    == "20[m²|へいほうめーとる]の[部屋|へや]"
+  expect annotate("CO₂を25%減らす", "しーおーつーを25%へらす")
+    == "[CO₂|しーおーつー]を25%[減|へ]らす"
+  expect annotate("①1人で行く", "①ひとりでいく") == "①[1人|ひとり]で[行|い]く"
+}
+
+test "a reading can't repeat one as the plain character, though it can in another width" {
+  expect annotate("①山", "1やま") fails :stray_character("1")
+  expect annotate("Ⅹ章", "Xしょう") fails :stray_character("X")
+  expect annotate("２０人", "20にん") == "２０[人|にん]"
+}
+
+test "a circled kana is a sign, which may be listed" {
+  var dictionary = Dictionary()
+  dictionary.add("朝", ["あさ"])
+  expect annotate("㋐朝", "あさ", dictionary) == "[㋐朝|あさ]"
+  expect annotate("㋐朝", "㋐あさ", dictionary) == "㋐[朝|あさ]"
+
+  dictionary.add("㋐", ["あ"])
+  expect annotate("㋐朝", "ああさ", dictionary) == "[㋐|あ][朝|あさ]"
+}
+
+test "a circled kanji is neither known nor listed with the plain one" {
+  expect annotate("㊙", "まるひ", known: KnownKanji("秘")) == "[㊙|まるひ]"
+  expect annotate("秘", "ひ", known: KnownKanji("㊙")) == "[秘|ひ]"
+  expect annotate("㊙\u{fe0f}", "まるひ", known: KnownKanji("㊙")) == "㊙\u{fe0f}"
+
+  var dictionary = Dictionary()
+  dictionary.add("秘", ["ひ"])
+  dictionary.add("話", ["わ"])
+  expect annotate("㊙話", "ひわ", dictionary) == "[㊙話|ひわ]"
+}
+
+test "the circle or the square may be a combining mark" {
+  frame = each("\u{20dd}", "\u{20de}")
+  expect annotate("ア{frame}朝", "あさ") == "[ア{frame}朝|あさ]"
+  expect annotate("１{frame}2{frame}1人", "1{frame}にひとり") == "１{frame}[2{frame}1人|にひとり]"
+}
+
+test "a raised or circled mark is still punctuation" {
+  mark = each("⁻", "₍", "™", "❶", "🅐", "㉈", "!\u{20dd}")
+  expect annotate("{mark}山", "やま") == "{mark}[山|やま]"
+}
