@@ -76,3 +76,28 @@ test "only a space matches a space" {
   marks = with_another_normal_form().filter(char => unicode.category(char) != :space_separator)
   expect Text.from_chars(marks.filter(char => keys("{char}") == " ")) == ""
 }
+
+// Whether this is just another way to print the letter or digit in its normal form.
+fn is_same_letter(char: Char) -> Bool {
+  is_other_width = char is '\u{ff00}'..='\u{ffef}'
+  is_kanji_form = char is '⺀'..='⿕' | '〸'..='〺'
+  is_typeface = char is 'ℂ'..='ⅉ' | '𝐀'..='𝟿' | '\u{1ccd6}'..='\u{1ccf9}' | '🯰'..='🯹'
+  is_other_shape =
+    char is 'µ' | 'ſ' | 'ẛ' | 'ϐ'..='Ϲ' | 'ㄱ'..='ㆎ' or unicode.script(char) is :hebrew | :arabic
+  is_canonical = unicode.nfc("{char}") == unicode.nfkc("{char}")
+  is_other_width or is_kanji_form or is_typeface or is_other_shape or is_canonical
+}
+
+test "a character counts as a plain letter or digit just if it's the same one, printed another way" {
+  for char in with_another_normal_form() {
+    normal = unicode.nfkc("{char}")
+    [plain] = normal.char_list() else continue
+    if not (unicode.is_letter(plain) or unicode.is_digit(plain)) { continue }
+    written = "{char}"
+    if is_same_letter(char) {
+      expect keys(written) == keys(normal) and kinds(written) == kinds(normal)
+    } else {
+      expect keys(written) == written and kinds(written) == [:sign]
+    }
+  }
+}

@@ -10,7 +10,6 @@ fn all_marks() -> List<Text> {
     .filter(
       char => unicode.is_punctuation_or_symbol(char) or unicode.category(char) == :other_number
     )
-    .filter(char => char is not '㋐'..='㋾' | '🈂' | '🈓')  // These count as the kana inside them.
     .map(char => "{char}")
 }
 
