@@ -35,6 +35,7 @@
 - A word's annotation stays until the learner knows every kanji and sign in it. Each piece beside it is judged on its own.
 - The brackets are `[校|こう]`, which shows where an annotation starts.
 - Digits, letters of other scripts, ゝ, ゞ and spoken symbols such as %, ¥ and ㊙ are annotated like kanji, as in `[3月|さんがつ]`. They may be in the dictionary, and among what the learner knows.
+- A letter, digit, kana or kanji that's raised, lowered, circled or squared, or a Roman numeral, is a sign of its own, and never counts as the plain one. The circle or square may be a combining mark (U+20DD, U+20DE). A keycap such as 1️⃣ still counts as its digit, ⁺ as +, and a letter in another typeface, such as ℓ, as that letter. ❶, 🅐 and ⁻ are punctuation.
 - The dictionary takes readings for any one symbol or punctuation mark. It refuses kana, white space, and control, format and nonspacing characters that stand alone.
 - A mark with at least one reading there is a sign, just as % is. A mark with none stays punctuation. So does one that the reading repeats, listed or not, so a ッ after it matches only っ.
 - An entry covers its mark in either width, and as text or as an emoji. Each flag or other emoji of several characters needs its own entry to be spoken. In all else, those that start with the same character count as one letter, so they share their readings, and a learner who knows one knows the others.

@@ -73,7 +73,7 @@ A full-size ケ may stand for ヶ, as in 霞ケ関, and has whatever readings yo
 
 That's a guess, so **write ヶ, in phrases and in entries, where it's silent or read の.** Otherwise 池ケ谷 (いけのや) gives `[池|い]ケ[谷|のや]`, and as an entry it lists 池 as い. Write ヶ before katakana too, as in 8ヶマッチ, since a ケ there is always the kana.
 
-The reading may repeat a punctuation mark or a digit wherever the phrase has it, or nowhere.
+The reading may repeat a punctuation mark or a digit wherever the phrase has it, or nowhere. Width makes no difference to that. But a character such as ², ₂, ①, ㋐, ㊙ or Ⅹ is a sign of its own, and isn't the plain one in a reading, in the dictionary or to a learner.
 
 Symbols such as ○, −, 〜 and ™ count as punctuation until you give them a reading in the dictionary. A listed mark is a sign, just as % is: unless the reading repeats it, it's part of a run and needs a sound, and a learner may know it. With ○ as まる, ○月 gives `[○月|まるがつ]`, and with 月 as がつ too it gives `[○|まる][月|がつ]`.
 

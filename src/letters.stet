@@ -11,8 +11,8 @@ pub type Kind =
   | punctuation
 
 // Two letters are the same if their keys are. So カ, ｶ and か share a key, and so do the variant
-// forms of one kanji. 々 has the key of the kanji that it repeats. `start` and `end` are byte
-// offsets in the text.
+// forms of one kanji, but not 2 and ². 々 has the key of the kanji that it repeats. `start` and
+// `end` are byte offsets in the text.
 pub data Letter { kind: Kind, key: Char, start: Size, end: Size }
 
 // Whether these letters are whole characters of the text, in order.
@@ -159,10 +159,11 @@ fn classify(grapheme: Str) -> (Kind, Char) {
   is_lone_mark = normal.starts_with(" ") and unicode.category(written) != :space_separator
   if unicode.grapheme_count(normal) == 1 and not is_lone_mark {
     key = to_hiragana(first_char(normal))
+    if key_if_set_apart(grapheme, key) is some(own) and is_letter_or_digit(key) {
+      return (:sign, own)
+    }
 
-    // A kanji in a circle or a square, such as ㊗, is a symbol, which the reading may repeat.
-    is_symbol = unicode.script(key) == :han and unicode.script(written) != :han
-    return (if is_symbol { :sign } else { kind_of(key) }, key)
+    return (kind_of(key), key)
   }
 
   // One character stands for several, as in ㌔, ℃ and …, and none of them can be its key. The
@@ -170,6 +171,39 @@ fn classify(grapheme: Str) -> (Kind, Char) {
   is_silent = written is '™' | '℠' or normal.char_list().all(char => kind_of(char) == :punctuation)
   (if is_silent { :punctuation } else { :sign }, written)
 }
+
+// The normal form doesn't tell ², ①, ㋐ or Ⅹ from the plain character, but a reader does.
+fn key_if_set_apart(grapheme: Str, plain: Char) -> Char? {
+  proved require grapheme.size > 0
+
+  // No one character stands for a letter in a combining circle or square. Its key is in the planes
+  // from 4 to 11, which Unicode leaves empty.
+  code = u32(plain) % 0x40000
+  if grapheme.contains("\u{20dd}") { return Char.of(0x40000 + code) }
+  if grapheme.contains("\u{20de}") { return Char.of(0x80000 + code) }
+
+  written = first_char(grapheme)
+  is_circled_or_squared = written is '①'..='⓪' | '㉄'..='㋾' | '🄫'..='🉑'
+  is_roman_numeral = written is 'Ⅰ'..='ⅿ'
+  if is_raised_or_lowered(written) or is_circled_or_squared or is_roman_numeral {
+    written
+  } else {
+    none
+  }
+}
+
+fn is_raised_or_lowered(char: Char) -> Bool {
+  match char {
+    'ª' | 'º' | '¹' | '²' | '³' | '⁰'..='ₜ' | '㆒'..='㆟' => true
+    // The rest are modifier letters, such as ʰ and ᵢ.
+    'ʰ'..='ˤ' | 'ჼ' | 'ᴬ'..='ᶿ' | 'ⱼ' | 'ⱽ' | 'ⵯ' | 'ꚜ' | 'ꚝ' | 'ꝰ' => true
+    '\u{a7f1}'..='\u{a7f9}' | '\u{ab5c}'..='\u{ab5f}' | '\u{ab69}' => true
+    '\u{10781}'..='\u{107ba}' | '\u{1e030}'..='\u{1e06d}' => true
+    else => false
+  }
+}
+
+fn is_letter_or_digit(key: Char) -> Bool { unicode.is_letter(key) or unicode.is_digit(key) }
 
 fn first_char(text: Str) -> Char {
   proved require text.size > 0
@@ -191,7 +225,7 @@ fn kind_of(key: Char) -> Kind {
     'ゕ' | 'ゖ' | '〆' => :kanji
     '%' | '&' | '+' | '=' | '@' | '#' | '×' | '÷' | '°' | '〒' => :sign
     _ if unicode.script(key) == :han => :kanji
-    _ if unicode.is_letter(key) or unicode.is_digit(key) => :sign
+    _ if is_letter_or_digit(key) => :sign
     // Fonts put rare kanji, such as those in names, at private-use code points.
     _ if unicode.category(key) is :currency_symbol | :private_use => :sign
     else => :punctuation
