@@ -1,0 +1,60 @@
+// Examples of readings that leave out where a sentence, a quotation or a line ends.
+import furigana { Dictionary, Stretch, annotate }
+
+// Each entry is followed by a colon and its reading.
+fn listing(entries: Str) -> Dictionary {
+  var dictionary = Dictionary()
+  for entry in entries.words() {
+    (word, reading) = entry.cut(':')
+    dictionary.add(word, [reading else ""])
+  }
+
+  dictionary
+}
+
+test "two sentences share an annotation only on request" {
+  expect annotate("昨日。明日。", "きのうあした") fails :ambiguous(Stretch {
+    text: "昨日。明日",
+    reading: "きのうあした",
+  })
+
+  expect annotate("昨日。明日。", "きのうあした", if_ambiguous: :share)
+    == "[昨日。明日|きのうあした]。"
+}
+
+test "a known reading on either side says where the reading divides" {
+  mark = each("。 ｡ ！ ! ？ ? 「 ｢ 」 ｣ 『 』 」、「 …。".words().list())
+  expect annotate("昨日{mark}明日。", "きのうあした", listing(each("昨日:きのう", "明日:あした")))
+    == "[昨日|きのう]{mark}[明日|あした]。"
+}
+
+test "so it does at a line break" {
+  gap = each("\n", "\r\n", "\r", "\n\n", "\u{b}", "\u{c}", "\u{85}", "\u{2028}", "\u{2029}")
+  expect annotate("昨日{gap}学校", "きのうがっこう", listing("学校:がっこう"))
+    == "[昨日|きのう]{gap}[学校|がっこう]"
+}
+
+test "each side is divided or shared on its own" {
+  expect annotate("「学校」「先生」", "がっこうせんせい", listing("学:がく 校:こう"))
+    == "「[学|がっ][校|こう]」「[先生|せんせい]」"
+}
+
+test "each side needs a kana, and starts with a small one or ん only if it has to" {
+  expect annotate("本。木", "ほんき") == "[本|ほん]。[木|き]"
+  expect annotate("本。木", "き") fails :mismatch
+}
+
+test "a sound may still change across a mark that's left out" {
+  expect annotate("「学」「校」", "がっこう", listing("学:がく")) == "「[学|がっ]」「[校|こう]」"
+  expect annotate("手\n紙", "てがみ", listing("紙:かみ")) == "[手|て]\n[紙|がみ]"
+}
+
+test "a listed mark is a sign, and doesn't end a run" {
+  expect annotate("山？川", "やまはてなかわ", listing("?:はてな")) == "[山？川|やまはてなかわ]"
+}
+
+test "nor do other punctuation and spaces" {
+  mark = each("、", "・", "．", "…", "（", "‼", " ", "\t")
+  expect annotate("今日{mark}学校へ行く。", "きょうがっこうへいく")
+    == "[今日{mark}学校|きょうがっこう]へ[行|い]く。"
+}
