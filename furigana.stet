@@ -114,6 +114,9 @@ pub fn align(
     rules.leave_kana_plain(result, in_phrase, in_reading)
   }
 
+  // Nor does one annotation reach from one sentence, quotation or line into another.
+  claim if succeeds and if_ambiguous == :refuse { rules.stay_within_sentences(result, in_phrase) }
+
   // Just the kanji that the learner knows lose their annotations.
   claim if succeeds {
     rules.annotate_all_that_is_new(result, in_phrase, in_reading, known)

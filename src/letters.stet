@@ -36,6 +36,16 @@ pub fn split(text: Str) -> List<Letter> {
 
 pub fn keys_of(letters: [Letter]) -> List<Char> { letters.map(letter => letter.key) }
 
+// Says whether this ends a line or a sentence, or starts or ends a quotation.
+pub fn is_break(letter: Letter) -> Bool {
+  letter.kind == :punctuation
+    and (letter.key is '。' | '!' | '?' | '「' | '」' | '『' | '』' or is_line_break(letter.key))
+}
+
+pub fn is_line_break(char: Char) -> Bool {
+  char is '\n' | '\r' | '\u{b}' | '\u{c}' | '\u{85}' | '\u{2028}' | '\u{2029}'
+}
+
 // The key of ヶ.
 pub const small_ke: Char = 'ゖ'
 

@@ -4,7 +4,7 @@
 import ./anchoring { Placement }
 import ./dictionaries { Dictionary }
 import ./learner { KnownKanji, is_new }
-import ./letters { Letter }
+import ./letters { Letter, is_break }
 import ./outline { Outline, is_anchor }
 import ./pairings { follows_division }
 import ./segments { Pairing, Segment, are_cut_at, text_offset }
@@ -16,6 +16,18 @@ pub spec fn leave_kana_plain(segments: [Segment], written: [Letter], heard: [Let
     if segment.needs_annotation {
       every letter in written {
         not (touches(segments, at, letter) and is_anchor(letter, heard))
+      }
+    }
+  }
+}
+
+// No annotation is over a line break, or over a sentence end or a quotation mark that isn't read
+// aloud.
+pub spec fn stay_within_sentences(segments: [Segment], written: [Letter]) -> Bool {
+  every at, segment in segments {
+    if segment.needs_annotation {
+      every letter in written {
+        not (touches(segments, at, letter) and is_break(letter))
       }
     }
   }

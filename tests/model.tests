@@ -7,8 +7,9 @@ const kanji = "一二三々ヶヵ".char_list()
 const signs = "3%".char_list()
 
 // Only these marks are ever given an entry.
-const listable_marks = "○〜".char_list()
-const punctuation = "、・ ".char_list() + listable_marks
+const listable_marks = "○〜？".char_list()
+const punctuation = "、・ 。」\n".char_list() + listable_marks
+const run_enders = "。？」\n".char_list()
 
 // No ケ means itself, except while it's undecided.
 fn is_kanji(meaning: Char) -> Bool { kanji.has(meaning) or meaning == 'ケ' }
@@ -162,7 +163,11 @@ fn Case.placements(self, from: Int, start: Int) -> List<List<Part>> {
 
   var to = from + 1
   for at in from..@phrase.size {
-    if @needs_reading(at) { to = at + 1 } else if not @is_left_out(at) { break }
+    if @needs_reading(at) {
+      to = at + 1
+    } else if not @is_left_out(at) or run_enders.has(@phrase[at]) {
+      break
+    }
   }
 
   var ways = List<List<Part>>()
@@ -293,7 +298,7 @@ const vocabularies: List<Text> = [
 // And it takes its kanji, signs and punctuation from one of these.
 const alphabets: List<Text> = [
   "一一二二三三、", "一一二々々、", "一一ヶヵケケ々3", "一二33%、・", "一一二ッッッ3、々ケ",
-  "一一○○〜、%ッケ々", "一一二二 、ッケ",
+  "一一○○〜、%ッケ々", "一一二二 、ッケ", "一一一二二二三。。\n", "一一二二3ケ。」？、",
 ]
 
 fn some_word(edit rng: random.Rng, words: [List<Char>]) -> List<Char> {

@@ -25,6 +25,9 @@ const pieces: List<(Text, Text)> = [
   ("㌔", "きろ"),
   ("、", "、"),
   ("・", ""),
+  ("。", ""),
+  ("｣", ""),
+  ("\n", ""),
   (" ", ""),
   ("\r\n", "\r\n"),
   ("[", "["),
@@ -35,6 +38,7 @@ const pieces: List<(Text, Text)> = [
 ]
 
 fn is_phonetic(char: Char) -> Bool { "のまかッｯｶﾞー\u{3099}".char_list().has(char) }
+fn is_break(char: Char) -> Bool { char is '。' | '｣' | '\n' }
 fn is_new_kanji(char: Char) -> Bool { char is '山' | '𠮷' | '\u{fa19}' }
 
 fn a_few_entries() -> Dictionary {
@@ -69,6 +73,7 @@ test "a phrase is never refused its own reading, and the rules hold" (picks: Lis
   expect strict == segments
   for segment in strict {
     if segment.text.char_list().any(is_phonetic) { expect not segment.needs_annotation }
+    if segment.text.char_list().any(is_break) { expect not segment.needs_annotation }
   }
 }
 
