@@ -12,6 +12,7 @@
 6. Every kanji that I don't know is annotated, and no annotation is over only kanji that I know.
 7. A listed word is a piece only where the phrase has that word, my reading has one of its readings there, allowing for sound changes, and smaller entries can't account for it.
 8. If my phrase has no spaces, putting some in its reading never changes which characters are annotated, which kana each annotation has, or whether I'm refused.
+9. Unless I ask to share, no annotation covers a line break, or one of 。！？「」『』 that I haven't listed.
 
 ## Other rules
 - Hiragana, katakana and half-width kana match each other, and so do composed and decomposed forms. The output keeps each as it was given, so the plain text in 消しゴム stays ゴム even if the reading has ごむ.
@@ -24,7 +25,7 @@
 - A long vowel has to be spelled as the phrase or the dictionary spells it: ー doesn't match う.
 - A first sound isn't voiced at the start of the reading, or after punctuation that the reading repeats. A last sound becomes っ only before a k, s, t or p sound, and only if the known reading has two kana or more.
 - Where the kana fit in several places, we prefer the place where the fewest runs start with a small kana, ん or ー that no known reading explains, and then the one where the known readings of kanji and words account for the most runs. Only a tie is ambiguous.
-- Kana that fit in several places equally well are never placed by a guess. The phrase is refused, and the error names the stretch. `:share` is the caller's exception to rule 3.
+- Kana that fit in several places equally well are never placed by a guess. The phrase is refused, and the error names the stretch. `:share` is the caller's exception to rules 3 and 9.
 - A kanji with no known readings doesn't take what the others leave, since that would divide 今朝 (けさ) into け and さ. Nor does it take what a word or a mark leaves, so with only 〜 listed we give `3[月〜|がつから]5[月|がつ]`. A run is divided only if the known readings account for all of it.
 - A word is two or more kanji or signs, and the dictionary takes it as it takes a kanji. Readings add up, and the order of entries never matters.
 - An entry with kana is fitted to each reading as that phrase would be with no dictionary, and each of its runs is listed with its part. Those then apply whatever kana are beside them.
@@ -42,7 +43,8 @@
 - ™ and ℠ are punctuation, as ® is.
 - ＝ is always a sign, so ジャン＝ジャック is refused if the reading has nothing for it.
 - A reading repeats a sign or a punctuation mark wherever the phrase has it, or nowhere, so 1人で10個 can't be read as ひとりで10こ. What it repeats gets no annotation, as in `3[月|がつ]`.
-- Punctuation that the reading leaves out doesn't end a run, so it can fall under a shared annotation, as in `[山田 太郎|やまだたろう]`.
+- A line break is LF, CR, CR LF, a vertical tab, a form feed, U+0085, U+2028 or U+2029. It ends a run even if the reading leaves it out, and so does an unlisted 。！？「」『』 in any width or in its vertical form. The run on each side needs a kana, and the reading is divided there as kana are placed.
+- Other punctuation that the reading leaves out doesn't end a run, even ． or ‼, so it can fall under a shared annotation, as in `[山田 太郎|やまだたろう]`.
 - 々 has the readings of the kanji before it, and is known if that kanji is. A variant form of a kanji, made with a variation selector or a compatibility character, counts as that kanji.
 - The small ヵ and ヶ count as kanji that are read か, が or こ.
 - So does a ケ or ｹ that's after a kanji, a sign or hiragana and not before katakana, unless it's read け. If the known readings divide its run, they decide, and all that's listed for ヶ counts. It's then the kana just if its own piece is read け, so a ケ in a piece that's a word is ヶ. Otherwise it's guessed, as README.md says. A learner knows it if what they know has ヶ, or such a ケ, as in 3ケ月. What they know is read without the dictionary, so the ケ of ○ケ月 doesn't count.

@@ -75,6 +75,8 @@ That's a guess, so **write ヶ, in phrases and in entries, where it's silent or 
 
 The reading may repeat a punctuation mark or a digit wherever the phrase has it, or nowhere. Width makes no difference to that. But a character such as ², ₂, ①, ㋐, ㊙ or Ⅹ is a sign of its own, and isn't the plain one in a reading, in the dictionary or to a learner.
 
+A *break* is a line break, or one of 。！？「」『』, in either width, that you haven't listed. It ends a run even if the reading leaves it out, and its place in the reading is then found as a kana's is. So 昨日。明日。 read きのうあした is ambiguous with no dictionary, and gives `[昨日|きのう]。[明日|あした]。` with either word listed. Other punctuation and spaces that are left out don't end a run, as in `[今日、学校|きょうがっこう]`.
+
 Symbols such as ○, −, 〜 and ™ count as punctuation until you give them a reading in the dictionary. A listed mark is a sign, just as % is: unless the reading repeats it, it's part of a run and needs a sound, and a learner may know it. With ○ as まる, ○月 gives `[○月|まるがつ]`, and with 月 as がつ too it gives `[○|まる][月|がつ]`.
 
 So a listed mark can't be silent, and an unlisted one can't be spoken. Once 〜 is listed, ね〜 can't be read as ね. If you read an unlisted mark aloud, its sound goes to the kanji next to it, or the call fails if there's none. Marks that only look alike, such as 〜 (U+301C) and ～ (U+FF5E), each need an entry.
@@ -99,7 +101,7 @@ The じゅう may end a word's reading, as in 20回 (にじっかい), but has t
 |-|-|
 | `:mismatch` | The reading can't be this phrase's, as with 食べる and のむ. |
 | `:stray_character(text)` | The reading has a kanji, or something else that isn't kana or a space and isn't in the phrase. |
-| `:ambiguous(stretch)` | The phrase's kana fit in several places, as the の of 物の怪 does in もののけ. A known reading for 物 or 怪 settles that. Or pass `if_ambiguous: :share` to get `[物の怪\|もののけ]`. |
+| `:ambiguous(stretch)` | The phrase's kana, or a break that the reading leaves out, fit in several places, as the の of 物の怪 does in もののけ. A known reading for 物 or 怪 settles that. Or pass `if_ambiguous: :share` to get `[物の怪\|もののけ]`. |
 
 Loading 200,000 words takes about 0.5 s. A book of 260,000 characters takes about 0.1 s, or up to 0.9 s if it's nearly all long runs of those words. Time and memory are about quadratic for text that fits its reading in very many ways, such as 亜あ亜あ… read as ああああ…, where 2,000 characters take up to 0.5 s and about 100 MB, or longer if words such as 亜亜 match throughout. A long reading that has no punctuation and repeats a passage by mistake is like that too, and 37,000 characters can then take 2 GB. So keep the punctuation in a long reading, or pass a sentence at a time.
 
@@ -113,6 +115,7 @@ These hold for every phrase, reading, dictionary and learner, within the three l
 - If the dictionary divides a run's reading in exactly one way, each piece of that division is a segment. If there are several ways or none, the run is one segment.
 - A division may use a listed word just where the run has its characters side by side, the reading has one of its readings there, allowing for sound changes, and smaller entries can't account for it.
 - Unless you pass `:share`, kana get no annotation, and nor does a sign or a punctuation mark that the reading repeats.
+- Unless you pass `:share`, no annotation covers a break.
 - Every kanji that the learner doesn't know is annotated, and every annotation is over some kanji or sign that they don't know.
 - A call fails with `:stray_character` just when the reading has one, and otherwise with `:mismatch` just when there's no way to fit the reading to the phrase. It never fails with `:ambiguous` if the phrase has only one run, or if you pass `:share`.
 - `annotate` writes exactly `align`'s segments, without any extra spaces, and with `[text|reading]` for each that needs an annotation. It fails just as `align` does.
@@ -120,20 +123,20 @@ These hold for every phrase, reading, dictionary and learner, within the three l
 - `Dictionary.add` never removes a reading, and adds none if it fails. If it takes an entry that has no kana, it adds just the readings that it's given, to just that character or word. It lists a mark only when it's given a reading for it.
 
 The limits are:
-- **The proofs take the letters and the sound changes as given.** Deciding which letters are kana, kanji or signs, and which sound changes are allowed, is only tested. That matters most for a full-size ケ. One that's taken for ヶ counts as a kanji and can be annotated, as in `[受ケ方|うけかた]`. One that's taken for the kana ends its run, which can give wrong readings, as in `[池|い]ケ[谷|のや]` for いけのや.
-- **They say that the kana fit the reading, not that they're in the right place.** Where they fit in several, the choice is only tested.
-- **With `:share`, they'd let any neighboring runs share one annotation,** along with the kana between them. That this happens just to an ambiguous stretch is only tested.
+- **The proofs take the letters and the sound changes as given.** Deciding which letters are kana, kanji, signs or breaks, and which sound changes are allowed, is only tested. That matters most for a full-size ケ. One that's taken for ヶ counts as a kanji and can be annotated, as in `[受ケ方|うけかた]`. One that's taken for the kana ends its run, which can give wrong readings, as in `[池|い]ケ[谷|のや]` for いけのや.
+- **They say that the kana and breaks fit the reading, not that they're in the right place.** Where they fit in several, the choice is only tested.
+- **With `:share`, they'd let any neighboring runs share one annotation,** along with the kana and breaks between them. That this happens just to an ambiguous stretch is only tested.
 
 The claims on `align` and `annotate` are in furigana.stet and proved.stet, and `stet prove --list-claims -v` shows the definitions that they use. Your own `stet prove` repeats some of the package's proofs, which can take most of a minute the first time.
 
 ## What's only tested
-- **What the letters are.** That's how a text is split, which letters are kana, kanji, signs or punctuation, which marks the dictionary makes signs, which letters count as the same, which ッ also matches つ, what 々 repeats, and whether a ケ stands for ヶ. The tests go through the hiragana, katakana and half-width kana, the main blocks of kanji, and Unicode's symbols and punctuation.
+- **What the letters are.** That's how a text is split, which letters are kana, kanji, signs, breaks or other punctuation, which marks the dictionary makes signs, which letters count as the same, which ッ also matches つ, what 々 repeats, and whether a ケ stands for ヶ. The tests go through the hiragana, katakana and half-width kana, the main blocks of kanji, and Unicode's symbols and punctuation.
 - **Which sound changes are allowed.** It's only proved that an unchanged reading always is. The tests try every pair of hiragana as a change of a first sound, and every hiragana on each side of a doubling.
-- **Which place is chosen when the phrase's kana fit in several.** It's the one that the dictionary supports best, which can be wrong if the right reading isn't listed.
+- **Which place is chosen when the phrase's kana or breaks fit in several.** It's the one that the dictionary supports best, which can be wrong if the right reading isn't listed.
 - **When a phrase of several runs is `:ambiguous`.** The proofs would allow that even if its kana fit in just one place.
 - **Which entries are refused, and what one with kana lists.** That includes a word that's written with a full-size ケ.
 - That an annotated segment's reading never starts or ends with a space, and that the spaces are just the characters that match the ordinary one.
 - That the order of entries makes no difference to where the kana are placed.
 - Which character or stretch an error names, and the readings that a new dictionary has for ヵ and ヶ.
 
-A model that lists every way of reading a small phrase is compared with `annotate`. Its phrases have kanji, kana, signs, spaces, listed and unlisted marks, 々, ヵ, ヶ, ケ and ッ, and its readings have extra spaces and every kind of sound change. Its dictionaries have words that overlap, words within words, and entries with kana. Real words are also joined into phrases whose right answers are known. Other tests have examples, and generated text with awkward characters. None has been run against a real dictionary, and the times and memory above are only measured.
+A model that lists every way of reading a small phrase is compared with `annotate`. Its phrases have kanji, kana, signs, spaces, breaks, listed and unlisted marks, 々, ヵ, ヶ, ケ and ッ, and its readings have extra spaces and every kind of sound change. Its dictionaries have words that overlap, words within words, and entries with kana. Real words are also joined into phrases whose right answers are known. Other tests have examples, and generated text with awkward characters. None has been run against a real dictionary, and the times and memory above are only measured.

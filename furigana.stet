@@ -27,10 +27,10 @@ pub type KnownKanji = learner.KnownKanji
 pub type Malformed = brackets.Malformed
 
 // What to do if a phrase's kana fit its reading in several ways, as the の of 物の怪 does in
-// もののけ.
+// もののけ. So may the end of a sentence, a quotation or a line, if the reading leaves it out.
 pub type IfAmbiguous =
   | refuse
-  // Put one annotation over the whole stretch. That's the only way that kana ever get one.
+  // Put one annotation over the whole stretch. That's the only way that one ever covers those.
   | share
 
 // A stretch of the phrase, and its part of the reading.
@@ -43,8 +43,8 @@ pub type AlignError =
   // The reading isn't this phrase's: it lacks some of the phrase's kana, or leaves a kanji with no
   // sound, or has sounds left over.
   | mismatch
-  // The kana inside this stretch fit its reading in several ways, and the known readings don't say
-  // which.
+  // The kana inside this stretch, or the end of a sentence, a quotation or a line, fit its reading
+  // in several ways, and the known readings don't say which.
   | ambiguous(Stretch)
 
 AlignError is Shown {

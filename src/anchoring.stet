@@ -14,7 +14,7 @@ import ./letters { Letter }
 import ./outline { Outline, Run, describes }
 
 // The runs from `first_run` to `last_run` are read as the letters from `start` up to `end`. If
-// that's several runs, the anchors between them fit equally well in more than one way.
+// that's several runs, the anchors or breaks between them fit equally well in more than one way.
 pub data Placement { first_run: Size, last_run: Size, start: Size, end: Size }
 
 pub fn is_ambiguous(placement: Placement) -> Bool { placement.first_run != placement.last_run }

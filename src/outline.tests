@@ -19,6 +19,7 @@ test sketch {
   "消しゴム", "けしごむ"         => "(消)しごむ"
   "「山、川」", "「やま、かわ」" => "「(山)、(川)」"
   "「山、川」", "やまかわ"       => "(山、川)"
+  "「山」「川」", "やまかわ"     => "(山)(川)"
   "3月", "3がつ"                 => "3(月)"
   "3月", "さんがつ"              => "(3月)"
 }

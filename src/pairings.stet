@@ -3,7 +3,7 @@ import ./anchoring { Placement, fit, is_ambiguous }
 import ./dictionaries { Dictionary }
 import ./division { Cut }
 import ./learner { KnownKanji }
-import ./letters { Letter, are_in_order }
+import ./letters { Letter, are_in_order, is_break }
 import ./outline { Outline, describes, needs_reading, run_start }
 import ./segments { Pairing, Span, are_ascending }
 
@@ -28,7 +28,7 @@ pub fn pair_all(
   }
 
   claim if not placements.any(is_ambiguous) {
-    every pairing in result { has_no_anchor(pairing, written, heard) }
+    every pairing in result { has_no_anchor_or_break(pairing, written, heard) }
   }
 
   var pairings = List<Pairing>()
@@ -200,9 +200,9 @@ spec fn is_marked_if_new(pairing: Pairing, written: [Letter], known: KnownKanji)
     == any letter in written { holds(pairing, letter) and learner.is_new(letter, known) }
 }
 
-spec fn has_no_anchor(pairing: Pairing, written: [Letter], heard: [Letter]) -> Bool {
+spec fn has_no_anchor_or_break(pairing: Pairing, written: [Letter], heard: [Letter]) -> Bool {
   every letter in written {
-    not (holds(pairing, letter) and outline.is_anchor(letter, heard))
+    not (holds(pairing, letter) and (outline.is_anchor(letter, heard) or is_break(letter)))
   }
 }
 

@@ -26,9 +26,7 @@ pub spec fn leave_kana_plain(segments: [Segment], written: [Letter], heard: [Let
 pub spec fn stay_within_sentences(segments: [Segment], written: [Letter]) -> Bool {
   every at, segment in segments {
     if segment.needs_annotation {
-      every letter in written {
-        not (touches(segments, at, letter) and is_break(letter))
-      }
+      every letter in written { not (touches(segments, at, letter) and is_break(letter)) }
     }
   }
 }
