@@ -12,6 +12,7 @@ import ./dictionaries { Dictionary, entry_sizes, readings_of }
 import ./division
 import ./letters { Letter }
 import ./outline { Outline, Run, describes }
+import ./shortcut
 
 // The runs from `first_run` to `last_run` are read as the letters from `start` up to `end`. If
 // that's several runs, the anchors or breaks between them fit equally well in more than one way.
@@ -45,6 +46,37 @@ pub fn place(
 
   if not letters.stand_at(outline.opening, reading, 0) { return none }
   latest_ends = try find_latest_ends(outline.runs, reading)
+  if shortcut.has_long_list(outline.runs)
+      and shortcut.find(outline, latest_ends, phrase, reading, dictionary) is some(narrow)
+      and search(outline, phrase, reading, dictionary, narrow.latest_ends, narrow.unknown_runs)
+        is some(ideal) {
+    return ideal
+  }
+
+  search(outline, phrase, reading, dictionary, latest_ends)
+}
+
+// If `unknown_runs` is given, this only follows the ways that have that many after each run, and no
+// odd starts.
+fn search(
+  outline: Outline,
+  phrase: [Letter],
+  reading: [Letter],
+  dictionary: Dictionary,
+  latest_ends: [Int],
+  unknown_runs: [Size] = [],
+) -> List<Placement>? {
+  spec tries_all = unknown_runs.is_empty()
+    and every at, end in latest_ends { is_late_enough(end, outline.runs, at, reading) }
+
+  proved require describes(outline, phrase, reading) and letters.are_at(outline.opening, reading, 0)
+  proved require shortcut.are_ends(latest_ends, outline, reading)
+  claim if result is some(placements) {
+    can_be_read(outline, reading) and fit(placements, outline, reading)
+  }
+
+  claim if result is none and tries_all { not can_be_read(outline, reading) }
+
   origin = Route { cost: Cost {}, through: 0 }
   var stops: List<Stop> = [
     Stop { runs_placed: 0, run_end: 0, next_start: outline.opening.size, route: origin },
@@ -57,14 +89,25 @@ pub fn place(
     invariant every stop in stops { stop.runs_placed <= at }
 
     // If the phrase can be read at all, it can be read on from an open stop.
-    invariant can_be_read(outline, reading) == any open in first_open..stops.size {
+    spec can_go_on = any open in first_open..stops.size {
       can_finish(outline.runs, at, stops[open].next_start, reading)
     }
 
+    invariant if can_go_on { can_be_read(outline, reading) }
+    invariant if tries_all and can_be_read(outline, reading) { can_go_on }
+
     routes = known_routes(phrase[run.start..run.end], stops, links, first_open, reading, dictionary)
-    reached = stops_after(run, latest_ends[at], routes, stops, links, first_open, reading)
-    prove can_be_read(outline, reading)
-      == any stop in reached { can_finish(outline.runs, at + 1, stop.next_start, reading) }
+    var reached = stops_after(run, latest_ends[at], routes, stops, links, first_open, reading)
+    if unknown_runs.get(at) is some(count) {
+      reached.retain(stop => stop.route.cost == Cost { unknown_runs: count })
+    }
+
+    spec can_still = any stop in reached {
+      can_finish(outline.runs, at + 1, stop.next_start, reading)
+    }
+
+    prove if can_still { can_be_read(outline, reading) }
+    prove if tries_all and can_be_read(outline, reading) { can_still }
     if reached.is_empty() { return none }
     first_open = stops.size
     link(edit links, reached)
@@ -89,7 +132,7 @@ fn link(edit links: Tree, reached: [Stop]) {
 // of a long text would be tried against all of the reading that's left.
 fn find_latest_ends(runs: [Run], reading: [Letter]) -> List<Int>? {
   claim if result is some(latest) {
-    latest.size == runs.size and every end in latest { end <= reading.size }
+    latest.size == runs.size and every end in latest { 0 <= end <= reading.size }
   }
 
   claim if result is some(latest) {
@@ -102,7 +145,7 @@ fn find_latest_ends(runs: [Run], reading: [Letter]) -> List<Int>? {
 
   var ends = List<Int>(), limit = reading.size
   for at, run in reverse runs {
-    invariant every each in ends { each <= reading.size }
+    invariant every each in ends { 0 <= each <= reading.size }
     invariant every start: Size {
       if can_finish(runs, at, start, reading) { start <= limit }
     }
@@ -273,7 +316,7 @@ fn with_unknown_run(so_far: Cost, first: Letter) -> Cost {
 }
 
 // These kana finish the sound before them, so a kanji's reading hardly ever begins with one.
-fn is_odd_start(key: Char) -> Bool {
+pub fn is_odd_start(key: Char) -> Bool {
   key is 'ぁ' | 'ぃ' | 'ぅ' | 'ぇ' | 'ぉ' | 'ゃ' | 'ゅ' | 'ょ' | 'ゎ' | 'っ' | 'ん' | 'ー'
 }
 

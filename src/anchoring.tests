@@ -1,3 +1,4 @@
+import random
 import ./letters
 
 // Returns each run's reading. One that several runs have to share ends with a question mark.
@@ -69,4 +70,34 @@ test "the place that more runs support wins" {
   dictionary.add("物", ["も", "もの"])
   dictionary.add("怪", ["け"])
   expect parts("物の怪", "もののけ", dictionary) == "もの け"
+}
+
+fn some_of(choices: Str, most: Size, edit rng: random.Rng) -> Text {
+  chars = choices.char_list()
+  Text.from_chars(List.filled_by(1 + rng.below(most), _ => chars[rng.below(chars.size)]))
+}
+
+// Only a long list takes the shortcut, so the model's phrases never do.
+test "the shortcut finds what the full search does, if it finds anything" (seed: u32) {
+  var rng = random.new(seed), taken = 0
+  for _ in 0..500 {
+    var dictionary = Dictionary()
+    for _ in 0..rng.below(5) {
+      dictionary.add(some_of("一二三", 2, edit rng), [some_of("かかくん", 2, edit rng)])
+    }
+
+    written = letters.split(some_of("一一二二三。。。。、か3", 14, edit rng))
+    heard =
+      letters.split(some_of("かかかかかかくくくがっんんん", 10, edit rng).replace("がが", "3"))
+    plan = Outline(written, heard)
+    if not letters.stand_at(plan.opening, heard, 0) { continue }
+    latest_ends = find_latest_ends(plan.runs, heard) else continue
+    narrow = shortcut.find(plan, latest_ends, written, heard, dictionary) else continue
+    ideal = search(plan, written, heard, dictionary, narrow.latest_ends, narrow.unknown_runs)
+      else continue
+    expect search(plan, written, heard, dictionary, latest_ends) == ideal
+    taken += 1
+  }
+
+  expect taken > 0
 }

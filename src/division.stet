@@ -42,6 +42,17 @@ pub fn divide(
   search.trace_back(Cut { written: run.size, heard: end }, steps)
 }
 
+// Returns each position where known readings let a run end, in one way or several.
+pub fn ends_of(
+  run: [Letter],
+  reading: [Letter],
+  start: Size,
+  dictionary: Dictionary,
+) -> List<Size> {
+  search = Search { run, reading, dictionary, first: Cut { written: 0, heard: start } }
+  search.find_arrivals()[run.size].keys()
+}
+
 // Returns the arrivals at each position in the run.
 fn Search.find_arrivals(self) -> List<Arrivals> {
   proved require @first.written == 0

@@ -111,6 +111,35 @@ fn check_spaces(dictionary: Dictionary) {
   )
 }
 
+fn check_breaks_left_out(dictionary: Dictionary) {
+  check(
+    "a book with no punctuation in its reading",
+    "学校で見た雲。学校は「休校」".repeat(20_000),
+    "がっこうでみたくもがっこうはきゅうこう".repeat(20_000),
+    with_entry(dictionary, "休", "きゅう"),
+    "[学|がっ][校|こう]で[見|み]た[雲|くも]。[学|がっ][校|こう]は「[休|きゅう][校|こう]」".repeat(
+      20_000
+    ),
+  )
+
+  (list, reading) = ("学校\n先生\n".repeat(40_000), "がっこうせんせい".repeat(40_000))
+  annotated = "[学|がっ][校|こう]\n[先生|せんせい]\n".repeat(40_000)
+  check(
+    "a list of known words",
+    list,
+    reading,
+    with_entry(dictionary, "先生", "せんせい"),
+    annotated,
+  )
+  check("a list of which half is known", list, reading, dictionary, annotated)
+  check("a list of unknown words", list, reading, Dictionary(), "[{list.trim()}|{reading}]\n")
+}
+
+fn with_entry(take dictionary: Dictionary, entry: Str, reading: Text) -> Dictionary {
+  dictionary.add(entry, [reading])
+  dictionary
+}
+
 // Every word starts like one of the book's, and they come in 10 sizes. Half of them have kana.
 fn vocabulary() -> Dictionary {
   stems = [("日本", "にほん"), ("本語", "ほんご"), ("学校", "がっこう"), ("昨日", "さくじつ")]
@@ -194,6 +223,7 @@ fn main() {
   check_slips_in_a_book(dictionary)
   check_tsu_and_spoken_marks()
   check_spaces(dictionary)
+  check_breaks_left_out(dictionary)
   check_vocabulary()
   check_words_within_words()
 

@@ -58,3 +58,16 @@ test "nor do other punctuation and spaces" {
   expect annotate("今日{mark}学校へ行く。", "きょうがっこうへいく")
     == "[今日{mark}学校|きょうがっこう]へ[行|い]く。"
 }
+
+test "a long list is divided by the same preferences, even if a listed word is read another way" {
+  dictionary = listing("昨日:きのう")
+  (phrase, reading) = ("昨日\n明日\n".repeat(40), "きのうあした".repeat(40))
+  annotated = "[昨日|きのう]\n[明日|あした]\n".repeat(40)
+  expect annotate(phrase, reading, dictionary) == annotated
+  expect annotate("{phrase}昨日\n昨日", "{reading}きのうさくじつ", dictionary)
+    == "{annotated}[昨日|きのう]\n[昨日|さくじつ]"
+  expect annotate("{phrase}山", "{reading}やま") fails :ambiguous(Stretch {
+    text: "{phrase}山",
+    reading: "{reading}やま",
+  })
+}
