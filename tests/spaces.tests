@@ -90,6 +90,30 @@ test "a phrase with a space of its own needs it repeated everywhere or nowhere" 
   expect annotate("私は{gap}学校へ行く", "わたしは がっこうへ いく") fails :mismatch
 }
 
+test "an indent isn't a space of the phrase's own, and stays in the output" {
+  reading = each("", "\u{3000}") + "わたしは がっこうへ いく"
+  expect annotate("\u{3000}私は学校へ行く", reading)
+    == "\u{3000}[私|わたし]は[学校|がっこう]へ[行|い]く"
+  expect align("\u{3000}山へ", " やま へ")
+    == [plain("\u{3000}", " "), ruby("山", "やま"), plain("へ", " へ")]
+}
+
+test "nor are the spaces at either end of any line" {
+  gap = each("\n", "\r\n", "\u{2028}")
+  reading = "やまへ いく{each("", gap + gap)}かわで あそぶ"
+  expect annotate("  山へ行く {gap} {gap}\u{3000}川で遊ぶ\u{a0}", reading)
+    == "  [山|やま]へ[行|い]く {gap} {gap}\u{3000}[川|かわ]で[遊|あそ]ぶ\u{a0}"
+}
+
+test "an indent doesn't hide a mark that would combine with it" {
+  expect annotate("\u{3000}ﾟ･*山へ", "ﾟ･*やま へ") == "\u{3000}ﾟ･*[山|やま]へ"
+}
+
+test "a phrase with a space inside a line still has to have its indent repeated with that" {
+  expect annotate(" 山田 太郎", " やまだ たろう") == " [山田|やまだ] [太郎|たろう]"
+  expect annotate(" 山田 太郎", "やまだ たろう") fails :mismatch
+}
+
 test "other white space is still stray, and doesn't count as the phrase's space" {
   blank = each("\t", "\n", "\r\n", "\u{200b}", "\u{1680}")
   expect annotate("食べる", "た{blank}べる") fails :stray_character(blank)
