@@ -6,7 +6,7 @@ import ./src/outline { Outline }
 import ./src/pairings
 import ./src/phrases
 import ./src/segments { text_offset }
-import ./src/spacing { is_spaced, unspaced }
+import ./src/spacing { has_own_space, is_spaced, unspaced }
 
 // Whatever `annotate` returns, `strip` doesn't refuse it, and gives back the phrase.
 pub fn stripping_restores_the_phrase(
@@ -26,7 +26,8 @@ pub fn stripping_restores_the_phrase(
   restored == phrase
 }
 
-// If the phrase has no spaces, those in its reading never change whether it's refused, or why.
+// If the phrase has no spaces inside its lines, those in its reading never change whether it's
+// refused, or why.
 pub proof fn spaces_change_no_refusal(
   phrase: Str,
   reading: Str,
@@ -38,7 +39,7 @@ pub proof fn spaces_change_no_refusal(
   spec one = furigana.align(phrase, reading, dictionary, known, if_ambiguous)
   spec other = furigana.align(phrase, respaced, dictionary, known, if_ambiguous)
 
-  require not is_spaced(phrase), unspaced(reading) == unspaced(respaced)
+  require not has_own_space(phrase), unspaced(reading) == unspaced(respaced)
 
   claim if one fails error { other fails error }
 }
@@ -55,7 +56,7 @@ pub proof fn spaces_change_no_annotation(
   spec one = furigana.align(phrase, reading, dictionary, known, if_ambiguous)
   spec other = furigana.align(phrase, respaced, dictionary, known, if_ambiguous)
 
-  require not is_spaced(phrase), unspaced(reading) == unspaced(respaced)
+  require not has_own_space(phrase), unspaced(reading) == unspaced(respaced)
 
   claim if one succeeds and other succeeds { has_each_annotation(other, one) }
 
@@ -84,7 +85,7 @@ pub proof fn brackets_have_no_spaces(
 ) {
   spec aligned = furigana.align(phrase, reading, dictionary, known, if_ambiguous)
 
-  require not is_spaced(phrase)
+  require not has_own_space(phrase)
 
   claim if aligned succeeds {
     every segment in spacing.hide(aligned, reading, phrase) { not is_spaced(segment.reading) }

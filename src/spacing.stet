@@ -156,7 +156,26 @@ pub spec fn is_spaced(text: [u8]) -> Bool {
   any code in utf8_chars(text) { is_space_code(code) }
 }
 
-// The text's other characters, in order.
+// Whether the phrase has spaces that are neither at the start of a line nor at its end.
+pub spec fn has_own_space(phrase: [u8]) -> Bool { has_gap(utf8_chars(phrase)) }
+
+spec fn has_gap(codes: [Int]) -> Bool {
+  any at, code in codes { is_text_code(code) and ends_in_a_gap(codes[..at]) }
+}
+
+// Whether these end with some text, and then one or more spaces.
+spec fn ends_in_a_gap(codes: [Int]) -> Bool {
+  any at in 0..codes.size - 1 {
+    is_text_code(codes[at]) and every later in at + 1..codes.size { is_space_code(codes[later]) }
+  }
+}
+
+// It's neither a space nor a line break.
+spec fn is_text_code(code: Int) -> Bool {
+  not is_space_code(code) and code is not 0x0a..=0x0d | 0x85 | 0x2028 | 0x2029
+}
+
+// The text's characters other than spaces, in order.
 pub spec fn unspaced(text: [u8]) -> [u8] {
   claim is_utf8(result) and result.size <= text.size
   claim utf8_chars(result) == utf8_chars(text).filter(code => not is_space_code(code))

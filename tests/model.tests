@@ -299,6 +299,7 @@ const vocabularies: List<Text> = [
 const alphabets: List<Text> = [
   "一一二二三三、", "一一二々々、", "一一ヶヵケケ々3", "一二33%、・", "一一二ッッッ3、々ケ",
   "一一○○〜、%ッケ々", "一一二二 、ッケ", "一一一二二二三。。\n", "一一二二3ケ。」？、",
+  "一一二ケッ々  \n\n",
 ]
 
 fn some_word(edit rng: random.Rng, words: [List<Char>]) -> List<Char> {
@@ -442,8 +443,10 @@ test "the package agrees with the model" (seed: u32) {
     printed = with_spaces(case.reading, edit rng)
     reading = Text.from_chars(printed)
 
-    // If the phrase has no space, it's annotated as it would be if the reading had none.
-    case.reading = printed.filter(character => character != ' ' or case.phrase.has(' '))
+    // If no line has a space inside it, the phrase is annotated as it would be if the reading had
+    // none.
+    has_own_space = phrase.split('\n').any(line => line.trim().has(' '))
+    case.reading = printed.filter(character => character != ' ' or has_own_space)
     known = KnownKanji(case.known.map(character => "{character}").join(" "))
     var dictionary = Dictionary()
     for entry in case.listed { add(edit dictionary, entry) }

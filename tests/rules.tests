@@ -130,6 +130,62 @@ test "spaces change nothing else, and the segments still spell them" (seed: u32)
   }
 }
 
+fn some_spaces(edit rng: random.Rng) -> Text {
+  List.filled_by(rng.below(3), _ => spaces[rng.below(spaces.size)]).join("")
+}
+
+// Each annotation's text and reading, without spaces, or none if the phrase is refused.
+fn annotations(phrase: Str, reading: Str, if_ambiguous: furigana.IfAmbiguous) -> List<Segment>? {
+  segments = furigana.align(
+    phrase,
+    reading,
+    a_few_entries(),
+    KnownKanji("葛"),
+    if_ambiguous,
+  ) catch _ {
+    return none
+  }
+
+  var annotated = without_spaces(segments.filter(segment => segment.needs_annotation))
+  for edit segment in annotated {
+    for space in spaces { segment.text = segment.text.replace(space, "") }
+  }
+
+  annotated
+}
+
+// These depend on what's before them, or would combine with a space.
+const awkward_starts: List<(Text, Text)> = [
+  ("ケ", "け"),
+  ("ッ", "っ"),
+  ("ﾟ", "ﾟ"),
+  ("\u{3099}", ""),
+  ("\u{e33}", "あむ"),
+  ("🏻", "🏻"),
+]
+
+test "spaces at the ends of a phrase's lines change no annotation and no refusal" (seed: u32) {
+  var rng = random.new(seed)
+  choices = pieces.filter(piece => piece.0 is not " " | "\n" | "\r\n") + awkward_starts
+  for _ in 0..20 {
+    line_break = ["\n", "\r\n", "\u{2029}"][rng.below(3)]
+    var lines = List<Text>(), readings = List<Text>()
+    for _ in 0..=rng.below(3) {
+      chosen = List.filled_by(rng.below(5), _ => choices[rng.below(choices.size)])
+      lines.push(chosen.map(piece => piece.0).join(""))
+      readings.push(chosen.filter(_ => rng.below(32) > 0).map(piece => piece.1).join(""))
+    }
+
+    indented = lines.map(line => some_spaces(edit rng) + line + some_spaces(edit rng))
+    bare = readings.join(if rng.below(2) == 0 { line_break } else { "" })
+    for reading in [bare, with_spaces(bare, edit rng)] {
+      if_ambiguous: furigana.IfAmbiguous = if rng.below(2) == 0 { :refuse } else { :share }
+      expect annotations(indented.join(line_break), reading, if_ambiguous)
+        == annotations(lines.join(line_break), reading, if_ambiguous)
+    }
+  }
+}
+
 test "any two texts are aligned or refused" (phrase: Text, reading: Text) {
   segments = furigana.align(phrase, reading) catch _ { return }
   expect segments.map(segment => segment.text).join("") == phrase
