@@ -11,7 +11,7 @@ fn main() {
   Console.print(furigana.annotate("食べ物", "たべもの"))  // [食|た]べ[物|もの]
   Console.print(furigana.annotate("学校", "がっこう"))  // [学校|がっこう]
 
-  // If the phrase has no spaces, and only then, its reading may have them anywhere.
+  // If the phrase has no spaces inside its lines, its reading may have them anywhere.
   spaced = furigana.annotate("私は学校へ行きます。", "わたしは がっこうへ いきます。")
   Console.print(spaced)  // [私|わたし]は[学校|がっこう]へ[行|い]きます。
 
@@ -62,7 +62,7 @@ An entry may have kana too. It's fitted to each reading as that phrase would be 
 ## Spaces in a reading
 If the phrase has no space of its own, its reading may have any number of them, anywhere. They may be ordinary, full-width or another width, but not tabs or line breaks. The phrase is annotated, or refused, as it would be without them. So they don't help to place kana or to divide a run, and they don't stop a sound from changing.
 
-This is only for a phrase with no spaces. If it has one, the reading repeats the phrase's spaces everywhere or nowhere, and has no others. An entry's reading can't have any.
+Spaces at the start or end of the phrase, or of one of its lines, aren't its own. So an indent makes no difference, and stays in the output. But if the phrase has a space inside a line, the reading repeats all of its spaces, indents included, or none, and has no others. An entry's reading can't have any.
 
 Brackets never have these spaces. But `align`'s segments still spell the reading exactly, so a space between two annotations is a plain segment with no text, and **one in the middle of an annotation stays in that segment's reading.** With no dictionary, 山田太郎 read `やまだ たろう` is one segment with that reading, and `annotate` gives `[山田太郎|やまだたろう]`.
 
@@ -106,7 +106,7 @@ The じゅう may end a word's reading, as in 20回 (にじっかい), but has t
 Loading 200,000 words takes about 0.5 s. A book of 260,000 characters takes about 0.1 s, or up to 0.9 s if it's nearly all long runs of those words. Time and memory are about quadratic for text that fits its reading in very many ways, such as 亜あ亜あ… read as ああああ…, where 2,000 characters take up to 0.5 s and about 100 MB, or longer if words such as 亜亜 match throughout. A long reading that has no punctuation and repeats a passage by mistake is like that too, and 37,000 characters can then take 2 GB. So keep the punctuation in a long reading, or pass a sentence at a time.
 
 ## What's proved
-These hold for every phrase, reading, dictionary and learner, within the three limits below. A *run* is a stretch of kanji or signs that needs a reading. A reading's spaces are *extra* if the phrase has none, and they're ignored in fitting and dividing it.
+These hold for every phrase, reading, dictionary and learner, within the three limits below. A *run* is a stretch of kanji or signs that needs a reading. A reading's spaces are *extra* if the phrase has none inside its lines, and they're ignored in fitting and dividing it.
 
 - No call panics or runs forever, though one can run out of memory. No rule relies on a check at run time.
 - The readings of `align`'s segments, in order, spell the supplied reading byte for byte, and their texts spell the phrase.
@@ -135,6 +135,7 @@ The claims on `align` and `annotate` are in furigana.stet and proved.stet, and `
 - **Which place is chosen when the phrase's kana or breaks fit in several.** It's the one that the dictionary supports best, which can be wrong if the right reading isn't listed.
 - **When a phrase of several runs is `:ambiguous`.** The proofs would allow that even if its kana fit in just one place.
 - **Which entries are refused, and what one with kana lists.** That includes a word that's written with a full-size ケ.
+- **That indenting a phrase changes no annotation and no refusal,** if it has no spaces inside its lines. It's only proved that its reading's spaces are still extra.
 - That an annotated segment's reading never starts or ends with a space, and that the spaces are just the characters that match the ordinary one.
 - That the order of entries makes no difference to where the kana are placed.
 - Which character or stretch an error names, and the readings that a new dictionary has for ヵ and ヶ.

@@ -84,8 +84,8 @@ pub fn annotate(
 // Takes away what `annotate` added, and returns the phrase.
 pub fn strip(annotated: Str) -> Text fails Malformed { brackets.strip(annotated) }
 
-// Splits a phrase into segments, each with its part of the reading. If the phrase has no spaces,
-// the reading may have them anywhere, and is aligned as it would be without them.
+// Splits a phrase into segments, each with its part of the reading. If the phrase has no spaces
+// inside its lines, the reading may have them anywhere, and is aligned as it would be without them.
 pub fn align(
   phrase: Str,
   reading: Str,

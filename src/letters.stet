@@ -46,6 +46,11 @@ pub fn is_line_break(char: Char) -> Bool {
   char is '\n' | '\r' | '\u{b}' | '\u{c}' | '\u{85}' | '\u{2028}' | '\u{2029}'
 }
 
+// These are the characters whose key is the ordinary space.
+pub fn is_space(char: Char) -> Bool {
+  char is ' ' | '\u{a0}' | '\u{2000}'..='\u{200a}' | '\u{202f}' | '\u{205f}' | '\u{3000}'
+}
+
 // The key of ヶ.
 pub const small_ke: Char = 'ゖ'
 
@@ -105,14 +110,23 @@ fn is_katakana(letter: Letter, text: Str) -> Bool {
 fn each_letter(text: Str) -> List<Letter> {
   claim lie_in(result, text.bytes)
 
-  var letters = List<Letter>(), start = 0
+  var letters = List<Letter>(), start = 0, is_indent = true
   for grapheme in unicode.graphemes(text) {
     invariant start <= text.size and _rest.rest.bytes == text.bytes[start..]
     invariant lie_in(letters, text.bytes) and every letter in letters { letter.end <= start }
 
-    (kind, key) = classify(grapheme)
     end = start + grapheme.size
+
+    // Nothing combines with an indent, or indenting a line could change its first letter.
+    var marks = grapheme
+    if is_indent and marks.next_char() is some(first) and is_space(first) and not marks.is_empty() {
+      letters.push(Letter { kind: :punctuation, key: ' ', start, end: end - marks.size })
+      start = end - marks.size
+    }
+
+    (kind, key) = classify(text[start..end])
     letters.push(Letter { kind, key, start, end })
+    is_indent = is_line_break(key) or (is_indent and key == ' ')
     start = end
   }
 

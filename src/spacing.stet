@@ -5,19 +5,21 @@
 
 part proofs/spacing
 
+import ./letters { is_line_break, is_space }
 import ./segments {
   Pairing, Segment, Span, are_ascending, are_cut_at, can_slice, joined_reading, joined_text,
   reading_offset, text_offset,
 }
 
-// If the phrase has a space of its own, the reading's are punctuation like any other.
+// If the phrase has a space of its own, the reading's are punctuation like any other. One at the
+// start or the end of a line doesn't count, and is then punctuation that the reading leaves out.
 fn has_extra_spaces(reading: Str, phrase: Str) -> Bool {
-  has_space(reading) and not has_space(phrase)
+  has_space(reading) and not has_space_inside_a_line(phrase)
 }
 
 // Returns the reading as it's aligned with this phrase.
 pub fn bare_reading(reading: Str, phrase: Str) -> Text {
-  claim result.bytes == if is_spaced(phrase) { reading.bytes } else { unspaced(reading) }
+  claim result.bytes == if has_own_space(phrase) { reading.bytes } else { unspaced(reading) }
 
   if has_extra_spaces(reading, phrase) { without_spaces(reading) } else { reading }
 }
@@ -63,7 +65,7 @@ pub fn hide(take segments: List<Segment>, reading: Str, phrase: Str) -> List<Seg
     segment.text == given[at].text
       and segment.needs_annotation == given[at].needs_annotation
       and segment.reading.bytes
-        == if is_spaced(reading) and not is_spaced(phrase) {
+        == if is_spaced(reading) and not has_own_space(phrase) {
           unspaced(given[at].reading)
         } else {
           given[at].reading.bytes
@@ -141,9 +143,23 @@ fn has_space(text: Str) -> Bool {
   false
 }
 
-// These are the characters whose key is the ordinary space.
-fn is_space(char: Char) -> Bool {
-  char is ' ' | '\u{a0}' | '\u{2000}'..='\u{200a}' | '\u{202f}' | '\u{205f}' | '\u{3000}'
+fn has_space_inside_a_line(phrase: Str) -> Bool {
+  spec codes = utf8_chars(phrase)
+
+  claim result == has_own_space(phrase)
+
+  var is_after_text = false, is_after_gap = false
+  for at, char in phrase.char_list() {
+    invariant not has_gap(codes[..at]) and is_after_gap == ends_in_a_gap(codes[..at])
+    invariant is_after_text == (at > 0 and is_text_code(codes[at - 1]))
+
+    is_text = not (is_space(char) or is_line_break(char))
+    if is_text and is_after_gap { return true }
+    is_after_gap = is_space(char) and (is_after_text or is_after_gap)
+    is_after_text = is_text
+  }
+
+  false
 }
 
 // The claims above are written in terms of these definitions, which are never compiled.
@@ -193,7 +209,7 @@ pub spec fn are_restored(moved: [Pairing], bare: [Pairing], reading: [u8], phras
   moved.size == bare.size and every at, pairing in moved {
     pairing.text == bare[at].text
       and pairing.needs_annotation == bare[at].needs_annotation
-      and if is_spaced(reading) and not is_spaced(phrase) {
+      and if is_spaced(reading) and not has_own_space(phrase) {
         is_same_part(reading, pairing.reading, bare[at].reading)
       } else {
         pairing.reading == bare[at].reading

@@ -1,5 +1,3 @@
-import ./letters
-
 test "a space is just what matches the ordinary one" {
   for code in 0..0x30000 {
     char = Char.of(u32(code)) else continue

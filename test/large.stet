@@ -101,6 +101,14 @@ fn check_spaces(dictionary: Dictionary) {
     "[私|わたし]は[学|がっ][校|こう]へ[行|い]きます。".repeat(26_000),
   )
 
+  check(
+    "an indented book with spaces",
+    "\u{3000}私は学校へ行きます。\n".repeat(22_000),
+    "わたしは がっこうへ いきます".repeat(22_000),
+    dictionary,
+    "\u{3000}[私|わたし]は[学|がっ][校|こう]へ[行|い]きます。\n".repeat(22_000),
+  )
+
   gap = " ".repeat(1_000_000)
   check(
     "countless spaces",

@@ -78,7 +78,7 @@ pub proof fn segments_follow_pairings(
   reading: Str,
   phrase: Str,
 ) {
-  require not is_spaced(phrase)
+  require not has_own_space(phrase)
   require joined_text(segments) == phrase.bytes, joined_reading(segments) == reading.bytes
   require are_cut_at(segments, moved), are_restored(moved, paired, reading, phrase)
 
