@@ -51,7 +51,7 @@
 - 々 has the readings of the kanji before it, and is known if that kanji is. A variant form of a kanji, made with a variation selector or a compatibility character, counts as that kanji.
 - The small ヵ and ヶ count as kanji that are read か, が or こ.
 - So does a ケ or ｹ that's after a kanji, a sign or hiragana and not before katakana, unless it's read け. If the known readings divide its run, they decide, and all that's listed for ヶ counts. It's then the kana just if its own piece is read け, so a ケ in a piece that's a word is ヶ. Otherwise it's guessed, as README.md says. A learner knows it if what they know has ヶ, or such a ケ, as in 3ケ月. What they know is read without the dictionary, so the ケ of ○ケ月 doesn't count.
-- In that guess, a ケ that starts its run can only stand on the first kana, and one that ends it on the last. Punctuation breaks a stretch of signs, so 1,000 is left two kana, and in an ambiguous stretch each written kana is left one. If that leaves no kana for the ケ, it's ヶ.
+- In that guess, a ケ that starts its run can only stand on the first kana, and one that ends it on the last. Punctuation breaks a stretch of signs, so 1,000 is left two kana. An ambiguous stretch is judged as if it were one run, and nothing is left for its written kana. If no kana remains for the ケ, it's ヶ.
 - A listed word with ヶ claims a ケ that could be read け, if the word is a piece of its run. So with 竹ヶ鼻 (たけはな) listed, 竹ケ鼻 gives `[竹ケ鼻|たけはな]`, where it otherwise gives `[竹|た]ケ[鼻|はな]`.
 - A ケ before katakana is always the kana, so 8ケマッチ (はっこまっち) is refused.
 - A ケ that could be either letter is taken for ヶ, so with no dictionary 受ケ方 gives `[受ケ方|うけかた]`.

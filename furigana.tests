@@ -209,6 +209,11 @@ test "a kanji or a stretch of signs may have just one kana, so the rest could be
   expect annotate("池ケ谷", "いけのや") == "[池|い]ケ[谷|のや]"
 }
 
+test "a ケ that isn't known to be the kana doesn't help to place other kana" {
+  expect annotate("負ケの物語", "まけのものがたり") fails :ambiguous(_)
+  expect annotate("負けの物語", "まけのものがたり") == "[負|ま]けの[物語|ものがたり]"
+}
+
 test "a reading that's listed for ヶ counts for a full-size ケ" {
   dictionary = dictionary_of("池 いけ\nヶ の\n谷 や")
   expect annotate("池ケ谷", "いけのや", dictionary) == "[池|いけ][ケ|の][谷|や]"

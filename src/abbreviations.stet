@@ -83,13 +83,13 @@ fn guess_kana(run: [Letter], sounds: [Letter]) -> List<Size> {
   offsets
 }
 
-// Returns the letters that each need a kana. An unbroken stretch of signs needs just one, since
-// 1000 has fewer kana than digits.
+// Returns the kanji and signs that each need a kana. An unbroken stretch of signs needs just one,
+// since 1000 has fewer kana than digits.
 fn sound_takers(run: [Letter]) -> List<Letter> {
   var takers = List<Letter>()
   for at, letter in run {
     is_in_stretch = at > 0 and letter.kind == :sign and run[at - 1].kind == :sign
-    if letter.kind != :punctuation and not is_in_stretch { takers.push(letter) }
+    if letter.kind is :kanji | :sign and not is_in_stretch { takers.push(letter) }
   }
 
   takers

@@ -228,12 +228,12 @@ fn Case.sounds_of_ke(self, at: Int, whole: Part) -> List<Char> {
   sounds
 }
 
-// Whether there's a kana for each kanji, each written kana and each unbroken stretch of signs.
+// Whether there's a kana for each kanji, and for each unbroken stretch of signs.
 fn Case.has_room(self, part: Part) -> Bool {
   var spare = part.end - part.start
   for at in part.from..part.to {
     is_in_stretch = at > part.from and @is_sign(at - 1) and @is_sign(at)
-    if not (@is_punctuation(at) or is_in_stretch) { spare -= 1 }
+    if @needs_reading(at) and not is_in_stretch { spare -= 1 }
   }
 
   spare >= 0
