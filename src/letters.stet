@@ -203,8 +203,10 @@ fn key_if_set_apart(grapheme: Str, plain: Char) -> Char? {
   // No one character stands for a letter in a combining circle or square. Its key is in the planes
   // from 4 to 11, which Unicode leaves empty.
   code = u32(plain) % 0x40000
-  if grapheme.contains("\u{20dd}") { return Char.of(0x40000 + code) }
-  if grapheme.contains("\u{20de}") { return Char.of(0x80000 + code) }
+  for char in grapheme.chars {
+    if char == '\u{20dd}' { return Char.of(0x40000 + code) }
+    if char == '\u{20de}' { return Char.of(0x80000 + code) }
+  }
 
   written = first_char(grapheme)
   is_circled_or_squared = written is '①'..='⓪' | '㉄'..='㋾' | '🄫'..='🉑'
