@@ -103,7 +103,25 @@ The じゅう may end a word's reading, as in 20回 (にじっかい), but has t
 | `:stray_character(text)` | The reading has a kanji, or something else that isn't kana or a space and isn't in the phrase. |
 | `:ambiguous(stretch)` | The phrase's kana, or a break that the reading leaves out, fit in several places, as the の of 物の怪 does in もののけ. A known reading for 物 or 怪 settles that. Or pass `if_ambiguous: :share` to get `[物の怪\|もののけ]`. |
 
-Loading 200,000 words takes about 0.5 s. A book of 260,000 characters takes about 0.1 s, or up to 0.9 s if it's nearly all long runs of those words. Time and memory are about quadratic for text that fits its reading in very many ways, such as 亜あ亜あ… read as ああああ…, where 2,000 characters take up to 0.5 s and about 100 MB, or longer if words such as 亜亜 match throughout. A long reading that has no punctuation and repeats a passage by mistake is like that too, and 37,000 characters can then take 2 GB. So keep the punctuation in a long reading, or pass a sentence at a time.
+## Limits
+These can give a wrong reading with no warning:
+- **A ケ that's silent or read の,** or **a particle that's spelled as it sounds,** as described above. 私は花を見た read わたしわはなをみた gives `[私|わたしわ]は[花|な]を[見|み]た`.
+- **Part of a dictionary can be worse than none.** With only 話 as はなし, 話し仕事 gives `[話|はなし]し[仕事|ごと]`.
+
+These refuse a right reading, or annotate more or less than you'd expect:
+- A bullet or an emoji that counts as a sign can't be silent, so have the reading repeat it. Otherwise ①山田 gives `[①山田|やまだ]`, and ①これは本 is refused.
+- One mark can't have two uses in a phrase. 今日は，1,000円です is refused if the reading keeps the first comma and not the second.
+- A reading can't repeat 〇 (U+3007), which is a kanji. Write ○ (U+25CB) for a blank.
+- A ケ that's the kana doesn't always help to place others. With no dictionary, 負ケの物語 is ambiguous, though 負けの物語 isn't.
+- After a kanji, 々 always repeats that one kanji. So an entry for 々 doesn't divide 酒々井 (しすい), and a learner who knows 分 gets no help with the 々々 of 部分々々.
+
+## Time and memory
+Loading 200,000 words takes about 0.5 s. A book of 260,000 characters takes about 0.1 s, with or without punctuation in its reading, or up to 0.9 s if it's nearly all long runs of those words.
+
+Time and memory are about quadratic for text that fits its reading in very many ways. **So keep the punctuation and line breaks in a long reading, or pass a sentence at a time.**
+- 2,000 characters of 亜あ亜あ… read as ああああ… take up to 0.5 s and about 100 MB, or longer if words such as 亜亜 match throughout.
+- A long reading with no punctuation can be like that even if it's right. 佐藤と山田と, repeated to 24,000 characters, takes 6 s and 2 GB. If it repeats a passage by mistake, 37,000 characters can take 2 GB.
+- So can a long list of words with no kana, if the reading leaves out the breaks between them. It's usually as fast as a book if every run that the dictionary covers is read as it's listed. If even one in the phrase isn't, 2,000 words take about 1 s and 800 MB.
 
 ## What's proved
 These hold for every phrase, reading, dictionary and learner, within the three limits below. A *run* is a stretch of kanji or signs that needs a reading. A reading's spaces are *extra* if the phrase has none inside its lines, and they're ignored in fitting and dividing it.
@@ -132,7 +150,7 @@ The claims on `align` and `annotate` are in furigana.stet and proved.stet, and `
 ## What's only tested
 - **What the letters are.** That's how a text is split, which letters are kana, kanji, signs, breaks or other punctuation, which marks the dictionary makes signs, which letters count as the same, which ッ also matches つ, what 々 repeats, and whether a ケ stands for ヶ. The tests go through the hiragana, katakana and half-width kana, the main blocks of kanji, and Unicode's symbols and punctuation.
 - **Which sound changes are allowed.** It's only proved that an unchanged reading always is. The tests try every pair of hiragana as a change of a first sound, and every hiragana on each side of a doubling.
-- **Which place is chosen when the phrase's kana or breaks fit in several.** It's the one that the dictionary supports best, which can be wrong if the right reading isn't listed.
+- **Which place is chosen when the phrase's kana or breaks fit in several.** It's the one that the dictionary supports best, which can be wrong if the right reading isn't listed. A long list is first tried by a faster search, which a test compares with the full one.
 - **When a phrase of several runs is `:ambiguous`.** The proofs would allow that even if its kana fit in just one place.
 - **Which entries are refused, and what one with kana lists.** That includes a word that's written with a full-size ケ.
 - **That indenting a phrase changes no annotation and no refusal,** if it has no spaces inside its lines. It's only proved that its reading's spaces are still extra.
