@@ -107,6 +107,8 @@ fn search(
     }
 
     prove if can_still { can_be_read(outline, reading) }
+
+    // Only a search that tries every way is sure to keep one that can be finished.
     prove if tries_all and can_be_read(outline, reading) { can_still }
     if reached.is_empty() { return none }
     first_open = stops.size

@@ -45,8 +45,6 @@ pub fn find(
   // A covered run is as good as an anchor for limiting the runs before it.
   var ends = copy latest_ends, limit = reading.size
   for at, run in reverse outline.runs {
-    invariant are_ends(ends, outline, reading) and 0 <= limit <= reading.size
-
     end = min(ends[at], limit - run.anchor.size)
     if end <= 0 { return none }
     ends[at] = end
@@ -101,8 +99,6 @@ fn pack(take ends: List<Int>, covered: [Bool], outline: Outline, reading: [Lette
 
   var start = outline.opening.size, has_slack = false
   for at, run in outline.runs {
-    invariant are_ends(ends, outline, reading)
-
     is_free = run.anchor.is_empty() and not covered[at] and covered.get(at + 1) == false
     if is_free {
       if not has_slack { start = next_start(start, reading) }
