@@ -40,7 +40,8 @@ pub fn find(
   proved require are_ends(latest_ends, outline, reading)
   claim if result is some(found) { are_ends(found.latest_ends, outline, reading) }
 
-  covered = outline.runs.map(run => is_covered(phrase[run.start..run.end], dictionary))
+  written = outline.runs.map(run => phrase[run.start..run.end])
+  covered = written.map(run => is_covered(run, dictionary))
 
   // A covered run is as good as an anchor for limiting the runs before it.
   var ends = copy latest_ends, limit = reading.size
@@ -49,7 +50,7 @@ pub fn find(
     if end <= 0 { return none }
     ends[at] = end
     limit = if covered[at] {
-      try latest_start(phrase[run.start..run.end], end, reading, dictionary)
+      try latest_start(written[at], end, reading, dictionary)
     } else {
       end - 1
     }
