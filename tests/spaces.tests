@@ -109,6 +109,11 @@ test "an indent doesn't hide a mark that would combine with it" {
   expect annotate("\u{3000}ﾟ･*山へ", "ﾟ･*やま へ") == "\u{3000}ﾟ･*[山|やま]へ"
 }
 
+test "spaces between a CR and its LF are at the end of the line" {
+  expect annotate("\r \n\n", "\r \n\n") == "\r \n\n"
+  expect annotate("山\r \n川\n", "やま\r{each("", " ")}\nかわ\n") == "[山|やま]\r \n[川|かわ]\n"
+}
+
 test "a phrase with a space inside a line still has to have its indent repeated with that" {
   expect annotate(" 山田 太郎", " やまだ たろう") == " [山田|やまだ] [太郎|たろう]"
   expect annotate(" 山田 太郎", "やまだ たろう") fails :mismatch
