@@ -46,7 +46,7 @@
 - ™ and ℠ are punctuation, as ® is.
 - ＝ is always a sign, so ジャン＝ジャック is refused if the reading has nothing for it.
 - A reading repeats a sign or a punctuation mark wherever the phrase has it, or nowhere, so 1人で10個 can't be read as ひとりで10こ. What it repeats gets no annotation, as in `3[月|がつ]`.
-- A line break is LF, CR, CR LF, a vertical tab, a form feed, U+0085, U+2028 or U+2029. It ends a run even if the reading leaves it out, and so does an unlisted 。！？「」『』 in any width or in its vertical form. The run on each side needs a kana, and the reading is divided there as kana are placed.
+- A line break is LF, CR, CR LF (even with spaces between the two), a vertical tab, a form feed, U+0085, U+2028 or U+2029. It ends a run even if the reading leaves it out, and so does an unlisted 。！？「」『』 in any width or in its vertical form. The run on each side needs a kana, and the reading is divided there as kana are placed.
 - Other punctuation that the reading leaves out doesn't end a run, even ． or ‼, so it can fall under a shared annotation, as in `[山田 太郎|やまだたろう]`.
 - 々 has the readings of the kanji before it, and is known if that kanji is. A variant form of a kanji, made with a variation selector or a compatibility character, counts as that kanji.
 - The small ヵ and ヶ count as kanji that are read か, が or こ.

@@ -124,6 +124,14 @@ fn each_letter(text: Str) -> List<Letter> {
       start = end - marks.size
     }
 
+    // CR LF is one letter even with spaces between them, as it is once a reading has lost those.
+    if grapheme == "\n"
+        and letters.find_last_where(letter => letter.key != ' ') is some(at)
+        and text[letters[at].start..letters[at].end] == "\r" {
+      start = letters[at].start
+      letters.truncate(at)
+    }
+
     (kind, key) = classify(text[start..end])
     letters.push(Letter { kind, key, start, end })
     is_indent = is_line_break(key) or (is_indent and key == ' ')

@@ -196,7 +196,9 @@ test "a reading of itself needs no annotation" (text: Text) {
   expect segments.all(segment => not segment.needs_annotation)
 }
 
-test "any mix of spaces, line breaks and what combines with them can be read as itself" (picks: List<u8>) {
+test "any mix of spaces, line breaks and what combines with them can be read as itself" (
+  picks: List<u8>,
+) {
   choices = [" ", "\u{3000}", "\r", "\n", "ﾟ", "\u{200d}", "\u{600}", "あ"]
   text = picks.map(pick => choices[Int(pick) % choices.size]).join("")
   expect furigana.annotate(text, text) == text
