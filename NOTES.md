@@ -1,9 +1,5 @@
 # Notes
 
-## Open questions about the spec
-- **Should an indent be optional in the reading of a phrase that also has a space inside a line?** The ticket frees the reading only if the phrase has no other spaces, so we've left this case as it was. The reading repeats all of the phrase's spaces, the indent included, or none.
-- **Is a keycap such as 1️⃣ a squared digit, or a digit in emoji style?** We take it for the second, so it still counts as 1, and 1️⃣1人 can't be read `1️⃣ひとり`.
-
 ## Rules that must always hold
 1. The parts of the reading, in order, spell the reading that I gave, exactly.
 2. Taking the annotations away gives me my phrase back, exactly.
@@ -20,6 +16,7 @@
 - Hiragana, katakana and half-width kana match each other, and so do composed and decomposed forms. The output keeps each as it was given, so the plain text in 消しゴム stays ゴム even if the reading has ごむ.
 - A space is U+0020, U+3000 or another that counts as the same: U+00A0, U+2000 to U+200A, U+202F and U+205F. A tab, a line break and a zero-width space aren't spaces.
 - A space is inside a line if that line has something other than spaces both before and after it. So one that follows a tab is. A combining mark after an indent is a letter of its own, as it is at the start of a line.
+- A phrase with a space inside a line has all of its spaces repeated, indents included, or none.
 - If the phrase has no space inside a line, the reading's spaces are taken out before anything else is done. So they don't place kana, divide a run or stop a sound from changing, and `ｶ ﾞ` is still ｶﾞ. An error is just the one that the reading gets without them, so an ambiguous stretch is named without its spaces.
 - That holds even after a character that joins whatever follows it, such as the Arabic number sign U+0600. It joins the letter after the space, as rule 8 needs.
 - Such a space is in a plain segment, whose text may be empty, unless it's in the middle of one piece's or one shared annotation's reading, where rule 1 keeps it. Brackets never have it.
@@ -40,6 +37,7 @@
 - The brackets are `[校|こう]`, which shows where an annotation starts.
 - Digits, letters of other scripts, ゝ, ゞ and spoken symbols such as %, ¥ and ㊙ are annotated like kanji, as in `[3月|さんがつ]`. They may be in the dictionary, and among what the learner knows.
 - A letter, digit, kana or kanji that's raised, lowered, circled or squared, or a Roman numeral, is a sign of its own, and never counts as the plain one. The circle or square may be a combining mark (U+20DD, U+20DE). But ⁺ counts as +, and a letter in another typeface, such as ℓ, as that letter. ❶, 🅐 and ⁻ are punctuation.
+- A keycap, such as 1️⃣, is its digit in emoji style.
 - The dictionary takes readings for any one symbol or punctuation mark. It refuses kana, white space, and control, format and nonspacing characters that stand alone.
 - A mark with at least one reading there is a sign, just as % is. A mark with none stays punctuation. So does one that the reading repeats, listed or not, so a ッ after it matches only っ.
 - An entry covers its mark in either width, and as text or as an emoji. Each flag or other emoji of several characters needs its own entry to be spoken. In all else, those that start with the same character count as one letter, so they share their readings, and a learner who knows one knows the others.
