@@ -123,6 +123,23 @@ test "known readings settle where the kana stand" {
   expect annotate("好き嫌い", "すききらい", dictionary_of("嫌 きら いや")) == "[好|す]き[嫌|きら]い"
 }
 
+test "part of a dictionary can put the kana in the wrong place, and the rest of it corrects that" {
+  (phrase, reading) = ("話し仕事", "はなししごと")
+  expect annotate(phrase, reading) fails :ambiguous(Stretch { text: phrase, reading })
+
+  // This is wrong, and the README gives it as a limit.
+  expect annotate(phrase, reading, dictionary_of("話 はなし")) == "[話|はなし]し[仕事|ごと]"
+  expect annotate(phrase, reading, dictionary_of("話 はなし はな\n仕 し\n事 こと"))
+    == "[話|はな]し[仕|し][事|ごと]"
+}
+
+test "a long vowel has to be spelled as the dictionary or the phrase spells it" {
+  dictionary = dictionary_of("東 とう\n京 きょう")
+  expect annotate("東京", "トウキョウ", dictionary) == "[東|トウ][京|キョウ]"
+  expect annotate("東京", "トーキョー", dictionary) == "[東京|トーキョー]"
+  expect annotate("コーヒー", "こうひい") fails :mismatch
+}
+
 fn for_learner(phrase: Str, reading: Str, known: Str) -> Text {
   annotate(phrase, reading, dictionary_of(common_kanji), KnownKanji(known))
 }

@@ -75,3 +75,16 @@ test "another symbol that's made of letters still needs a sound" {
   symbol = each("℃", "№", "℡", "㎏", "㍿")
   expect furigana.annotate("の{symbol}", "の") fails :mismatch
 }
+
+test "a reading can't repeat a mark in one place and leave it out in another" {
+  expect furigana.annotate("今日は、1,000円です", "きょうは、せんえんです")
+    == "[今日|きょう]は、[1,000円|せんえん]です"
+  expect furigana.annotate("今日は，1,000円です", "きょうは，せんえんです") fails :mismatch
+}
+
+test "a reading can repeat the mark ○, but not the kanji 〇" {
+  (kanji, mark) = ("\u{3007}\u{3007}", "\u{25cb}\u{25cb}")
+  expect furigana.annotate("{kanji}さん", "まるまるさん") == "[{kanji}|まるまる]さん"
+  expect furigana.annotate("{kanji}さん", "{kanji}さん") fails :stray_character("\u{3007}")
+  expect furigana.annotate("{mark}さん", "{mark}さん") == "{mark}さん"
+}

@@ -46,3 +46,24 @@ test "a raised or circled mark is still punctuation" {
   mark = each("⁻", "₍", "™", "❶", "🅐", "㉈", "!\u{20dd}")
   expect annotate("{mark}山", "やま") == "{mark}[山|やま]"
 }
+
+test "a keycap is its digit in emoji style" {
+  keycap = "1\u{fe0f}\u{20e3}"
+  expect annotate("{keycap}山", "1やま") == "{keycap}[山|やま]"
+  expect annotate("{keycap}1人", "{keycap}ひとり") fails :mismatch
+}
+
+test "a bullet that's a sign needs a sound, unless the reading repeats it" {
+  var dictionary = Dictionary()
+  dictionary.add("山", ["やま"])
+  dictionary.add("田", ["た"])
+  known = KnownKanji("山田")
+  expect annotate("①山田", "やまだ", dictionary, known) == "[①山田|やまだ]"
+  expect annotate("①山田", "①やまだ", dictionary, known) == "①山田"
+  expect annotate("①これは本", "これはほん") fails :mismatch
+}
+
+test "the ＝ in a name is a sign, so the reading can't leave it out" {
+  expect annotate("ジャン＝ジャック", "じゃんじゃっく") fails :mismatch
+  expect annotate("ジャン＝ジャック", "じゃん=じゃっく") == "ジャン＝ジャック"
+}

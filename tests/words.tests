@@ -100,6 +100,11 @@ test "ケ and 々 count in a word as what they stand for" {
     == "[学生|がくせい][々活|せいかつ]"
 }
 
+test "an entry for 々 isn't used after a kanji, but a word that has 々 is" {
+  expect annotate("酒々井", "しすい", "酒 し, 々 す, 井 い") == "[酒々井|しすい]"
+  expect annotate("酒々井駅", "しすいえき", "酒々井 しすい, 駅 えき") == "[酒々井|しすい][駅|えき]"
+}
+
 test "words settle whether a ケ is the kana" {
   expect annotate("竹ケ鼻", "たけはな", "竹ヶ鼻 たけはな") == "[竹ケ鼻|たけはな]"
   expect annotate("今日受ケ方", "きょううけかた", "今日 きょう, 受 う, 方 かた")
