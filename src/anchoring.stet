@@ -231,7 +231,7 @@ fn advance(
   for start, route in routes {
     invariant all_come_before(reached, links)
 
-    for end in division.ends_from(start, readings, reading, is_word: written.size > 1) {
+    for end in division.ends_from(start, written, readings, reading) {
       reached[end] = better(route, reached.get(end), links)
     }
   }

@@ -1,7 +1,8 @@
 // Holds the known readings of kanji, signs, marks and words.
 import unicode
 import ./entries { EntryError, Listing }
-import ./letters { Letter, small_ke, undecided_ke }
+import ./full_size_ke { lookup_key, small_ke, small_ke_sounds, undecided_ke }
+import ./letters { Letter }
 
 pub type Dictionary {
   // These are listed under the key of a letter, or the keys of a word.
@@ -11,13 +12,7 @@ pub type Dictionary {
   word_sizes: Map<(Char, Char), List<Size>> = Map(),
   // The spelling of each punctuation mark that has a reading.
   marks: Set<Text> = Set(),
-  // What an undecided ケ may be read as.
-  ke_readings: List<List<Char>>,
 }
-  claim every sounds: List<Char> {
-    @ke_readings.has(sounds)
-      == (sounds == ['け'] or (@readings.get([small_ke]) is some(known) and known.has(sounds)))
-  }
   claim every _, known in @readings {
     every sounds in known { sounds.size > 0 }
   }
@@ -28,16 +23,10 @@ pub type Dictionary {
     every size in sizes { size >= 2 }
   }
 
-pub const small_ke_sounds: List<Char> = ['か', 'が', 'こ']
-
-// A new dictionary knows only the small ヵ and ヶ, which lists of kanji leave out, and the ケ that
-// may stand for ヶ.
+// A new dictionary knows only the small ヵ and ヶ, which lists of kanji leave out.
 pub fn Dictionary.new() -> Dictionary {
   counter: List<List<Char>> = small_ke_sounds.map(sound => [sound])
-  Dictionary {
-    readings: Map.of_pairs([(['ゕ'], counter), ([small_ke], counter)]),
-    ke_readings: counter + [['け']],
-  }
+  Dictionary { readings: Map.of_pairs([(['ゕ'], counter), ([small_ke], counter)]) }
 }
 
 // Adds to the readings of a kanji or a word, which may be in hiragana or katakana. If the entry has
@@ -77,7 +66,6 @@ fn Dictionary.add_listing(edit self, listing: Listing) {
   }
 
   @readings.get_or_insert(listing.keys, []).push_unique(listing.sounds)
-  if listing.keys == [small_ke] { @ke_readings.push_unique(listing.sounds) }
   if listing.keys is [first, second, ..] {
     @word_sizes.get_or_insert((first, second), []).push_unique(listing.keys.size)
   }
@@ -97,36 +85,27 @@ fn spelling_of(mark: Str) -> Text {
   unicode.nfkc(mark).replace("\u{fe0e}", "").replace("\u{fe0f}", "")
 }
 
-// Returns the readings of one letter of a phrase, or of the word that several of them spell.
+// Returns the listed readings of one letter of a phrase, or of the word that several of them spell.
 pub fn readings_of(dictionary: Dictionary, written: [Letter]) -> [List<Char>] {
   claim every sounds in result { sounds.size > 0 }
 
-  // They're just those that were added for these letters, with ヶ for an undecided ケ, which on its
-  // own may also be け. A word never reaches across punctuation.
+  // They're just those that were added for these letters, with ヶ for an undecided ケ. A word
+  // never reaches across punctuation.
   claim every listing: Listing {
     if spells(written, listing.keys) {
-      is_the_kana =
-        written.size == 1 and written[0].key == undecided_ke and listing.sounds == ['け']
       result.has(listing.sounds)
-        == ((dictionary.lists(listing) or is_the_kana)
-          and every letter in written { letter.kind != :punctuation })
+        == (dictionary.lists(listing) and every letter in written { letter.kind != :punctuation })
     }
   }
 
   if written.any(letter => letter.kind == :punctuation) { return [] }
-  if written is [letter] and letter.key == undecided_ke { return dictionary.ke_readings }
-  if dictionary.readings.get(written.map(key_in_word)) is some(found) { found } else { [] }
+  if dictionary.readings.get(written.map(lookup_key)) is some(found) { found } else { [] }
 }
 
 spec fn spells(written: [Letter], keys: [Char]) -> Bool {
   keys.size == written.size and every at, letter in written {
     keys[at] == if letter.key == undecided_ke { small_ke } else { letter.key }
   }
-}
-
-// A word has no kana, so it can only have an undecided ケ as ヶ.
-fn key_in_word(letter: Letter) -> Char {
-  if letter.key == undecided_ke { small_ke } else { letter.key }
 }
 
 // Returns the sizes of the entries that these letters might start with, which always include 1.
@@ -138,7 +117,7 @@ pub fn entry_sizes(dictionary: Dictionary, written: [Letter]) -> List<Size> {
   }
 
   [first, second, ..] = written else return [1]
-  sizes = dictionary.word_sizes.get((key_in_word(first), key_in_word(second))) else return [1]
+  sizes = dictionary.word_sizes.get((lookup_key(first), lookup_key(second))) else return [1]
   [1] + sizes.filter(size => size <= written.size)
 }
 

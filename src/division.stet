@@ -7,6 +7,7 @@
 part proofs/division
 
 import ./dictionaries { Dictionary, entry_sizes, readings_of }
+import ./full_size_ke { kana_ke, may_be_the_kana, undecided_ke }
 import ./letters { Letter }
 import ./sound_changes
 
@@ -105,7 +106,7 @@ fn Search.advance(self, take reached: Arrivals, at: Size, to: Size, steps: [Arri
     ends: List<Size> = if is_silent(written) {
       [start]
     } else {
-      ends_from(start, readings, @reading, is_word: written.size > 1)
+      ends_from(start, written, readings, @reading)
     }
 
     prove every heard: Size {
@@ -129,19 +130,27 @@ fn Search.advance(self, take reached: Arrivals, at: Size, to: Size, steps: [Arri
 // Punctuation inside a run has no sound.
 fn is_silent(written: [Letter]) -> Bool { written is [letter] and letter.kind == :punctuation }
 
+// Returns where one entry's letters can end in the reading, given what's listed for them.
+//
 // An end is repeated if two readings take the same form, as ほん and ぼん do. That's still one
 // division, since an arrival replaces itself.
 pub fn ends_from(
   start: Size,
-  readings: [List<Char>],
+  written: [Letter],
+  listed: [List<Char>],
   reading: [Letter],
-  is_word: Bool,
 ) -> List<Size> {
   claim every end: Size {
-    result.has(end) == is_heard(readings, reading, start, end, is_word)
+    result.has(end) == is_heard(written, listed, reading, start, end)
   }
 
-  readings.filter_map(sounds => sound_changes.end_of(sounds, reading, start, is_word))
+  is_word = written.size > 1
+  var ends = listed.filter_map(sounds => sound_changes.end_of(sounds, reading, start, is_word))
+  if may_be_the_kana(written) and sound_changes.end_of([kana_ke], reading, start) is some(end) {
+    ends.push(end)
+  }
+
+  ends
 }
 
 // An earlier arrival is no second way if the new one passes its start, and so just divides its
@@ -328,18 +337,23 @@ spec fn Search.is_entry(self, from: Cut, to: Cut) -> Bool {
   written = @run[from.written..to.written]
   if is_silent(written) { return from.heard == to.heard }
   readings = readings_of(@dictionary, written)
-  is_heard(readings, @reading, from.heard, to.heard, is_word: written.size > 1)
+  is_heard(written, readings, @reading, from.heard, to.heard)
 }
 
+// Whether the reading has some form of a listed reading here, or of け for an undecided ケ on its
+// own.
 spec fn is_heard(
-  readings: [List<Char>],
+  written: [Letter],
+  listed: [List<Char>],
   reading: [Letter],
   start: Size,
   end: Size,
-  is_word: Bool,
 ) -> Bool {
   // Every real list is this short, but a program that imports the package has to be told so.
-  reading.size <= Size.max_items() and any sounds in readings {
-    sounds.size <= Size.max_items() and sound_changes.end_of(sounds, reading, start, is_word) == end
+  if reading.size > Size.max_items() { return false }
+  is_undecided = written.size == 1 and written[0].key == undecided_ke
+  (is_undecided and sound_changes.end_of(['け'], reading, start) == end) or any sounds in listed {
+    sounds.size <= Size.max_items()
+      and sound_changes.end_of(sounds, reading, start, is_word: written.size > 1) == end
   }
 }

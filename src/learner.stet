@@ -1,18 +1,17 @@
 // Decides which annotations a learner can do without.
-import ./letters { Letter, small_ke }
+import ./full_size_ke { split_assuming_small }
+import ./letters { Letter }
 
 pub type KnownKanji { keys: Set<Char> }
 
 // The learner knows each kanji in this text, and each sign or mark, such as a digit or ○.
 pub fn KnownKanji.new(text: Str = "") -> KnownKanji {
   claim every key: Char {
-    result.knows(key) == any letter in letters_of(text) { letter.key == key }
+    result.knows(key) == any letter in split_assuming_small(text) { letter.key == key }
   }
 
-  KnownKanji { keys: Set.of(letters_of(text).map(letter => letter.key)) }
+  KnownKanji { keys: Set.of(split_assuming_small(text).map(letter => letter.key)) }
 }
-
-fn letters_of(text: Str) -> List<Letter> { letters.with_ke(letters.split(text), text, small_ke) }
 
 // Letters that share an annotation keep it if even one of them is new to the learner.
 pub fn needs_help(known: KnownKanji, written: [Letter]) -> Bool {

@@ -28,6 +28,12 @@ pub spec fn are_in_order(letters: [Letter]) -> Bool {
   }
 }
 
+pub spec fn have_same_places(these: [Letter], those: [Letter]) -> Bool {
+  these.size == those.size and every at, letter in these {
+    letter.start == those[at].start and letter.end == those[at].end
+  }
+}
+
 pub fn split(text: Str) -> List<Letter> {
   claim lie_in(result, text.bytes)
 
@@ -51,38 +57,6 @@ pub fn is_space(char: Char) -> Bool {
   char is ' ' | '\u{a0}' | '\u{2000}'..='\u{200a}' | '\u{202f}' | '\u{205f}' | '\u{3000}'
 }
 
-// The key of ヶ.
-pub const small_ke: Char = 'ゖ'
-
-// The key of a ケ that could be either ヶ or the kana. Any other ケ has the key け.
-pub const undecided_ke: Char = 'ケ'
-
-// Newspapers print ヶ at full size, as in 霞ケ関 and 3ケ月, and half-width text has no other way
-// to. Each ケ that could be one becomes a kanji with this key, except those at the given byte
-// offsets.
-pub fn with_ke(
-  take letters: List<Letter>,
-  text: Str,
-  key: Char,
-  except: Set<Size> = Set(),
-) -> List<Letter> {
-  proved require lie_in(letters, text.bytes)
-  claim lie_in(result, text.bytes)
-
-  for at in 1..letters.size {
-    if text[letters[at].start..letters[at].end] is not "ケ" | "ｹ" { continue }
-    if except.has(letters[at].start) or letters[at - 1].kind == :punctuation { continue }
-
-    // It's part of a word in katakana, as in カラオケ and 紙ケース.
-    if is_katakana(letters[at - 1], text) { continue }
-    if letters.get(at + 1) is some(next) and is_katakana(next, text) { continue }
-    letters[at].kind = :kanji
-    letters[at].key = key
-  }
-
-  with_repeats(letters)
-}
-
 // The key of a ッ that may be read つ. Any other ッ has the key っ.
 const either_tsu: Char = 'ッ'
 
@@ -100,7 +74,7 @@ pub fn with_tsu(take letters: List<Letter>, text: Str) -> List<Letter> {
   letters
 }
 
-fn is_katakana(letter: Letter, text: Str) -> Bool {
+pub fn is_katakana(letter: Letter, text: Str) -> Bool {
   proved require lie_in([letter], text.bytes)
 
   letter.kind == :kana and first_char(text[letter.start..letter.end]) is not 'ぁ'..='ゔ'
@@ -142,13 +116,8 @@ fn each_letter(text: Str) -> List<Letter> {
 }
 
 // Gives each 々 the key of the kanji before it.
-fn with_repeats(take letters: List<Letter>) -> List<Letter> {
-  spec given = old letters
-
-  claim result.size == given.size
-  claim every at, letter in result {
-    letter.start == given[at].start and letter.end == given[at].end
-  }
+pub fn with_repeats(take letters: List<Letter>) -> List<Letter> {
+  claim have_same_places(result, old letters)
 
   for at in 1..letters.size {
     if letters[at].key == '々' and letters[at - 1].kind == :kanji {

@@ -59,6 +59,7 @@ pub fn pair_all(
 
 // Returns a placement's letters of the phrase.
 pub fn letters_of(placement: Placement, plan: Outline, written: [Letter]) -> [Letter] {
+  from written
   proved require placement.first_run <= placement.last_run < plan.runs.size
   proved require plan.runs[placement.first_run].start
     < plan.runs[placement.last_run].end

@@ -1,15 +1,21 @@
 // Splits a phrase into its letters. Unlike a reading's, some of them depend on more than their own
 // shape.
-import ./abbreviations
+import ./anchoring
 import ./dictionaries { Dictionary, lists_mark }
+import ./division
+import ./full_size_ke { TrialPart }
 import ./letters { Letter }
+import ./outline { Outline }
+import ./pairings
 
 pub fn split(phrase: Str, heard: [Letter], dictionary: Dictionary) -> List<Letter> {
   claim letters.lie_in(result, phrase.bytes)
 
   // The marks come first, since a ッ or a ケ depends on the kind of the letter before it.
-  written = with_spoken_marks(letters.split(phrase), phrase, heard, dictionary)
-  abbreviations.decide(letters.with_tsu(written, phrase), phrase, heard, dictionary)
+  var written = with_spoken_marks(letters.split(phrase), phrase, heard, dictionary)
+  written = letters.with_tsu(written, phrase)
+  undecided = full_size_ke.mark_undecided(written, phrase) else return written
+  full_size_ke.settle(written, phrase, align_on_trial(undecided, heard, dictionary))
 }
 
 // Makes a sign of each mark that the dictionary lists. One that the reading repeats isn't being
@@ -31,4 +37,34 @@ fn with_spoken_marks(
   }
 
   written
+}
+
+// Places and divides the runs. There are no parts if the reading doesn't fit.
+fn align_on_trial(written: [Letter], heard: [Letter], dictionary: Dictionary) -> List<TrialPart> {
+  plan = Outline(written, heard)
+  placements = anchoring.place(plan, written, heard, dictionary) else return []
+  var parts = List<TrialPart>()
+  for placement in placements {
+    run = pairings.letters_of(placement, plan, written)
+    cuts = division.divide(run, heard, placement.start, placement.end, dictionary) else {
+      parts.push(TrialPart {
+        written: run,
+        heard: heard[placement.start..placement.end],
+        is_piece: false,
+      })
+
+      continue
+    }
+
+    for at in 1..cuts.size {
+      (from, to) = (cuts[at - 1], cuts[at])
+      parts.push(TrialPart {
+        written: run[from.written..to.written],
+        heard: heard[from.heard..to.heard],
+        is_piece: true,
+      })
+    }
+  }
+
+  parts
 }
