@@ -8,9 +8,11 @@
 part proofs/anchoring
 
 import ./ancestry { Tree }
+import ./costs { Cost, is_within, with_unknown_run }
 import ./dictionaries { Dictionary, entry_sizes, readings_of }
 import ./division
 import ./letters { Letter }
+import ./limits { Limit, are_limits }
 import ./outline { Outline, Run, describes }
 import ./shortcut
 
@@ -19,12 +21,6 @@ import ./shortcut
 pub data Placement { first_run: Size, last_run: Size, start: Size, end: Size }
 
 pub fn is_ambiguous(placement: Placement) -> Bool { placement.first_run != placement.last_run }
-
-// What's unlikely about a way of placing the runs so far. It counts the runs that their known
-// readings don't account for, and first of all those of them that start with an odd sound.
-data Cost { odd_starts: Size = 0, unknown_runs: Size = 0 }
-
-Cost is Ordered
 
 // The best ways of reaching a position. `through` is the index of the last stop that they share.
 data Route { cost: Cost, through: Size }
@@ -45,32 +41,28 @@ pub fn place(
   claim if result is some(placements) { fit(placements, outline, reading) }
 
   if not letters.stand_at(outline.opening, reading, 0) { return none }
-  latest_ends = try find_latest_ends(outline.runs, reading)
+  widest = try widest_limits(outline.runs, reading)
   if shortcut.has_long_list(outline.runs)
-      and shortcut.find(outline, latest_ends, phrase, reading, dictionary) is some(narrow)
-      and search(outline, phrase, reading, dictionary, narrow.latest_ends, narrow.unknown_runs)
-        is some(ideal) {
+      and shortcut.ideal_limits(widest, outline, phrase, reading, dictionary) is some(narrow)
+      and search(narrow, outline, phrase, reading, dictionary) is some(ideal) {
     return ideal
   }
 
-  search(outline, phrase, reading, dictionary, latest_ends)
+  search(widest, outline, phrase, reading, dictionary)
 }
 
-// If `unknown_runs` is given, this only follows the ways that have that many after each run, and no
-// odd starts.
+// Returns what the best ways within these limits agree on, or none if there's no way within them.
 fn search(
+  limits: [Limit],
   outline: Outline,
   phrase: [Letter],
   reading: [Letter],
   dictionary: Dictionary,
-  latest_ends: [Int],
-  unknown_runs: [Size] = [],
 ) -> List<Placement>? {
-  spec tries_all = unknown_runs.is_empty()
-    and every at, end in latest_ends { is_late_enough(end, outline.runs, at, reading) }
+  spec tries_all = every at, limit in limits { loses_no_way(limit, outline.runs, at, reading) }
 
   proved require describes(outline, phrase, reading) and letters.are_at(outline.opening, reading, 0)
-  proved require shortcut.are_ends(latest_ends, outline, reading)
+  proved require are_limits(limits, outline.runs, reading)
   claim if result is some(placements) {
     can_be_read(outline, reading) and fit(placements, outline, reading)
   }
@@ -96,11 +88,10 @@ fn search(
     invariant if can_go_on { can_be_read(outline, reading) }
     invariant if tries_all and can_be_read(outline, reading) { can_go_on }
 
+    Limit { latest_end, max_cost } = limits[at]
     routes = known_routes(phrase[run.start..run.end], stops, links, first_open, reading, dictionary)
-    var reached = stops_after(run, latest_ends[at], routes, stops, links, first_open, reading)
-    if unknown_runs.get(at) is some(count) {
-      reached.retain(stop => stop.route.cost == Cost { unknown_runs: count })
-    }
+    var reached = stops_after(run, latest_end, routes, stops, links, first_open, reading)
+    if max_cost is some(most) { reached.retain(stop => stop.route.cost <= most) }
 
     spec can_still = any stop in reached {
       can_finish(outline.runs, at + 1, stop.next_start, reading)
@@ -130,31 +121,29 @@ fn link(edit links: Tree, reached: [Stop]) {
   }
 }
 
-// Returns how late each run can end and still leave room for the rest. Without that limit, each run
-// of a long text would be tried against all of the reading that's left.
-fn find_latest_ends(runs: [Run], reading: [Letter]) -> List<Int>? {
-  claim if result is some(latest) {
-    latest.size == runs.size and every end in latest { 0 <= end <= reading.size }
-  }
-
-  claim if result is some(latest) {
-    every at, end in latest { is_late_enough(end, runs, at, reading) }
+// Lets each run end as late as it can and still leave room for the rest. Without that limit, each
+// run of a long text would be tried against all of the reading that's left.
+fn widest_limits(runs: [Run], reading: [Letter]) -> List<Limit>? {
+  claim if result is some(widest) { are_limits(widest, runs, reading) }
+  claim if result is some(widest) {
+    every at, limit in widest { loses_no_way(limit, runs, at, reading) }
   }
 
   claim if result is none {
     every start: Size { not can_finish(runs, 0, start, reading) }
   }
 
-  var ends = List<Int>(), limit = reading.size
+  var limits = List.filled(runs.size, Limit { latest_end: reading.size })
+  var latest_start = reading.size
   for at, run in reverse runs {
-    invariant every each in ends { 0 <= each <= reading.size }
+    invariant are_limits(limits, runs, reading)
     invariant every start: Size {
-      if can_finish(runs, at, start, reading) { start <= limit }
+      if can_finish(runs, at, start, reading) { start <= latest_start }
     }
 
-    invariant every done, each in ends { is_late_enough(each, runs, runs.size - 1 - done, reading) }
+    invariant every each, limit in limits { loses_no_way(limit, runs, each, reading) }
 
-    var end = limit - run.anchor.size
+    var end = latest_start - run.anchor.size
     while end > 0 and not letters.stand_at(run.anchor, reading, end) {
       decreases end
 
@@ -163,11 +152,11 @@ fn find_latest_ends(runs: [Run], reading: [Letter]) -> List<Int>? {
 
     proof if end <= 0 { no_way_past(runs, at, reading) }
     if end <= 0 { return none }
-    ends.push(end)
-    limit = end - 1
+    limits[at].latest_end = end
+    latest_start = end - 1
   }
 
-  ends.reversed()
+  limits
 }
 
 // Returns the best route to each position where a run's known readings let it end, when it starts
@@ -306,20 +295,6 @@ fn stops_after(
   }
 
   reached
-}
-
-fn with_unknown_run(so_far: Cost, first: Letter) -> Cost {
-  proved require is_within(so_far, 1 << 48)  // No list of letters is longer than that.
-
-  Cost {
-    odd_starts: so_far.odd_starts + if is_odd_start(first.key) { 1 } else { 0 },
-    unknown_runs: so_far.unknown_runs + 1,
-  }
-}
-
-// These kana finish the sound before them, so a kanji's reading hardly ever begins with one.
-pub fn is_odd_start(key: Char) -> Bool {
-  key is 'ぁ' | 'ぃ' | 'ぅ' | 'ぇ' | 'ぉ' | 'ゃ' | 'ゅ' | 'ょ' | 'ゎ' | 'っ' | 'ん' | 'ー'
 }
 
 // If the two are equally good, the result stands for both.

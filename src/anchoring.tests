@@ -91,11 +91,10 @@ test "the shortcut finds what the full search does, if it finds anything" (seed:
       letters.split(some_of("かかかかかかくくくがっんんん", 10, edit rng).replace("がが", "3"))
     plan = Outline(written, heard)
     if not letters.stand_at(plan.opening, heard, 0) { continue }
-    latest_ends = find_latest_ends(plan.runs, heard) else continue
-    narrow = shortcut.find(plan, latest_ends, written, heard, dictionary) else continue
-    ideal = search(plan, written, heard, dictionary, narrow.latest_ends, narrow.unknown_runs)
-      else continue
-    expect search(plan, written, heard, dictionary, latest_ends) == ideal
+    widest = widest_limits(plan.runs, heard) else continue
+    narrow = shortcut.ideal_limits(widest, plan, written, heard, dictionary) else continue
+    ideal = search(narrow, plan, written, heard, dictionary) else continue
+    expect search(widest, plan, written, heard, dictionary) == ideal
     taken += 1
   }
 

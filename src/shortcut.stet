@@ -5,15 +5,12 @@
 // quadratic time. But no placement is better than an ideal one, where known readings account for
 // each run that the dictionary covers, and no other run starts with an odd sound. So if there are
 // any of those, they're all that the search needs to find.
-import ./anchoring { is_odd_start }
+import ./costs { Cost, is_odd_start }
 import ./dictionaries { Dictionary, entry_sizes, readings_of }
 import ./division
 import ./letters { Letter }
+import ./limits { Limit, are_limits }
 import ./outline { Outline, Run, describes }
-
-// For each run, how late it needs to end in an ideal placement, and how many of the runs so far are
-// unknown there.
-pub data Shortcut { latest_ends: List<Int>, unknown_runs: List<Size> }
 
 // A shorter list is searched in full in about the time that it takes to try a shortcut.
 const long_list = 32
@@ -28,41 +25,43 @@ pub fn has_long_list(runs: [Run]) -> Bool {
   false
 }
 
-// `latest_ends` are the limits for any placement. Returns none if there can't be an ideal one.
-pub fn find(
+// Narrows the limits for any placement to those for an ideal one. Returns none if there can't be
+// one.
+pub fn ideal_limits(
+  widest: [Limit],
   outline: Outline,
-  latest_ends: [Int],
   phrase: [Letter],
   reading: [Letter],
   dictionary: Dictionary,
-) -> Shortcut? {
+) -> List<Limit>? {
   proved require describes(outline, phrase, reading)
-  proved require are_ends(latest_ends, outline, reading)
-  claim if result is some(found) { are_ends(found.latest_ends, outline, reading) }
+  proved require are_limits(widest, outline.runs, reading)
+  claim if result is some(narrow) { are_limits(narrow, outline.runs, reading) }
 
-  written = outline.runs.map(run => phrase[run.start..run.end])
-  covered = written.map(run => is_covered(run, dictionary))
+  run_letters = outline.runs.map(run => phrase[run.start..run.end])
+  covered = run_letters.map(run => is_covered(run, dictionary))
 
   // A covered run is as good as an anchor for limiting the runs before it.
-  var ends = copy latest_ends, limit = reading.size
+  var limits = copy widest, next_start = reading.size
   for at, run in reverse outline.runs {
-    end = min(ends[at], limit - run.anchor.size)
+    end = min(limits[at].latest_end, next_start - run.anchor.size)
     if end <= 0 { return none }
-    ends[at] = end
-    limit = if covered[at] {
-      try latest_start(written[at], end, reading, dictionary)
+    limits[at].latest_end = end
+    next_start = if covered[at] {
+      try latest_start(run_letters[at], end, reading, dictionary)
     } else {
       end - 1
     }
   }
 
-  var unknown_runs = List<Size>(), unknown = 0
-  for is_known in covered {
-    if not is_known { unknown += 1 }
-    unknown_runs.push(unknown)
+  // Only the runs that aren't covered add to an ideal placement's cost.
+  var unknown_runs = 0
+  for at in 0..limits.size {
+    if not covered[at] { unknown_runs += 1 }
+    limits[at].max_cost = Cost { unknown_runs }
   }
 
-  Shortcut { latest_ends: pack(ends, covered, outline, reading), unknown_runs }
+  with_early_breaks(limits, covered, outline, reading)
 }
 
 // Says whether entries could account for this run, in some reading.
@@ -94,34 +93,36 @@ fn latest_start(run: [Letter], end: Size, reading: [Letter], dictionary: Diction
 // Where runs that aren't covered have only breaks between them, nothing says where they divide.
 // It's enough to try those breaks as early as they can be, and one place later, which shows any
 // tie.
-fn pack(take ends: List<Int>, covered: [Bool], outline: Outline, reading: [Letter]) -> List<Int> {
-  proved require are_ends(ends, outline, reading) and covered.size == ends.size
-  claim are_ends(result, outline, reading)
+fn with_early_breaks(
+  take limits: List<Limit>,
+  covered: [Bool],
+  outline: Outline,
+  reading: [Letter],
+) -> List<Limit> {
+  proved require are_limits(limits, outline.runs, reading) and covered.size == limits.size
+  claim are_limits(result, outline.runs, reading)
 
-  var start = outline.opening.size, has_slack = false
+  var start = outline.opening.size, starts_anywhere = false
   for at, run in outline.runs {
-    is_free = run.anchor.is_empty() and not covered[at] and covered.get(at + 1) == false
-    if is_free {
-      if not has_slack { start = next_start(start, reading) }
-      ends[at] = min(ends[at], next_start(start, reading))
+    ends_anywhere = run.anchor.is_empty() and not covered[at] and covered.get(at + 1) == false
+    if ends_anywhere {
+      // The first of these runs gets the one extra place, and that moves the others along too.
+      if not starts_anywhere { start = next_likely_start(start, reading) }
+      limits[at].latest_end = min(limits[at].latest_end, next_likely_start(start, reading))
     }
 
-    has_slack = is_free
-    start = ends[at] + run.anchor.size
+    starts_anywhere = ends_anywhere
+    start = limits[at].latest_end + run.anchor.size
   }
 
-  ends
+  limits
 }
 
 // Returns the next position where a run could start without an odd sound, or the reading's end.
-fn next_start(after: Size, reading: [Letter]) -> Size {
+fn next_likely_start(after: Size, reading: [Letter]) -> Size {
   for at in after + 1..reading.size {
     if not is_odd_start(reading[at].key) { return at }
   }
 
   reading.size
-}
-
-pub spec fn are_ends(ends: [Int], outline: Outline, reading: [Letter]) -> Bool {
-  ends.size == outline.runs.size and every end in ends { 0 <= end <= reading.size }
 }

@@ -65,8 +65,6 @@ spec fn all_reach(routes: Map<Size, Route>, links: Tree) -> Bool {
   every position, route in routes { comes_before(route, position + 1, links) }
 }
 
-spec fn is_within(cost: Cost, limit: Int) -> Bool { cost.odd_starts <= cost.unknown_runs <= limit }
-
 spec fn ascend_from(first: Size, stops: [Stop]) -> Bool {
   every at in first..stops.size {
     every earlier in first..at { stops[earlier].next_start < stops[at].next_start }
@@ -89,6 +87,11 @@ spec fn has_each_end(
       }
     }
   }
+}
+
+// This limit on the run at `at` rules out no way of reading the phrase.
+spec fn loses_no_way(limit: Limit, runs: [Run], at: Int, reading: [Letter]) -> Bool {
+  limit.max_cost is none and is_late_enough(limit.latest_end, runs, at, reading)
 }
 
 // If the run at `at` ends any later than this, the rest can't be read.
