@@ -13,6 +13,7 @@ import ./dictionaries { Dictionary, entry_sizes, readings_of }
 import ./division
 import ./letters { Letter }
 import ./limits { Limit, are_limits }
+import ./matching
 import ./outline { Outline, Run, describes }
 import ./shortcut
 
@@ -40,7 +41,7 @@ pub fn place(
   claim (result is not none) == can_be_read(outline, reading)
   claim if result is some(placements) { fit(placements, outline, reading) }
 
-  if not letters.stand_at(outline.opening, reading, 0) { return none }
+  if not matching.stand_at(outline.opening, reading, 0) { return none }
   widest = try widest_limits(outline.runs, reading)
   if shortcut.has_long_list(outline.runs)
       and shortcut.ideal_limits(widest, outline, phrase, reading, dictionary) is some(narrow)
@@ -61,7 +62,8 @@ fn search(
 ) -> List<Placement>? {
   spec tries_all = every at, limit in limits { loses_no_way(limit, outline.runs, at, reading) }
 
-  proved require describes(outline, phrase, reading) and letters.are_at(outline.opening, reading, 0)
+  proved require describes(outline, phrase, reading)
+    and matching.are_at(outline.opening, reading, 0)
   proved require are_limits(limits, outline.runs, reading)
   claim if result is some(placements) {
     can_be_read(outline, reading) and fit(placements, outline, reading)
@@ -144,7 +146,7 @@ fn widest_limits(runs: [Run], reading: [Letter]) -> List<Limit>? {
     invariant every each, limit in limits { loses_no_way(limit, runs, each, reading) }
 
     var end = latest_start - run.anchor.size
-    while end > 0 and not letters.stand_at(run.anchor, reading, end) {
+    while end > 0 and not matching.stand_at(run.anchor, reading, end) {
       decreases end
 
       end -= 1
@@ -288,7 +290,7 @@ fn stops_after(
     }
 
     run_end = at + 1
-    if by_any_kana is some(fallback) and letters.stand_at(run.anchor, reading, run_end) {
+    if by_any_kana is some(fallback) and matching.stand_at(run.anchor, reading, run_end) {
       route = better(fallback, by_known_readings.get(run_end), links)
       reached.push(Stop { runs_placed, run_end, next_start: run_end + run.anchor.size, route })
     }
@@ -354,7 +356,7 @@ fn stop_before(stop: Stop, at: Size) -> Size {
 
 // Whether there's any way to read the phrase like this, with some kana for each run.
 pub spec fn can_be_read(outline: Outline, reading: [Letter]) -> Bool {
-  letters.are_at(outline.opening, reading, 0)
+  matching.are_at(outline.opening, reading, 0)
     and can_finish(outline.runs, 0, outline.opening.size, reading)
 }
 
@@ -369,7 +371,7 @@ spec fn can_finish(runs: [Run], at: Int, start: Int, reading: [Letter]) -> Bool 
 }
 
 spec fn can_span(run: Run, start: Int, end: Int, reading: [Letter]) -> Bool {
-  are_kana(reading, start, end) and letters.are_at(run.anchor, reading, end)
+  are_kana(reading, start, end) and matching.are_at(run.anchor, reading, end)
 }
 
 spec fn are_kana(reading: [Letter], start: Int, end: Int) -> Bool {
@@ -379,7 +381,7 @@ spec fn are_kana(reading: [Letter], start: Int, end: Int) -> Bool {
 // The reading is the phrase's opening, and then each placement's part followed by its anchor. The
 // placements have each run once, in order.
 pub spec fn fit(placements: [Placement], outline: Outline, reading: [Letter]) -> Bool {
-  letters.are_at(outline.opening, reading, 0)
+  matching.are_at(outline.opening, reading, 0)
     and fit_after(0, outline.opening.size, placements, outline, reading)
 }
 
@@ -394,7 +396,7 @@ spec fn fit_after(
     and every at, placement in placements {
       placement.first_run <= placement.last_run < outline.runs.size
         and placement.start < placement.end
-        and letters.are_at(outline.runs[placement.last_run].anchor, reading, placement.end)
+        and matching.are_at(outline.runs[placement.last_run].anchor, reading, placement.end)
         and comes_next(
           placements.get(at + 1),
           placement.last_run + 1,

@@ -90,7 +90,7 @@ test "the shortcut finds what the full search does, if it finds anything" (seed:
     heard =
       letters.split(some_of("かかかかかかくくくがっんんん", 10, edit rng).replace("がが", "3"))
     plan = Outline(written, heard)
-    if not letters.stand_at(plan.opening, heard, 0) { continue }
+    if not matching.stand_at(plan.opening, heard, 0) { continue }
     widest = widest_limits(plan.runs, heard) else continue
     narrow = shortcut.ideal_limits(widest, plan, written, heard, dictionary) else continue
     ideal = search(narrow, plan, written, heard, dictionary) else continue

@@ -4,7 +4,8 @@ import ./anchoring
 import ./dictionaries { Dictionary, lists_mark }
 import ./division
 import ./full_size_ke { TrialPart }
-import ./letters { Letter }
+import ./letters { Letter, is_katakana }
+import ./matching { either_tsu }
 import ./outline { Outline }
 import ./pairings
 
@@ -13,7 +14,7 @@ pub fn split(phrase: Str, heard: [Letter], dictionary: Dictionary) -> List<Lette
 
   // The marks come first, since a ッ or a ケ depends on the kind of the letter before it.
   var written = with_spoken_marks(letters.split(phrase), phrase, heard, dictionary)
-  written = letters.with_tsu(written, phrase)
+  written = with_tsu(written, phrase)
   undecided = full_size_ke.mark_undecided(written, phrase) else return written
   full_size_ke.settle(written, phrase, align_on_trial(undecided, heard, dictionary))
 }
@@ -34,6 +35,20 @@ fn with_spoken_marks(
   for edit letter in written {
     if in_reading.has(letter.key) { continue }
     if lists_mark(dictionary, letter, phrase) { letter.kind = :sign }
+  }
+
+  written
+}
+
+// After a kanji or a sign, a ッ can be the つ of 三ッ沢 or the っ of 江戸ッ子. Each such ッ gets a
+// key that matches both.
+fn with_tsu(take written: List<Letter>, phrase: Str) -> List<Letter> {
+  proved require letters.lie_in(written, phrase.bytes)
+  claim letters.lie_in(result, phrase.bytes)
+
+  for at in 1..written.size {
+    if written[at].key != 'っ' or not is_katakana(written[at], phrase) { continue }
+    if written[at - 1].kind is :kanji | :sign { written[at].key = either_tsu }
   }
 
   written

@@ -5,7 +5,7 @@
 
 part proofs/spacing
 
-import ./letters { is_line_break, is_space }
+import ./characters { is_line_break, is_space }
 import ./segments {
   Pairing, Segment, Span, are_ascending, are_cut_at, can_slice, joined_reading, joined_text,
   reading_offset, text_offset,

@@ -8,7 +8,7 @@ spec fn are_linked(stops: [Stop], outline: Outline, reading: [Letter]) -> Bool {
     and stops.size > 0
     and stops[0].runs_placed == 0
     and stops[0].next_start == outline.opening.size
-    and letters.are_at(outline.opening, reading, 0)
+    and matching.are_at(outline.opening, reading, 0)
     and every at in 1..stops.size {
       outline.runs.get(stops[at].runs_placed - 1) is some(run)
         and is_after_anchor(stops[at], run, reading)
@@ -26,7 +26,7 @@ spec fn lead_back(stops: [Stop]) -> Bool {
 }
 
 spec fn is_after_anchor(stop: Stop, run: Run, reading: [Letter]) -> Bool {
-  letters.are_at(run.anchor, reading, stop.run_end)
+  matching.are_at(run.anchor, reading, stop.run_end)
     and stop.next_start == stop.run_end + run.anchor.size
 }
 
@@ -98,7 +98,7 @@ spec fn loses_no_way(limit: Limit, runs: [Run], at: Int, reading: [Letter]) -> B
 spec fn is_late_enough(latest: Int, runs: [Run], at: Int, reading: [Letter]) -> Bool {
   run = runs.get(at) else return false
   every end in 1..=reading.size {
-    if letters.are_at(run.anchor, reading, end)
+    if matching.are_at(run.anchor, reading, end)
         and can_finish(runs, at + 1, end + run.anchor.size, reading) {
       end <= latest
     }
