@@ -67,6 +67,8 @@ fn find_candidates(written: [Letter], text: Str) -> List<Size> {
 
   var candidates = List<Size>()
   for at in 1..written.size {
+    // The key rules out most letters, and is quicker to look at.
+    if written[at].key != kana_ke { continue }
     if text[written[at].start..written[at].end] is not "ケ" | "ｹ" { continue }
     if written[at - 1].kind == :punctuation { continue }
 

@@ -46,39 +46,51 @@ pub fn is_katakana(letter: Letter, text: Str) -> Bool {
   letter.kind == :kana and first_char(text[letter.start..letter.end]) is not 'ぁ'..='ゔ'
 }
 
-// A letter includes any marks that combine with it, so that no annotation comes between them.
+// A letter is nearly always a grapheme. That includes any marks that combine with it, so that no
+// annotation comes between them.
 fn each_letter(text: Str) -> List<Letter> {
   claim lie_in(result, text.bytes)
 
-  var letters = List<Letter>(), start = 0, is_indent = true
-  for grapheme in unicode.graphemes(text) {
-    invariant start <= text.size and _rest.rest.bytes == text.bytes[start..]
+  var letters = List<Letter>(), graphemes = unicode.graphemes(text), start = 0, is_indent = true
+  loop {
+    invariant text.bytes.is_boundary(start) and graphemes.rest.bytes == text.bytes[start..]
     invariant lie_in(letters, text.bytes) and every letter in letters { letter.end <= start }
+    decreases text.size - start
 
-    end = start + grapheme.size
-
-    // Nothing combines with an indent, or indenting a line could change its first letter.
-    var marks = grapheme
-    if is_indent and marks.next_char() is some(first) and is_space(first) and not marks.is_empty() {
-      letters.push(Letter { kind: :punctuation, key: ' ', start, end: end - marks.size })
-      start = end - marks.size
+    if strip_irregular_letter(graphemes.rest, is_indent) is some(rest) {
+      graphemes = unicode.graphemes(rest)
+    } else if graphemes.next() is none {
+      return letters
     }
 
-    // CR LF is one letter even with spaces between them, as it is once a reading has lost those.
-    if grapheme == "\n"
-        and letters.find_last_where(letter => letter.key != ' ') is some(at)
-        and text[letters[at].start..letters[at].end] == "\r" {
-      start = letters[at].start
-      letters.truncate(at)
-    }
-
+    end = text.size - graphemes.rest.size
     (kind, key) = classify(text[start..end])
     letters.push(Letter { kind, key, start, end })
     is_indent = is_line_break(key) or (is_indent and key == ' ')
     start = end
   }
+}
 
-  letters
+// If the text starts with a letter that may not be a grapheme, returns what follows that.
+// `is_indent` says that only spaces come before the text on its line.
+fn strip_irregular_letter(text: Str, is_indent: Bool) -> Str? {
+  claim if result is some(rest) {
+    rest.size < text.size and rest.bytes == text.bytes[text.size - rest.size..]
+  }
+
+  // CR LF is one letter even with spaces between them, as it is once a reading has lost those.
+  if text.strip_prefix("\r") is some(after_cr) {
+    (_, after_spaces) = unicode.split_prefix_where(after_cr, is_space)
+    return after_spaces.strip_prefix("\n")
+  }
+
+  // Nothing combines with an indent, or indenting a line could change its first letter.
+  var after_first = text
+  if is_indent and after_first.next_char() is some(first) and is_space(first) {
+    after_first
+  } else {
+    none
+  }
 }
 
 // Gives each 々 the key of the kanji before it.
