@@ -13,7 +13,7 @@ import ./src/dictionaries
 import ./src/entries
 import ./src/learner
 import ./src/letters
-import ./src/outline { Outline }
+import ./src/outline { Outline, first_stray, is_stray }
 import ./src/pairings
 import ./src/phrases
 import ./src/rules
@@ -93,59 +93,57 @@ pub fn align(
   known: KnownKanji = KnownKanji(),
   if_ambiguous: IfAmbiguous = :refuse,
 ) -> List<Segment> fails AlignError {
-  spec in_reading = letters.split(spacing.bare_reading(reading, phrase))
-  spec in_phrase = phrases.split(phrase, in_reading, dictionary)
-  spec runs = Outline(in_phrase, in_reading)
-  spec placed = anchoring.place(runs, in_phrase, in_reading, dictionary)
-  spec has_stray = any letter in in_reading { outline.is_stray(letter, in_phrase) }
+  spec heard = letters.split(spacing.bare_reading(reading, phrase))
+  spec written = phrases.split(phrase, heard, dictionary)
+  spec outline = Outline(written, heard)
+  spec placed = anchoring.place(outline, written, heard, dictionary)
+  spec has_stray = any letter in heard { is_stray(letter, written) }
 
   // A reading is refused just when it can't be the phrase's, unless it's ambiguous.
   // - Which readings are ambiguous is only tested.
   claim (fails :stray_character(_)) == has_stray
-  claim (fails :mismatch) == not (has_stray or anchoring.can_be_read(runs, in_reading))
-  claim if if_ambiguous == :share or runs.runs.size <= 1 { never fails :ambiguous(_) }
+  claim (fails :mismatch) == not (has_stray or anchoring.can_be_read(outline, heard))
+  claim if if_ambiguous == :share or outline.runs.size <= 1 { never fails :ambiguous(_) }
 
   // The segments spell the phrase and its reading, exactly.
   claim if succeeds { segments.joined_text(result) == phrase.bytes }
   claim if succeeds { segments.joined_reading(result) == reading.bytes }
 
   // Kana get no annotation, unless the caller asks to share one.
-  claim if succeeds and if_ambiguous == :refuse {
-    rules.leave_kana_plain(result, in_phrase, in_reading)
-  }
+  claim if succeeds and if_ambiguous == :refuse { rules.leave_kana_plain(result, written, heard) }
 
   // Nor does one annotation reach from one sentence, quotation or line into another.
-  claim if succeeds and if_ambiguous == :refuse { rules.stay_within_sentences(result, in_phrase) }
+  claim if succeeds and if_ambiguous == :refuse { rules.stay_within_sentences(result, written) }
 
   // Just the kanji that the learner knows lose their annotations.
   claim if succeeds {
-    rules.annotate_all_that_is_new(result, in_phrase, in_reading, known)
+    rules.annotate_all_that_is_new(result, written, heard, known)
   }
 
-  claim if succeeds { rules.annotate_only_what_is_new(result, in_phrase, known) }
+  claim if succeeds { rules.annotate_only_what_is_new(result, written, known) }
 
   // Each run gets what lies between its anchors, and is divided if there's exactly one way to.
   // - Which placement is chosen, where the anchors fit in several, is only tested.
   claim if succeeds {
     placed is some(chosen)
-      and anchoring.fit(chosen, runs, in_reading)
+      and anchoring.fit(chosen, outline, heard)
       and (if_ambiguous == :share or every each in chosen { each.first_run == each.last_run })
       and rules.divide_each_run(
-        result, chosen, runs, in_phrase, in_reading, dictionary, phrase, reading,
+        result, chosen, outline, written, heard, dictionary, phrase, reading,
       )
   }
 
   bare = spacing.bare_reading(reading, phrase)
   heard = letters.split(bare)
   written = phrases.split(phrase, heard, dictionary)
-  if outline.first_stray(written, heard) is some(stray) {
+  if first_stray(written, heard) is some(stray) {
     fail :stray_character(bare[stray.start..stray.end])
   }
 
-  plan = Outline(written, heard)
-  placements = anchoring.place(plan, written, heard, dictionary) else fail :mismatch
+  outline = Outline(written, heard)
+  placements = anchoring.place(outline, written, heard, dictionary) else fail :mismatch
   if if_ambiguous == :refuse and placements.first_where(anchoring.is_ambiguous) is some(doubt) {
-    text = pairings.span_of(pairings.letters_of(doubt, plan, written))
+    text = pairings.span_of(pairings.letters_of(doubt, outline, written))
     sounds = pairings.span_of(heard[doubt.start..doubt.end])
     fail :ambiguous(Stretch {
       text: phrase[text.start..text.end],
@@ -153,6 +151,6 @@ pub fn align(
     })
   }
 
-  paired = pairings.pair_all(placements, plan, written, heard, dictionary, known)
+  paired = pairings.pair_all(placements, outline, written, heard, dictionary, known)
   segments.cut(phrase, reading, spacing.restore(paired, reading, phrase))
 }

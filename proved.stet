@@ -64,9 +64,9 @@ pub proof fn spaces_change_no_annotation(
     // Both readings are cut by the same pairings, which come from the bare one.
     heard = letters.split(spacing.bare_reading(reading, phrase))
     written = phrases.split(phrase, heard, dictionary)
-    plan = Outline(written, heard)
-    if anchoring.place(plan, written, heard, dictionary) is some(placements) {
-      paired = pairings.pair_all(placements, plan, written, heard, dictionary, known)
+    outline = Outline(written, heard)
+    if anchoring.place(outline, written, heard, dictionary) is some(placements) {
+      paired = pairings.pair_all(placements, outline, written, heard, dictionary, known)
       moved = spacing.restore(paired, reading, phrase)
       other_moved = spacing.restore(paired, respaced, phrase)
       spacing.segments_follow_pairings(one, moved, paired, reading, phrase)

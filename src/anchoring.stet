@@ -33,43 +33,42 @@ data Stop { runs_placed: Size, run_end: Size, next_start: Size, route: Route }
 // Returns none if the anchors don't fit the reading at all.
 pub fn place(
   outline: Outline,
-  phrase: [Letter],
-  reading: [Letter],
+  written: [Letter],
+  heard: [Letter],
   dictionary: Dictionary,
 ) -> List<Placement>? {
-  proved require describes(outline, phrase, reading)
-  claim (result is not none) == can_be_read(outline, reading)
-  claim if result is some(placements) { fit(placements, outline, reading) }
+  proved require describes(outline, written, heard)
+  claim (result is not none) == can_be_read(outline, heard)
+  claim if result is some(placements) { fit(placements, outline, heard) }
 
-  if not matching.stand_at(outline.opening, reading, 0) { return none }
-  widest = try widest_limits(outline.runs, reading)
+  if not matching.stand_at(outline.opening, heard, 0) { return none }
+  widest = try widest_limits(outline.runs, heard)
   if shortcut.has_long_list(outline.runs)
-      and shortcut.ideal_limits(widest, outline, phrase, reading, dictionary) is some(narrow)
-      and search(narrow, outline, phrase, reading, dictionary) is some(ideal) {
+      and shortcut.ideal_limits(widest, outline, written, heard, dictionary) is some(narrow)
+      and search(narrow, outline, written, heard, dictionary) is some(ideal) {
     return ideal
   }
 
-  search(widest, outline, phrase, reading, dictionary)
+  search(widest, outline, written, heard, dictionary)
 }
 
 // Returns what the best ways within these limits agree on, or none if there's no way within them.
 fn search(
   limits: [Limit],
   outline: Outline,
-  phrase: [Letter],
-  reading: [Letter],
+  written: [Letter],
+  heard: [Letter],
   dictionary: Dictionary,
 ) -> List<Placement>? {
-  spec tries_all = every at, limit in limits { loses_no_way(limit, outline.runs, at, reading) }
+  spec tries_all = every at, limit in limits { loses_no_way(limit, outline.runs, at, heard) }
 
-  proved require describes(outline, phrase, reading)
-    and matching.are_at(outline.opening, reading, 0)
-  proved require are_limits(limits, outline.runs, reading)
+  proved require describes(outline, written, heard) and matching.are_at(outline.opening, heard, 0)
+  proved require are_limits(limits, outline.runs, heard)
   claim if result is some(placements) {
-    can_be_read(outline, reading) and fit(placements, outline, reading)
+    can_be_read(outline, heard) and fit(placements, outline, heard)
   }
 
-  claim if result is none and tries_all { not can_be_read(outline, reading) }
+  claim if result is none and tries_all { not can_be_read(outline, heard) }
 
   origin = Route { cost: Cost {}, through: 0 }
   var stops: List<Stop> = [
@@ -78,31 +77,31 @@ fn search(
 
   var links = Tree(proof_only(outline.opening.size)), first_open = 0
   for at, run in outline.runs {
-    invariant are_linked(stops, outline, reading) and mirrors(links, stops)
+    invariant are_linked(stops, outline, heard) and mirrors(links, stops)
     invariant 0 <= first_open < stops.size and stops[first_open].runs_placed == at
     invariant every stop in stops { stop.runs_placed <= at }
 
     // If the phrase can be read at all, it can be read on from an open stop.
     spec can_go_on = any open in first_open..stops.size {
-      can_finish(outline.runs, at, stops[open].next_start, reading)
+      can_finish(outline.runs, at, stops[open].next_start, heard)
     }
 
-    invariant if can_go_on { can_be_read(outline, reading) }
-    invariant if tries_all and can_be_read(outline, reading) { can_go_on }
+    invariant if can_go_on { can_be_read(outline, heard) }
+    invariant if tries_all and can_be_read(outline, heard) { can_go_on }
 
     Limit { latest_end, max_cost } = limits[at]
-    routes = known_routes(phrase[run.start..run.end], stops, links, first_open, reading, dictionary)
-    var reached = stops_after(run, latest_end, routes, stops, links, first_open, reading)
+    routes = known_routes(written[run.start..run.end], stops, links, first_open, heard, dictionary)
+    var reached = stops_after(run, latest_end, routes, stops, links, first_open, heard)
     if max_cost is some(most) { reached.retain(stop => stop.route.cost <= most) }
 
     spec can_still = any stop in reached {
-      can_finish(outline.runs, at + 1, stop.next_start, reading)
+      can_finish(outline.runs, at + 1, stop.next_start, heard)
     }
 
-    prove if can_still { can_be_read(outline, reading) }
+    prove if can_still { can_be_read(outline, heard) }
 
     // Only a search that tries every way is sure to keep one that can be finished.
-    prove if tries_all and can_be_read(outline, reading) { can_still }
+    prove if tries_all and can_be_read(outline, heard) { can_still }
     if reached.is_empty() { return none }
     first_open = stops.size
     link(edit links, reached)
@@ -110,8 +109,8 @@ fn search(
   }
 
   last = stops.size - 1
-  if stops[last].next_start != reading.size { return none }
-  trace_back(stops, last, proof_only(outline), proof_only(reading))
+  if stops[last].next_start != heard.size { return none }
+  trace_back(stops, last, proof_only(outline), proof_only(heard))
 }
 
 fn link(edit links: Tree, reached: [Stop]) {
@@ -125,34 +124,34 @@ fn link(edit links: Tree, reached: [Stop]) {
 
 // Lets each run end as late as it can and still leave room for the rest. Without that limit, each
 // run of a long text would be tried against all of the reading that's left.
-fn widest_limits(runs: [Run], reading: [Letter]) -> List<Limit>? {
-  claim if result is some(widest) { are_limits(widest, runs, reading) }
+fn widest_limits(runs: [Run], heard: [Letter]) -> List<Limit>? {
+  claim if result is some(widest) { are_limits(widest, runs, heard) }
   claim if result is some(widest) {
-    every at, limit in widest { loses_no_way(limit, runs, at, reading) }
+    every at, limit in widest { loses_no_way(limit, runs, at, heard) }
   }
 
   claim if result is none {
-    every start: Size { not can_finish(runs, 0, start, reading) }
+    every start: Size { not can_finish(runs, 0, start, heard) }
   }
 
-  var limits = List.filled(runs.size, Limit { latest_end: reading.size })
-  var latest_start = reading.size
+  var limits = List.filled(runs.size, Limit { latest_end: heard.size })
+  var latest_start = heard.size
   for at, run in reverse runs {
-    invariant are_limits(limits, runs, reading)
+    invariant are_limits(limits, runs, heard)
     invariant every start: Size {
-      if can_finish(runs, at, start, reading) { start <= latest_start }
+      if can_finish(runs, at, start, heard) { start <= latest_start }
     }
 
-    invariant every each, limit in limits { loses_no_way(limit, runs, each, reading) }
+    invariant every each, limit in limits { loses_no_way(limit, runs, each, heard) }
 
     var end = latest_start - run.anchor.size
-    while end > 0 and not matching.stand_at(run.anchor, reading, end) {
+    while end > 0 and not matching.stand_at(run.anchor, heard, end) {
       decreases end
 
       end -= 1
     }
 
-    proof if end <= 0 { no_way_past(runs, at, reading) }
+    proof if end <= 0 { no_way_past(runs, at, heard) }
     if end <= 0 { return none }
     limits[at].latest_end = end
     latest_start = end - 1
@@ -168,7 +167,7 @@ fn known_routes(
   stops: [Stop],
   links: Tree,
   first_open: Size,
-  reading: [Letter],
+  heard: [Letter],
   dictionary: Dictionary,
 ) -> Map<Size, Route> {
   proved require mirrors(links, stops) and run.any(letter => letter.kind != :punctuation)
@@ -198,7 +197,7 @@ fn known_routes(
         invariant steps.size == run.size + 1
         invariant every later in at + 1..steps.size { all_come_before(steps[later], links) }
 
-        advance(edit steps[at + size], routes, run[at..at + size], reading, links, dictionary)
+        advance(edit steps[at + size], routes, run[at..at + size], heard, links, dictionary)
       }
     }
   }
@@ -211,7 +210,7 @@ fn advance(
   edit reached: Map<Size, Route>,
   routes: Map<Size, Route>,
   written: [Letter],
-  reading: [Letter],
+  heard: [Letter],
   links: Tree,
   dictionary: Dictionary,
 ) {
@@ -222,7 +221,7 @@ fn advance(
   for start, route in routes {
     invariant all_come_before(reached, links)
 
-    for end in division.ends_from(start, written, readings, reading) {
+    for end in division.ends_from(start, written, readings, heard) {
       reached[end] = better(route, reached.get(end), links)
     }
   }
@@ -237,23 +236,23 @@ fn stops_after(
   stops: [Stop],
   links: Tree,
   first_open: Size,
-  reading: [Letter],
+  heard: [Letter],
 ) -> List<Stop> {
-  proved require first_open < stops.size and latest_end <= reading.size
+  proved require first_open < stops.size and latest_end <= heard.size
   proved require mirrors(links, stops) and all_come_before(by_known_readings, links)
   proved require ascend_from(first_open, stops)
   claim every stop in result {
-    stop.runs_placed == stops[first_open].runs_placed + 1 and ends_run(stop, run, links, reading)
+    stop.runs_placed == stops[first_open].runs_placed + 1 and ends_run(stop, run, links, heard)
   }
 
   claim ascend_from(0, result)
   claim every stop in result {
     any open in first_open..stops.size {
-      can_span(run, stops[open].next_start, stop.run_end, reading)
+      can_span(run, stops[open].next_start, stop.run_end, heard)
     }
   }
 
-  claim has_each_end(result, latest_end, run, stops, first_open, reading)
+  claim has_each_end(result, latest_end, run, stops, first_open, heard)
 
   runs_placed = stops[first_open].runs_placed + 1
   var reached = List<Stop>(), next = first_open
@@ -263,7 +262,7 @@ fn stops_after(
   for at in stops[first_open].next_start..latest_end {
     invariant if by_any_kana is some(route) { comes_before(route, at, links) }
     invariant every stop in reached {
-      stop.runs_placed == runs_placed and ends_run(stop, run, links, reading)
+      stop.runs_placed == runs_placed and ends_run(stop, run, links, heard)
     }
 
     invariant every open in first_open..stops.size {
@@ -271,26 +270,26 @@ fn stops_after(
     }
 
     invariant (by_any_kana is not none)
-      == any open in first_open..next { are_kana(reading, stops[open].next_start, at) }
+      == any open in first_open..next { are_kana(heard, stops[open].next_start, at) }
     invariant ascend_from(0, reached) and every stop in reached { stop.run_end <= at }
 
     // No place where the run could end has been missed.
-    invariant has_each_end(reached, at, run, stops, first_open, reading)
+    invariant has_each_end(reached, at, run, stops, first_open, heard)
 
     if stops.get(next) is some(stop) and stop.next_start == at {
-      route = Route { cost: with_unknown_run(stop.route.cost, reading[at]), through: next }
+      route = Route { cost: with_unknown_run(stop.route.cost, heard[at]), through: next }
       by_any_kana = better(route, by_any_kana, links)
       next += 1
     }
 
     // A run is only ever read as kana.
-    if reading[at].kind != :kana {
+    if heard[at].kind != :kana {
       if next == stops.size { break }  // No stop is left to start again from.
       by_any_kana = none
     }
 
     run_end = at + 1
-    if by_any_kana is some(fallback) and matching.stand_at(run.anchor, reading, run_end) {
+    if by_any_kana is some(fallback) and matching.stand_at(run.anchor, heard, run_end) {
       route = better(fallback, by_known_readings.get(run_end), links)
       reached.push(Stop { runs_placed, run_end, next_start: run_end + run.anchor.size, route })
     }
@@ -314,11 +313,11 @@ fn trace_back(
   stops: [Stop],
   last: Size,
   outline: ProofOnly<Outline>,
-  reading: ProofOnly<List<Letter>>,
+  heard: ProofOnly<List<Letter>>,
 ) -> List<Placement> {
-  proved require are_linked(stops, outline, reading)
-  proved require last < stops.size and is_final(stops[last], outline, reading)
-  claim fit(result, outline, reading)
+  proved require are_linked(stops, outline, heard)
+  proved require last < stops.size and is_final(stops[last], outline, heard)
+  claim fit(result, outline, heard)
 
   var placements = List<Placement>(), at = last
   while at > 0 {
@@ -327,7 +326,7 @@ fn trace_back(
       stops[at].next_start,
       placements.reversed(),
       outline,
-      reading,
+      heard,
     )
     decreases at
 
@@ -355,34 +354,34 @@ fn stop_before(stop: Stop, at: Size) -> Size {
 // The claims above are written in terms of these definitions, which are never compiled.
 
 // Whether there's any way to read the phrase like this, with some kana for each run.
-pub spec fn can_be_read(outline: Outline, reading: [Letter]) -> Bool {
-  matching.are_at(outline.opening, reading, 0)
-    and can_finish(outline.runs, 0, outline.opening.size, reading)
+pub spec fn can_be_read(outline: Outline, heard: [Letter]) -> Bool {
+  matching.are_at(outline.opening, heard, 0)
+    and can_finish(outline.runs, 0, outline.opening.size, heard)
 }
 
 // Whether the runs from `at` on can be read as the reading from `start` on.
-spec fn can_finish(runs: [Run], at: Int, start: Int, reading: [Letter]) -> Bool {
+spec fn can_finish(runs: [Run], at: Int, start: Int, heard: [Letter]) -> Bool {
   decreases runs.size - at
 
-  run = runs.get(at) else return start == reading.size
-  any end in 0..=reading.size {
-    can_span(run, start, end, reading) and can_finish(runs, at + 1, end + run.anchor.size, reading)
+  run = runs.get(at) else return start == heard.size
+  any end in 0..=heard.size {
+    can_span(run, start, end, heard) and can_finish(runs, at + 1, end + run.anchor.size, heard)
   }
 }
 
-spec fn can_span(run: Run, start: Int, end: Int, reading: [Letter]) -> Bool {
-  are_kana(reading, start, end) and matching.are_at(run.anchor, reading, end)
+spec fn can_span(run: Run, start: Int, end: Int, heard: [Letter]) -> Bool {
+  are_kana(heard, start, end) and matching.are_at(run.anchor, heard, end)
 }
 
-spec fn are_kana(reading: [Letter], start: Int, end: Int) -> Bool {
-  0 <= start < end <= reading.size and every at in start..end { reading[at].kind == :kana }
+spec fn are_kana(heard: [Letter], start: Int, end: Int) -> Bool {
+  0 <= start < end <= heard.size and every at in start..end { heard[at].kind == :kana }
 }
 
 // The reading is the phrase's opening, and then each placement's part followed by its anchor. The
 // placements have each run once, in order.
-pub spec fn fit(placements: [Placement], outline: Outline, reading: [Letter]) -> Bool {
-  matching.are_at(outline.opening, reading, 0)
-    and fit_after(0, outline.opening.size, placements, outline, reading)
+pub spec fn fit(placements: [Placement], outline: Outline, heard: [Letter]) -> Bool {
+  matching.are_at(outline.opening, heard, 0)
+    and fit_after(0, outline.opening.size, placements, outline, heard)
 }
 
 spec fn fit_after(
@@ -390,19 +389,19 @@ spec fn fit_after(
   start: Int,
   placements: [Placement],
   outline: Outline,
-  reading: [Letter],
+  heard: [Letter],
 ) -> Bool {
-  comes_next(placements.get(0), runs_placed, start, outline, reading)
+  comes_next(placements.get(0), runs_placed, start, outline, heard)
     and every at, placement in placements {
       placement.first_run <= placement.last_run < outline.runs.size
         and placement.start < placement.end
-        and matching.are_at(outline.runs[placement.last_run].anchor, reading, placement.end)
+        and matching.are_at(outline.runs[placement.last_run].anchor, heard, placement.end)
         and comes_next(
           placements.get(at + 1),
           placement.last_run + 1,
           placement.end + outline.runs[placement.last_run].anchor.size,
           outline,
-          reading,
+          heard,
         )
     }
 }
@@ -413,8 +412,8 @@ spec fn comes_next(
   runs_placed: Int,
   start: Int,
   outline: Outline,
-  reading: [Letter],
+  heard: [Letter],
 ) -> Bool {
-  placement = next else return runs_placed == outline.runs.size and start == reading.size
+  placement = next else return runs_placed == outline.runs.size and start == heard.size
   placement.first_run == runs_placed and placement.start == start
 }

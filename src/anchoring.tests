@@ -89,12 +89,12 @@ test "the shortcut finds what the full search does, if it finds anything" (seed:
     written = letters.split(some_of("一一二二三。。。。、か3", 14, edit rng))
     heard =
       letters.split(some_of("かかかかかかくくくがっんんん", 10, edit rng).replace("がが", "3"))
-    plan = Outline(written, heard)
-    if not matching.stand_at(plan.opening, heard, 0) { continue }
-    widest = widest_limits(plan.runs, heard) else continue
-    narrow = shortcut.ideal_limits(widest, plan, written, heard, dictionary) else continue
-    ideal = search(narrow, plan, written, heard, dictionary) else continue
-    expect search(widest, plan, written, heard, dictionary) == ideal
+    outline = Outline(written, heard)
+    if not matching.stand_at(outline.opening, heard, 0) { continue }
+    widest = widest_limits(outline.runs, heard) else continue
+    narrow = shortcut.ideal_limits(widest, outline, written, heard, dictionary) else continue
+    ideal = search(narrow, outline, written, heard, dictionary) else continue
+    expect search(widest, outline, written, heard, dictionary) == ideal
     taken += 1
   }
 

@@ -14,11 +14,11 @@ pub type Kind =
 pub fn classify(grapheme: Str) -> (Kind, Char) {
   proved require grapheme.size > 0
 
-  written = first_char(grapheme)
+  first = first_char(grapheme)
   normal = unicode.nfkc(grapheme)
 
   // The normal form of a mark that stands alone, such as ゛, has a space to carry it.
-  is_lone_mark = normal.starts_with(" ") and unicode.category(written) != :space_separator
+  is_lone_mark = normal.starts_with(" ") and unicode.category(first) != :space_separator
   if unicode.grapheme_count(normal) == 1 and not is_lone_mark {
     key = to_hiragana(first_char(normal))
     if key_if_set_apart(grapheme, key) is some(own) and is_letter_or_digit(key) {
@@ -30,8 +30,8 @@ pub fn classify(grapheme: Str) -> (Kind, Char) {
 
   // One character stands for several, as in ㌔, ℃ and …, and none of them can be its key. The
   // letters of ™ and ℠ aren't read aloud, any more than ® is.
-  is_silent = written is '™' | '℠' or normal.char_list().all(char => kind_of(char) == :punctuation)
-  (if is_silent { :punctuation } else { :sign }, written)
+  is_silent = first is '™' | '℠' or normal.char_list().all(char => kind_of(char) == :punctuation)
+  (if is_silent { :punctuation } else { :sign }, first)
 }
 
 pub fn is_line_break(char: Char) -> Bool {
@@ -55,11 +55,11 @@ fn key_if_set_apart(grapheme: Str, plain: Char) -> Char? {
     if char == '\u{20de}' { return Char.of(0x80000 + code) }
   }
 
-  written = first_char(grapheme)
-  is_circled_or_squared = written is '①'..='⓪' | '㉄'..='㋾' | '🄫'..='🉑'
-  is_roman_numeral = written is 'Ⅰ'..='ⅿ'
-  if is_raised_or_lowered(written) or is_circled_or_squared or is_roman_numeral {
-    written
+  first = first_char(grapheme)
+  is_circled_or_squared = first is '①'..='⓪' | '㉄'..='㋾' | '🄫'..='🉑'
+  is_roman_numeral = first is 'Ⅰ'..='ⅿ'
+  if is_raised_or_lowered(first) or is_circled_or_squared or is_roman_numeral {
+    first
   } else {
     none
   }

@@ -98,11 +98,11 @@ test "a character counts as a plain letter or digit just if it's the same one, p
     normal = unicode.nfkc("{char}")
     [plain] = normal.char_list() else continue
     if not (unicode.is_letter(plain) or unicode.is_digit(plain)) { continue }
-    written = "{char}"
+    text = "{char}"
     if is_same_letter(char) {
-      expect keys(written) == keys(normal) and kinds(written) == kinds(normal)
+      expect keys(text) == keys(normal) and kinds(text) == kinds(normal)
     } else {
-      expect keys(written) == written and kinds(written) == [:sign]
+      expect keys(text) == text and kinds(text) == [:sign]
     }
   }
 }

@@ -26,10 +26,10 @@ test "characters that count as the same do so in a word" {
   (one, other) =
     each(("20日", "２０日"), ("葛飾", "葛\u{e0100}飾"), ("神戸", "\u{fa19}戸"), ("時時", "時々"))
 
-  (entry, written) = each((one, other), (other, one))
+  (entry, text) = each((one, other), (other, one))
   var dictionary = Dictionary()
   dictionary.add(entry, ["よみ"])
-  expect sounds_of(dictionary, written) == "よみ"
+  expect sounds_of(dictionary, text) == "よみ"
 }
 
 test "only the sizes of words that start alike, and have room, are worth looking up" {

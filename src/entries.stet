@@ -36,10 +36,11 @@ pub data Listing { keys: List<Char>, sounds: List<Char> }
 
 pub fn listings(entry: Str, readings: [Text]) -> List<Listing> fails EntryError {
   claim succeeds
-    == (refusal(entry) is none and every reading in readings { fit(entry, reading) succeeds })
+    == (refusal(entry) is none
+      and every reading in readings { listings_for(entry, reading) succeeds })
   claim if succeeds {
     every listing: Listing {
-      result.has(listing) == any reading in readings { fit(entry, reading).has(listing) }
+      result.has(listing) == any reading in readings { listings_for(entry, reading).has(listing) }
     }
   }
 
@@ -49,20 +50,20 @@ pub fn listings(entry: Str, readings: [Text]) -> List<Listing> fails EntryError 
 
   if refusal(entry) is some(error) { fail error }
   var found = List<Listing>()
-  for reading in readings { found.append(fit(entry, reading)) }
+  for reading in readings { found.append(listings_for(entry, reading)) }
   found
 }
 
 // Returns what one reading of the entry lists.
-fn fit(entry: Str, reading: Str) -> List<Listing> fails EntryError {
-  spec in_entry = letters.split(entry)
-  spec in_reading = letters.split(reading)
+fn listings_for(entry: Str, reading: Str) -> List<Listing> fails EntryError {
+  spec written = letters.split(entry)
+  spec heard = letters.split(reading)
 
   // An entry with no kana takes any reading in kana, and is listed whole.
   // - What one with kana lists is only tested.
-  claim (fails :not_kana(_)) == not is_reading(in_reading)
-  claim if is_reading(in_reading) and in_entry.all(letter => letter.kind != :kana) {
-    succeeds and result == [Listing { keys: keys_of(in_entry), sounds: keys_of(in_reading) }]
+  claim (fails :not_kana(_)) == not is_reading(heard)
+  claim if is_reading(heard) and written.all(letter => letter.kind != :kana) {
+    succeeds and result == [Listing { keys: keys_of(written), sounds: keys_of(heard) }]
   }
 
   claim if succeeds {
@@ -72,20 +73,20 @@ fn fit(entry: Str, reading: Str) -> List<Listing> fails EntryError {
   written = letters.split(entry)
   heard = letters.split(reading)
   if not is_reading(heard) { fail :not_kana(reading) }
-  if written.any(letter => letter.kind == :kana) { return fit_runs(entry, reading, heard) }
+  if written.any(letter => letter.kind == :kana) { return listings_of_runs(entry, reading, heard) }
   [Listing { keys: keys_of(written), sounds: keys_of(heard) }]
 }
 
 // Lists each run of an entry that has kana. Earlier entries don't help to place those, or the order
 // of entries would matter.
-fn fit_runs(entry: Str, reading: Str, heard: [Letter]) -> List<Listing> fails EntryError {
+fn listings_of_runs(entry: Str, reading: Str, heard: [Letter]) -> List<Listing> fails EntryError {
   no_entries = Dictionary()
   written = phrases.split(entry, heard, no_entries)
-  plan = Outline(written, heard)
-  placements = anchoring.place(plan, written, heard, no_entries) else fail :does_not_fit(reading)
+  outline = Outline(written, heard)
+  placements = anchoring.place(outline, written, heard, no_entries) else fail :does_not_fit(reading)
   if placements.any(anchoring.is_ambiguous) { fail :fits_several_ways(reading) }
   placements.map(placement => Listing {
-    keys: keys_of(pairings.letters_of(placement, plan, written)),
+    keys: keys_of(pairings.letters_of(placement, outline, written)),
     sounds: keys_of(heard[placement.start..placement.end]),
   })
 }

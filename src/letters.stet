@@ -1,4 +1,7 @@
 // Splits text into the letters that a reader sees.
+//
+// Throughout the package, `phrase` and `reading` are text. `written` is letters of the phrase, and
+// `heard` is letters of the reading.
 import unicode
 import ./characters { Kind, classify, first_char, is_line_break, is_space }
 

@@ -8,6 +8,6 @@ import ./outline { Run }
 pub data Limit { latest_end: Size, max_cost: Cost? = none }
 
 // Whether there's a limit for each run, within the reading.
-pub spec fn are_limits(limits: [Limit], runs: [Run], reading: [Letter]) -> Bool {
-  limits.size == runs.size and every limit in limits { limit.latest_end <= reading.size }
+pub spec fn are_limits(limits: [Limit], runs: [Run], heard: [Letter]) -> Bool {
+  limits.size == runs.size and every limit in limits { limit.latest_end <= heard.size }
 }

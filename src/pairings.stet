@@ -4,19 +4,19 @@ import ./dictionaries { Dictionary }
 import ./division { Cut }
 import ./learner { KnownKanji }
 import ./letters { Letter, are_in_order, is_break }
-import ./outline { Outline, describes, needs_reading, run_start }
+import ./outline { Outline, describes, is_anchor, needs_reading, run_start }
 import ./segments { Pairing, Span, are_ascending }
 
 pub fn pair_all(
   placements: [Placement],
-  plan: Outline,
+  outline: Outline,
   written: [Letter],
   heard: [Letter],
   dictionary: Dictionary,
   known: KnownKanji,
 ) -> List<Pairing> {
   proved require are_in_order(written) and are_in_order(heard)
-  proved require describes(plan, written, heard) and fit(placements, plan, heard)
+  proved require describes(outline, written, heard) and fit(placements, outline, heard)
   claim are_within(result, written, heard)
   claim every pairing in result { is_marked_if_new(pairing, written, known) }
   claim every letter in written {
@@ -24,7 +24,7 @@ pub fn pair_all(
   }
 
   claim every placement in placements {
-    follows_division(result, placement, plan, written, heard, dictionary)
+    follows_division(result, placement, outline, written, heard, dictionary)
   }
 
   claim if not placements.any(is_ambiguous) {
@@ -34,7 +34,7 @@ pub fn pair_all(
   var pairings = List<Pairing>()
   for at, placement in placements {
     spec written_at = if at < placements.size {
-      run_start(plan, placements[at].first_run, written)
+      run_start(outline, placements[at].first_run, written)
     } else {
       written.size
     }
@@ -47,10 +47,10 @@ pub fn pair_all(
     }
 
     invariant every done in placements[..at] {
-      follows_division(pairings, done, plan, written, heard, dictionary)
+      follows_division(pairings, done, outline, written, heard, dictionary)
     }
 
-    run = letters_of(placement, plan, written)
+    run = letters_of(placement, outline, written)
     pairings.append(pair_run(run, heard, placement, dictionary, known))
   }
 
@@ -58,14 +58,14 @@ pub fn pair_all(
 }
 
 // Returns a placement's letters of the phrase.
-pub fn letters_of(placement: Placement, plan: Outline, written: [Letter]) -> [Letter] {
+pub fn letters_of(placement: Placement, outline: Outline, written: [Letter]) -> [Letter] {
   from written
-  proved require placement.first_run <= placement.last_run < plan.runs.size
-  proved require plan.runs[placement.first_run].start
-    < plan.runs[placement.last_run].end
+  proved require placement.first_run <= placement.last_run < outline.runs.size
+  proved require outline.runs[placement.first_run].start
+    < outline.runs[placement.last_run].end
     <= written.size
 
-  written[plan.runs[placement.first_run].start..plan.runs[placement.last_run].end]
+  written[outline.runs[placement.first_run].start..outline.runs[placement.last_run].end]
 }
 
 // Gives each piece its own part of the reading, if there's just one way to.
@@ -133,13 +133,13 @@ pub fn span_of(stretch: [Letter]) -> Span {
 pub spec fn follows_division(
   pairings: [Pairing],
   placement: Placement,
-  plan: Outline,
+  outline: Outline,
   written: [Letter],
   heard: [Letter],
   dictionary: Dictionary,
 ) -> Bool {
-  first = plan.runs.get(placement.first_run) else return false
-  last = plan.runs.get(placement.last_run) else return false
+  first = outline.runs.get(placement.first_run) else return false
+  last = outline.runs.get(placement.last_run) else return false
   first.start < last.end <= written.size
     and divides_or_shares(pairings, written[first.start..last.end], heard, placement, dictionary)
 }
@@ -203,7 +203,7 @@ spec fn is_marked_if_new(pairing: Pairing, written: [Letter], known: KnownKanji)
 
 spec fn has_no_anchor_or_break(pairing: Pairing, written: [Letter], heard: [Letter]) -> Bool {
   every letter in written {
-    not (holds(pairing, letter) and (outline.is_anchor(letter, heard) or is_break(letter)))
+    not (holds(pairing, letter) and (is_anchor(letter, heard) or is_break(letter)))
   }
 }
 

@@ -31,9 +31,9 @@ fn with_spoken_marks(
   claim letters.lie_in(result, phrase.bytes)
 
   if not written.any(letter => lists_mark(dictionary, letter, phrase)) { return written }
-  in_reading = Set.of(heard.map(letter => letter.key))
+  heard_keys = Set.of(heard.map(letter => letter.key))
   for edit letter in written {
-    if in_reading.has(letter.key) { continue }
+    if heard_keys.has(letter.key) { continue }
     if lists_mark(dictionary, letter, phrase) { letter.kind = :sign }
   }
 
@@ -56,11 +56,11 @@ fn with_tsu(take written: List<Letter>, phrase: Str) -> List<Letter> {
 
 // Places and divides the runs. There are no parts if the reading doesn't fit.
 fn align_on_trial(written: [Letter], heard: [Letter], dictionary: Dictionary) -> List<TrialPart> {
-  plan = Outline(written, heard)
-  placements = anchoring.place(plan, written, heard, dictionary) else return []
+  outline = Outline(written, heard)
+  placements = anchoring.place(outline, written, heard, dictionary) else return []
   var parts = List<TrialPart>()
   for placement in placements {
-    run = pairings.letters_of(placement, plan, written)
+    run = pairings.letters_of(placement, outline, written)
     cuts = division.divide(run, heard, placement.start, placement.end, dictionary) else {
       parts.push(TrialPart {
         written: run,

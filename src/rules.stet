@@ -63,7 +63,7 @@ pub spec fn annotate_only_what_is_new(
 pub spec fn divide_each_run(
   segments: [Segment],
   placements: [Placement],
-  plan: Outline,
+  outline: Outline,
   written: [Letter],
   heard: [Letter],
   dictionary: Dictionary,
@@ -74,7 +74,7 @@ pub spec fn divide_each_run(
     are_cut_at(segments, moved)
       and are_restored(moved, paired, reading, phrase)
       and every placement in placements {
-        follows_division(paired, placement, plan, written, heard, dictionary)
+        follows_division(paired, placement, outline, written, heard, dictionary)
       }
   }
 }

@@ -30,25 +30,25 @@ pub fn has_long_list(runs: [Run]) -> Bool {
 pub fn ideal_limits(
   widest: [Limit],
   outline: Outline,
-  phrase: [Letter],
-  reading: [Letter],
+  written: [Letter],
+  heard: [Letter],
   dictionary: Dictionary,
 ) -> List<Limit>? {
-  proved require describes(outline, phrase, reading)
-  proved require are_limits(widest, outline.runs, reading)
-  claim if result is some(narrow) { are_limits(narrow, outline.runs, reading) }
+  proved require describes(outline, written, heard)
+  proved require are_limits(widest, outline.runs, heard)
+  claim if result is some(narrow) { are_limits(narrow, outline.runs, heard) }
 
-  run_letters = outline.runs.map(run => phrase[run.start..run.end])
+  run_letters = outline.runs.map(run => written[run.start..run.end])
   covered = run_letters.map(run => is_covered(run, dictionary))
 
   // A covered run is as good as an anchor for limiting the runs before it.
-  var limits = copy widest, next_start = reading.size
+  var limits = copy widest, next_start = heard.size
   for at, run in reverse outline.runs {
     end = min(limits[at].latest_end, next_start - run.anchor.size)
     if end <= 0 { return none }
     limits[at].latest_end = end
     next_start = if covered[at] {
-      try latest_start(run_letters[at], end, reading, dictionary)
+      try latest_start(run_letters[at], end, heard, dictionary)
     } else {
       end - 1
     }
@@ -61,7 +61,7 @@ pub fn ideal_limits(
     limits[at].max_cost = Cost { unknown_runs }
   }
 
-  with_early_breaks(limits, covered, outline, reading)
+  with_early_breaks(limits, covered, outline, heard)
 }
 
 // Says whether entries could account for this run, in some reading.
@@ -80,11 +80,11 @@ fn is_covered(run: [Letter], dictionary: Dictionary) -> Bool {
 }
 
 // Returns the last position from which known readings account for the run, and end it in time.
-fn latest_start(run: [Letter], end: Size, reading: [Letter], dictionary: Dictionary) -> Size? {
+fn latest_start(run: [Letter], end: Size, heard: [Letter], dictionary: Dictionary) -> Size? {
   claim if result is some(start) { start < end }
 
   for start in reverse 0..end {
-    if division.ends_of(run, reading, start, dictionary).any(each => each <= end) { return start }
+    if division.ends_of(run, heard, start, dictionary).any(each => each <= end) { return start }
   }
 
   none
@@ -97,18 +97,18 @@ fn with_early_breaks(
   take limits: List<Limit>,
   covered: [Bool],
   outline: Outline,
-  reading: [Letter],
+  heard: [Letter],
 ) -> List<Limit> {
-  proved require are_limits(limits, outline.runs, reading) and covered.size == limits.size
-  claim are_limits(result, outline.runs, reading)
+  proved require are_limits(limits, outline.runs, heard) and covered.size == limits.size
+  claim are_limits(result, outline.runs, heard)
 
   var start = outline.opening.size, starts_anywhere = false
   for at, run in outline.runs {
     ends_anywhere = run.anchor.is_empty() and not covered[at] and covered.get(at + 1) == false
     if ends_anywhere {
       // The first of these runs gets the one extra place, and that moves the others along too.
-      if not starts_anywhere { start = next_likely_start(start, reading) }
-      limits[at].latest_end = min(limits[at].latest_end, next_likely_start(start, reading))
+      if not starts_anywhere { start = next_likely_start(start, heard) }
+      limits[at].latest_end = min(limits[at].latest_end, next_likely_start(start, heard))
     }
 
     starts_anywhere = ends_anywhere
@@ -119,10 +119,10 @@ fn with_early_breaks(
 }
 
 // Returns the next position where a run could start without an odd sound, or the reading's end.
-fn next_likely_start(after: Size, reading: [Letter]) -> Size {
-  for at in after + 1..reading.size {
-    if not is_odd_start(reading[at].key) { return at }
+fn next_likely_start(after: Size, heard: [Letter]) -> Size {
+  for at in after + 1..heard.size {
+    if not is_odd_start(heard[at].key) { return at }
   }
 
-  reading.size
+  heard.size
 }

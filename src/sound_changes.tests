@@ -69,10 +69,10 @@ fn hiragana() -> List<Char> {
 // Each word is a first sound, and another that it can turn into after `before`.
 fn first_sound_changes(before: Str) -> Text {
   var changes = List<Text>()
-  for heard in hiragana() {
-    reading = letters.split("{before}{heard}")
+  for changed in hiragana() {
+    heard = letters.split("{before}{changed}")
     for sound in hiragana() {
-      if sound != heard and end_of([sound], reading, 1) == 2 { changes.push("{sound}{heard}") }
+      if sound != changed and end_of([sound], heard, 1) == 2 { changes.push("{sound}{changed}") }
     }
   }
 

@@ -3,15 +3,15 @@
 part of anchoring
 
 // The first stop is after the opening, and each other is after one run's anchor.
-spec fn are_linked(stops: [Stop], outline: Outline, reading: [Letter]) -> Bool {
+spec fn are_linked(stops: [Stop], outline: Outline, heard: [Letter]) -> Bool {
   lead_back(stops)
     and stops.size > 0
     and stops[0].runs_placed == 0
     and stops[0].next_start == outline.opening.size
-    and matching.are_at(outline.opening, reading, 0)
+    and matching.are_at(outline.opening, heard, 0)
     and every at in 1..stops.size {
       outline.runs.get(stops[at].runs_placed - 1) is some(run)
-        and is_after_anchor(stops[at], run, reading)
+        and is_after_anchor(stops[at], run, heard)
     }
 }
 
@@ -25,17 +25,17 @@ spec fn lead_back(stops: [Stop]) -> Bool {
   }
 }
 
-spec fn is_after_anchor(stop: Stop, run: Run, reading: [Letter]) -> Bool {
-  matching.are_at(run.anchor, reading, stop.run_end)
+spec fn is_after_anchor(stop: Stop, run: Run, heard: [Letter]) -> Bool {
+  matching.are_at(run.anchor, heard, stop.run_end)
     and stop.next_start == stop.run_end + run.anchor.size
 }
 
-spec fn is_final(stop: Stop, outline: Outline, reading: [Letter]) -> Bool {
-  stop.runs_placed == outline.runs.size and stop.next_start == reading.size
+spec fn is_final(stop: Stop, outline: Outline, heard: [Letter]) -> Bool {
+  stop.runs_placed == outline.runs.size and stop.next_start == heard.size
 }
 
-spec fn ends_run(stop: Stop, run: Run, links: Tree, reading: [Letter]) -> Bool {
-  is_after_anchor(stop, run, reading)
+spec fn ends_run(stop: Stop, run: Run, links: Tree, heard: [Letter]) -> Bool {
+  is_after_anchor(stop, run, heard)
     and comes_before(stop.route, stop.run_end, links)
     and stop.runs_placed <= stop.run_end
 }
@@ -78,11 +78,11 @@ spec fn has_each_end(
   run: Run,
   stops: [Stop],
   first_open: Size,
-  reading: [Letter],
+  heard: [Letter],
 ) -> Bool {
   every open in first_open..stops.size {
     every end in 0..=limit {
-      if can_span(run, stops[open].next_start, end, reading) {
+      if can_span(run, stops[open].next_start, end, heard) {
         any stop in reached { stop.run_end == end }
       }
     }
@@ -90,29 +90,29 @@ spec fn has_each_end(
 }
 
 // This limit on the run at `at` rules out no way of reading the phrase.
-spec fn loses_no_way(limit: Limit, runs: [Run], at: Int, reading: [Letter]) -> Bool {
-  limit.max_cost is none and is_late_enough(limit.latest_end, runs, at, reading)
+spec fn loses_no_way(limit: Limit, runs: [Run], at: Int, heard: [Letter]) -> Bool {
+  limit.max_cost is none and is_late_enough(limit.latest_end, runs, at, heard)
 }
 
 // If the run at `at` ends any later than this, the rest can't be read.
-spec fn is_late_enough(latest: Int, runs: [Run], at: Int, reading: [Letter]) -> Bool {
+spec fn is_late_enough(latest: Int, runs: [Run], at: Int, heard: [Letter]) -> Bool {
   run = runs.get(at) else return false
-  every end in 1..=reading.size {
-    if matching.are_at(run.anchor, reading, end)
-        and can_finish(runs, at + 1, end + run.anchor.size, reading) {
+  every end in 1..=heard.size {
+    if matching.are_at(run.anchor, heard, end)
+        and can_finish(runs, at + 1, end + run.anchor.size, heard) {
       end <= latest
     }
   }
 }
 
 // If the runs from `at` on can't be read from any position, nor can all of them.
-proof fn no_way_past(runs: [Run], at: Size, reading: [Letter]) {
+proof fn no_way_past(runs: [Run], at: Size, heard: [Letter]) {
   // A program that imports the package has to be told this, when it proves the lemma again.
-  require reading.size <= Size.max_items()
-  require at <= runs.size, every start: Size { not can_finish(runs, at, start, reading) }
+  require heard.size <= Size.max_items()
+  require at <= runs.size, every start: Size { not can_finish(runs, at, start, heard) }
   decreases at
 
-  claim every start: Size { not can_finish(runs, 0, start, reading) }
+  claim every start: Size { not can_finish(runs, 0, start, heard) }
 
-  if at > 0 { no_way_past(runs, at - 1, reading) }
+  if at > 0 { no_way_past(runs, at - 1, heard) }
 }
