@@ -9,7 +9,7 @@ fn divided(run: Str, reading: Str, entries: [(Text, Text)]) -> Text? {
   List
     .filled_by(
       cuts.size - 1,
-      at => reading[heard[cuts[at].heard].start..heard[cuts[at + 1].heard - 1].end],
+      at => reading[heard[cuts[at].heard_at].start..heard[cuts[at + 1].heard_at - 1].end],
     )
     .join(" ")
 }

@@ -92,21 +92,28 @@ fn pair_run(
 }
 
 fn pair_each(run: [Letter], heard: [Letter], cuts: [Cut], known: KnownKanji) -> List<Pairing> {
-  proved require division.gives_each_a_sound(cuts, run) and cuts[cuts.size - 1].heard <= heard.size
+  proved require division.gives_each_a_sound(cuts, run)
+    and cuts[cuts.size - 1].heard_at <= heard.size
   proved require are_in_order(run) and are_in_order(heard)
-  claim are_within(result, run, heard[cuts[0].heard..cuts[cuts.size - 1].heard])
+  claim are_within(result, run, heard[cuts[0].heard_at..cuts[cuts.size - 1].heard_at])
   claim pairs_each(result, run, heard, cuts)
   claim every pairing in result { is_marked_if_new(pairing, run, known) }
   claim every letter in run { letter.kind == :punctuation or is_paired(letter, result) }
 
   var pairings = List<Pairing>()
   for at in 0..cuts.size - 1 {
-    invariant are_within(pairings, run[..cuts[at].written], heard[cuts[0].heard..cuts[at].heard])
+    invariant are_within(
+      pairings,
+      run[..cuts[at].written_at],
+      heard[cuts[0].heard_at..cuts[at].heard_at],
+    )
     invariant every pairing in pairings { is_marked_if_new(pairing, run, known) }
 
     (from, to) = (cuts[at], cuts[at + 1])
-    if run[from.written].kind == :punctuation { continue }
-    pairings.push(pair(run[from.written..to.written], heard[from.heard..to.heard], known))
+    if run[from.written_at].kind == :punctuation { continue }
+    pairings.push(
+      pair(run[from.written_at..to.written_at], heard[from.heard_at..to.heard_at], known)
+    )
   }
 
   pairings
@@ -169,9 +176,9 @@ spec fn divides_or_shares(
 spec fn pairs_each(pairings: [Pairing], run: [Letter], heard: [Letter], cuts: [Cut]) -> Bool {
   every at in 1..cuts.size {
     (from, to) = (cuts[at - 1], cuts[at])
-    run.get(from.written)?.kind == :punctuation or any pairing in pairings {
-      spans(pairing.text, run, from.written, to.written)
-        and spans(pairing.reading, heard, from.heard, to.heard)
+    run.get(from.written_at)?.kind == :punctuation or any pairing in pairings {
+      spans(pairing.text, run, from.written_at, to.written_at)
+        and spans(pairing.reading, heard, from.heard_at, to.heard_at)
     }
   }
 }

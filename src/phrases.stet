@@ -74,8 +74,8 @@ fn align_on_trial(written: [Letter], heard: [Letter], dictionary: Dictionary) ->
     for at in 1..cuts.size {
       (from, to) = (cuts[at - 1], cuts[at])
       parts.push(TrialPart {
-        written: run[from.written..to.written],
-        heard: heard[from.heard..to.heard],
+        written: run[from.written_at..to.written_at],
+        heard: heard[from.heard_at..to.heard_at],
         is_piece: true,
       })
     }

@@ -11,18 +11,20 @@ spec fn Search.leads_to(self, from: Cut, to: Cut) -> Bool {
 spec fn Search.is_sound(self, arrival: Arrival?, to: Cut, at: Int) -> Bool {
   last = arrival else return true
   @leads_to(last.from, to)
-    and last.from.written <= at
+    and last.from.written_at <= at
     and if last.is_only_way { @count(last.from) == 1 } else { @count(to) != 1 }
 }
 
-spec fn Search.are_sound(self, arrivals: Arrivals, written: Size, at: Int) -> Bool {
-  every heard: Size { @is_sound(arrivals.get(heard), Cut { written, heard }, at) }
+spec fn Search.are_sound(self, arrivals: Arrivals, written_at: Size, at: Int) -> Bool {
+  every heard_at: Size {
+    @is_sound(arrivals.get(heard_at), Cut { written_at, heard_at }, at)
+  }
 }
 
 // The arrival has taken account of an entry that starts at `from`.
 spec fn Search.covers(self, arrival: Arrival?, from: Cut) -> Bool {
   last = arrival else return false
-  from.written <= last.from.written and (not last.is_only_way or @reaches(from, last.from))
+  from.written_at <= last.from.written_at and (not last.is_only_way or @reaches(from, last.from))
 }
 
 spec fn Search.covers_as_much(self, arrival: Arrival?, earlier: Arrival?) -> Bool {
@@ -32,8 +34,8 @@ spec fn Search.covers_as_much(self, arrival: Arrival?, earlier: Arrival?) -> Boo
 }
 
 // The arrivals cover each entry that starts by `at`.
-spec fn Search.cover_up_to(self, at: Int, arrivals: Arrivals, written: Size) -> Bool {
-  @cover_all_but(SpecMap(), at, arrivals, written)
+spec fn Search.cover_up_to(self, at: Int, arrivals: Arrivals, written_at: Size) -> Bool {
+  @cover_all_but(SpecMap(), at, arrivals, written_at)
 }
 
 // Of those that start right there, some may be `pending`.
@@ -42,12 +44,14 @@ spec fn Search.cover_all_but(
   pending: SpecMap<Size, Arrival>,
   at: Int,
   arrivals: Arrivals,
-  written: Size,
+  written_at: Size,
 ) -> Bool {
   every from: Cut {
-    every heard: Size {
-      is_tried = from.written < at or (from.written == at and not pending.has(from.heard))
-      if is_tried and @leads_to(from, Cut { written, heard }) { @covers(arrivals.get(heard), from) }
+    every heard_at: Size {
+      is_tried = from.written_at < at or (from.written_at == at and not pending.has(from.heard_at))
+      if is_tried and @leads_to(from, Cut { written_at, heard_at }) {
+        @covers(arrivals.get(heard_at), from)
+      }
     }
   }
 }
@@ -60,14 +64,16 @@ spec fn Search.is_settled(self, arrival: Arrival?, to: Cut) -> Bool {
     and (to == @first or (@reaches(@first, last.from) and @is_piece(last.from, to)))
 }
 
-spec fn Search.are_settled(self, arrivals: Arrivals, written: Size) -> Bool {
-  every heard: Size { @is_settled(arrivals.get(heard), Cut { written, heard }) }
+spec fn Search.are_settled(self, arrivals: Arrivals, written_at: Size) -> Bool {
+  every heard_at: Size {
+    @is_settled(arrivals.get(heard_at), Cut { written_at, heard_at })
+  }
 }
 
 spec fn Search.is_settled_up_to(self, at: Int, steps: [Arrivals]) -> Bool {
-  @first.written == 0
+  @first.written_at == 0
     and at < steps.size
-    and every written in 0..=at { @are_settled(steps[written], written) }
+    and every written_at in 0..=at { @are_settled(steps[written_at], written_at) }
 }
 
 // The search needn't try letters that no division gets to, or that aren't a listed word.
@@ -80,22 +86,23 @@ proof fn no_entry(search: Search, starts: Arrivals, reached: Arrivals, at: Size,
   claim search.cover_up_to(at, reached, to)
 }
 
-proof fn settle_all(search: Search, arrivals: Arrivals, written: Size) {
-  require written > search.first.written and search.are_sound(arrivals, written, written - 1)
-  require search.cover_up_to(written - 1, arrivals, written)
+proof fn settle_all(search: Search, arrivals: Arrivals, written_at: Size) {
+  require written_at > search.first.written_at
+    and search.are_sound(arrivals, written_at, written_at - 1)
+  require search.cover_up_to(written_at - 1, arrivals, written_at)
 
-  claim search.are_settled(arrivals, written)
+  claim search.are_settled(arrivals, written_at)
 
-  prove every heard: Size {
-    search.is_settled(arrivals.get(heard), Cut { written, heard })
+  prove every heard_at: Size {
+    search.is_settled(arrivals.get(heard_at), Cut { written_at, heard_at })
   } by {
-    settle(search, arrivals.get(heard), Cut { written, heard })
+    settle(search, arrivals.get(heard_at), Cut { written_at, heard_at })
   }
 }
 
 // Once every entry that could end here has been tried, the latest one is a piece.
 proof fn settle(search: Search, arrival: Arrival?, to: Cut) {
-  require to != search.first and search.is_sound(arrival, to, to.written - 1)
+  require to != search.first and search.is_sound(arrival, to, to.written_at - 1)
   require every from: Cut {
     if search.leads_to(from, to) { search.covers(arrival, from) }
   }
@@ -112,10 +119,10 @@ proof fn settle(search: Search, arrival: Arrival?, to: Cut) {
 
 // If there's one division up to `to`, any entries that lead there keep to its cuts.
 proof fn on_the_only_way(search: Search, earlier: Cut, later: Cut, to: Cut) {
-  require search.count(to) == 1 and earlier.written <= later.written
+  require search.count(to) == 1 and earlier.written_at <= later.written_at
   require search.reaches(search.first, earlier) and search.reaches(earlier, to)
   require search.reaches(search.first, later) and search.reaches(later, to)
-  decreases to.written
+  decreases to.written_at
 
   claim search.count(later) == 1 and search.reaches(earlier, later)
 
@@ -154,7 +161,7 @@ proof fn only_piece(search: Search, earlier: Cut, from: Cut, to: Cut) {
 
 proof fn join(search: Search, from: Cut, middle: Cut, to: Cut) {
   require search.reaches(from, middle) and search.reaches(middle, to)
-  decreases to.written
+  decreases to.written_at
 
   claim search.reaches(from, to)
 
@@ -168,7 +175,7 @@ proof fn join(search: Search, from: Cut, middle: Cut, to: Cut) {
 // The last entry is a piece, or can be divided until its last part is one.
 proof fn ends_in_a_piece(search: Search, from: Cut, to: Cut) {
   require from != to and search.reaches(from, to)
-  decreases to.written - from.written
+  decreases to.written_at - from.written_at
 
   claim search.has_last_piece(from, to)
 
@@ -192,7 +199,7 @@ spec fn Search.has_last_piece(self, from: Cut, to: Cut) -> Bool {
 
 // Words that give way to smaller entries never leave a run with no division at all.
 proof fn divides_if_reached(search: Search, to: Cut) {
-  decreases to.written
+  decreases to.written_at
 
   claim (search.count(to) > 0) == search.reaches(search.first, to)
 
@@ -208,7 +215,9 @@ proof fn divides_if_reached(search: Search, to: Cut) {
   }
 
   if search.reaches(search.first, to) { ends_in_a_piece(search, search.first, to) }
-  if to.written > 0 { count_through(search, Cut { written: 0, heard: 0 }, to) }
+  if to.written_at > 0 {
+    count_through(search, Cut { written_at: 0, heard_at: 0 }, to)
+  }
 }
 
 // The number of divisions whose last piece starts at `from`.
@@ -217,40 +226,40 @@ spec fn Search.count_from(self, from: Cut, to: Cut) -> Int {
 }
 
 proof fn count_through(search: Search, from: Cut, to: Cut) {
-  require to != search.first and from.written < to.written and from.heard <= to.heard
+  require to != search.first and from.written_at < to.written_at and from.heard_at <= to.heard_at
 
   claim search.count(to) >= search.count_from(from, to)
   claim (search.count(to) == search.count_from(from, to))
     == every other: Cut { other == from or search.count_from(other, to) == 0 }
 
-  count_below(search, to.written, from, to)
+  count_below(search, to.written_at, from, to)
 }
 
 proof fn count_below(search: Search, limit: Size, from: Cut, to: Cut) {
-  require from.heard <= to.heard
+  require from.heard_at <= to.heard_at
   decreases limit
 
-  spec own = if from.written < limit { search.count_from(from, to) } else { 0 }
+  spec own = if from.written_at < limit { search.count_from(from, to) } else { 0 }
 
   claim search.count_before(limit, to) >= own
   claim (search.count_before(limit, to) == own) == every other: Cut {
-    other == from or other.written >= limit or search.count_from(other, to) == 0
+    other == from or other.written_at >= limit or search.count_from(other, to) == 0
   }
 
   if limit == 0 { return }
-  written = limit - 1
-  count_below(search, written, from, to)
-  counts = range_list(0, to.heard + 1).map(heard => if 0 <= heard <= to.heard {
-    search.count_from(Cut { written, heard }, to)
+  written_at = limit - 1
+  count_below(search, written_at, from, to)
+  counts = range_list(0, to.heard_at + 1).map(heard_at => if 0 <= heard_at <= to.heard_at {
+    search.count_from(Cut { written_at, heard_at }, to)
   } else {
     0
   })
 
-  prove search.count_before(limit, to) == search.count_before(written, to) + counts.sum()
-  one_term(counts, from.heard)
+  prove search.count_before(limit, to) == search.count_before(written_at, to) + counts.sum()
+  one_term(counts, from.heard_at)
   prove every other: Cut {
-    if other.written == written and search.is_piece(other, to) {
-      counts[other.heard] == search.count(other)
+    if other.written_at == written_at and search.is_piece(other, to) {
+      counts[other.heard_at] == search.count(other)
     }
   }
 }
