@@ -42,6 +42,9 @@ pub proof fn spaces_change_no_refusal(
   require not has_own_space(phrase), unspaced(reading) == unspaced(respaced)
 
   claim if one fails error { other fails error }
+
+  // Once it has the bare reading, the other call takes the same steps as the one that failed.
+  spacing.has_a_bare_reading(respaced, phrase)
 }
 
 // Nor do they change which characters are annotated, or which kana each annotation has.
@@ -62,6 +65,7 @@ pub proof fn spaces_change_no_annotation(
 
   if one succeeds and other succeeds {
     // Both readings are cut by the same pairings, which come from the bare one.
+    prove spacing.bare_reading(reading, phrase) == spacing.bare_reading(respaced, phrase)
     heard = letters.split(spacing.bare_reading(reading, phrase))
     written = phrases.split(phrase, heard, dictionary)
     outline = Outline(written, heard)
@@ -69,6 +73,8 @@ pub proof fn spaces_change_no_annotation(
       paired = pairings.pair_all(placements, outline, written, heard, dictionary, known)
       moved = spacing.restore(paired, reading, phrase)
       other_moved = spacing.restore(paired, respaced, phrase)
+      prove one == segments.cut(phrase, reading, moved)
+      prove other == segments.cut(phrase, respaced, other_moved)
       spacing.segments_follow_pairings(one, moved, paired, reading, phrase)
       spacing.segments_follow_pairings(other, other_moved, paired, respaced, phrase)
     }

@@ -38,6 +38,13 @@ pub fn restore(take pairings: List<Pairing>, reading: Str, phrase: Str) -> List<
   claim are_restored(result, given, reading, phrase) and are_ascending(result)
   claim every pairing in result { can_slice(reading.bytes, pairing.reading) }
 
+  // This follows from `are_restored`, but saves the proof of `align` a long search.
+  claim every pairing in given {
+    any twin in result {
+      twin.text == pairing.text and twin.needs_annotation == pairing.needs_annotation
+    }
+  }
+
   if not has_extra_spaces(reading, phrase) { return pairings }
   var moved = List<Pairing>(), bare_at = 0, given_at = 0
   for at, pairing in pairings {
@@ -123,6 +130,7 @@ fn without_spaces(text: Str) -> Text {
   var bare = ""
   for char in text.chars {
     invariant utf8_chars(bare) + utf8_chars(unspaced(_rest)) == utf8_chars(unspaced(text))
+    invariant bare.size + _rest.size <= text.size
 
     if not is_space(char) { bare.push_char(char) }
   }
