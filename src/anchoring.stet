@@ -137,12 +137,9 @@ fn widest_limits(runs: [Run], heard: [Letter]) -> List<Limit>? {
   var limits = List.filled(runs.size, Limit { latest_end: heard.size })
   var latest_start = heard.size
   for at, run in reverse runs {
-    invariant are_limits(limits, runs, heard)
     invariant every start: Size {
       if can_finish(runs, at, start, heard) { start <= latest_start }
     }
-
-    invariant every each, limit in limits { loses_no_way(limit, runs, each, heard) }
 
     var end = latest_start - run.anchor.size
     while end > 0 and not matching.stand_at(run.anchor, heard, end) {

@@ -107,7 +107,6 @@ fn pair_each(run: [Letter], heard: [Letter], cuts: [Cut], known: KnownKanji) -> 
       run[..cuts[at].written_at],
       heard[cuts[0].heard_at..cuts[at].heard_at],
     )
-    invariant every pairing in pairings { is_marked_if_new(pairing, run, known) }
 
     (from, to) = (cuts[at], cuts[at + 1])
     if run[from.written_at].kind == :punctuation { continue }

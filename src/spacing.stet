@@ -48,6 +48,7 @@ pub fn restore(take pairings: List<Pairing>, reading: Str, phrase: Str) -> List<
   if not has_extra_spaces(reading, phrase) { return pairings }
   var moved = List<Pairing>(), bare_at = 0, given_at = 0
   for at, pairing in pairings {
+    // Both offsets are where the last pairing ended, each in its own reading.
     invariant bare_at == if at == 0 { 0 } else { pairings[at - 1].reading.end }
     invariant given_at == if at == 0 { 0 } else { moved[at - 1].reading.end }
     invariant is_at(reading, given_at, bare_at)

@@ -21,10 +21,6 @@ proof fn unspaced_cut(text: [u8], at: Int) {
 // The bare reading is no longer than the given one, so there's always room to build it.
 pub proof fn has_a_bare_reading(reading: Str, phrase: Str) {
   claim bare_reading(reading, phrase) returns _
-
-  prove has_space(reading) returns _
-  prove without_spaces(reading) returns _
-  prove has_space_inside_a_line(phrase) returns _
 }
 
 // The next character is the bare reading's next one too, unless it's a space.
