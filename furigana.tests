@@ -1,5 +1,4 @@
-fn plain(text: Str, reading: Str) -> Segment { Segment { text, reading, needs_annotation: false } }
-fn ruby(text: Str, reading: Str) -> Segment { Segment { text, reading, needs_annotation: true } }
+import ./tests/helpers { dictionary_of, plain, ruby, with_common_kanji }
 
 test align {
   "", ""                 => []
@@ -58,45 +57,6 @@ test "a phrase's own brackets survive" {
   expect strip(annotated) == `[山|やま]\`
 }
 
-// Each line is a kanji, followed by its readings.
-fn dictionary_of(lines: Str) -> Dictionary {
-  var dictionary = Dictionary()
-  for line in lines.lines() {
-    words = line.words().map(word => "{word}")
-    dictionary.add(words[0], words[1..]) catch _ { panic("a bad entry") }
-  }
-
-  dictionary
-}
-
-const common_kanji = """
-  一 イチ イツ ひと
-  今 コン キン いま
-  日 ニチ ジツ ひ か
-  山 サン やま
-  田 デン た
-  太 タイ タ ふと
-  郎 ロウ
-  弁 ベン
-  当 トウ あ
-  関 カン せき
-  霞 カ かすみ
-  葛 カツ くず
-  粉 フン こ こな
-  学 ガク まな
-  校 コウ
-  人 ジン ニン ひと
-  出 シュツ で だ
-  発 ハツ ホツ
-  反 ハン タン
-  応 オウ
-  月 ゲツ ガツ つき
-  """
-
-fn with_common_kanji(phrase: Str, reading: Str) -> Text {
-  annotate(phrase, reading, dictionary_of(common_kanji))
-}
-
 test "known readings divide a run" {
   expect with_common_kanji("お弁当", "おべんとう") == "お[弁|べん][当|とう]"
   expect with_common_kanji("弁当", "ﾍﾞﾝﾄｳ") == "[弁|ﾍﾞﾝ][当|ﾄｳ]"
@@ -129,33 +89,29 @@ test "part of a dictionary can put the kana in the wrong place, and the rest of 
 
   // This is wrong, and the README gives it as a limit.
   expect annotate(phrase, reading, dictionary_of("話 はなし")) == "[話|はなし]し[仕事|ごと]"
-  expect annotate(phrase, reading, dictionary_of("話 はなし はな\n仕 し\n事 こと"))
+  expect annotate(phrase, reading, dictionary_of("話 はなし はな, 仕 し, 事 こと"))
     == "[話|はな]し[仕|し][事|ごと]"
 }
 
 test "a long vowel has to be spelled as the dictionary or the phrase spells it" {
-  dictionary = dictionary_of("東 とう\n京 きょう")
+  dictionary = dictionary_of("東 とう, 京 きょう")
   expect annotate("東京", "トウキョウ", dictionary) == "[東|トウ][京|キョウ]"
   expect annotate("東京", "トーキョー", dictionary) == "[東京|トーキョー]"
   expect annotate("コーヒー", "こうひい") fails :mismatch
 }
 
-fn for_learner(phrase: Str, reading: Str, known: Str) -> Text {
-  annotate(phrase, reading, dictionary_of(common_kanji), KnownKanji(known))
-}
-
 test "a kanji that the learner knows gets no annotation" {
-  expect for_learner("学校", "がっこう", "学") == "学[校|こう]"
-  expect for_learner("学校", "がっこう", "校学") == "学校"
-  expect for_learner("人々", "ひとびと", "人") == "人々"
-  expect for_learner("葛\u{e0100}粉", "くずこ", "葛") == "葛\u{e0100}[粉|こ]"
+  expect with_common_kanji("学校", "がっこう", "学") == "学[校|こう]"
+  expect with_common_kanji("学校", "がっこう", "校学") == "学校"
+  expect with_common_kanji("人々", "ひとびと", "人") == "人々"
+  expect with_common_kanji("葛\u{e0100}粉", "くずこ", "葛") == "葛\u{e0100}[粉|こ]"
 }
 
 test "a shared annotation stays until the learner knows all that's under it" {
-  expect for_learner("今日", "きょう", "日") == "[今日|きょう]"
-  expect for_learner("今日", "きょう", "今日") == "今日"
-  expect for_learner("3月", "さんがつ", "月") == "[3月|さんがつ]"
-  expect for_learner("３月", "さんがつ", "月0123456789") == "３月"
+  expect with_common_kanji("今日", "きょう", "日") == "[今日|きょう]"
+  expect with_common_kanji("今日", "きょう", "今日") == "今日"
+  expect with_common_kanji("3月", "さんがつ", "月") == "[3月|さんがつ]"
+  expect with_common_kanji("３月", "さんがつ", "月0123456789") == "３月"
 }
 
 test "a known kanji's segment still has its reading" {
@@ -188,8 +144,9 @@ test "a kanji can't be its own reading, even behind a mark that makes it look li
 }
 
 test "a learner knows a full-size ケ if they know a word that has it for ヶ" {
-  expect for_learner("霞ケ関", "かすみがせき", each("一ヶ月", "一ケ月")) == "[霞|かすみ]ケ[関|せき]"
-  expect for_learner("霞ケ関", "かすみがせき", "紙ケース") == "[霞|かすみ][ケ|が][関|せき]"
+  expect with_common_kanji("霞ケ関", "かすみがせき", each("一ヶ月", "一ケ月"))
+    == "[霞|かすみ]ケ[関|せき]"
+  expect with_common_kanji("霞ケ関", "かすみがせき", "紙ケース") == "[霞|かすみ][ケ|が][関|せき]"
 }
 
 test "a け elsewhere in the reading isn't taken for a ケ that stands for ヶ" {
@@ -207,13 +164,13 @@ test "a ケ that could be either letter shares its run's annotation, unless know
   expect annotate("池ケ谷", "いけがや") == "[池ケ谷|いけがや]"
   expect annotate("出掛ケ", "でかけ") == "[出掛|でか]ケ"
 
-  dictionary = dictionary_of("受 う\n方 かた\n池 いけ\n谷 や")
+  dictionary = dictionary_of("受 う, 方 かた, 池 いけ, 谷 や")
   expect annotate("受ケ方", "うけかた", dictionary) == "[受|う]ケ[方|かた]"
   expect annotate("池ケ谷", "いけがや", dictionary) == "[池|いけ][ケ|が][谷|や]"
 }
 
 test "a ケ inside a run isn't judged by the sounds of the kanji around it" {
-  dictionary = dictionary_of(each("", "池田 いけだ\n谷 や"))
+  dictionary = dictionary_of(each("", "池田 いけだ, 谷 や"))
   expect annotate("池田ケ谷", "いけだのや", dictionary) == "[池田ケ谷|いけだのや]"
   expect annotate("出掛ケ先", "でかけさき") == "[出掛|でか]ケ[先|さき]"
   expect annotate("仕掛ケ花火", "しかけはなび") == "[仕掛|しか]ケ[花火|はなび]"
@@ -232,13 +189,13 @@ test "a ケ that isn't known to be the kana doesn't help to place other kana" {
 }
 
 test "a reading that's listed for ヶ counts for a full-size ケ" {
-  dictionary = dictionary_of("池 いけ\nヶ の\n谷 や")
+  dictionary = dictionary_of("池 いけ, ヶ の, 谷 や")
   expect annotate("池ケ谷", "いけのや", dictionary) == "[池|いけ][ケ|の][谷|や]"
   expect annotate("池ｹ谷", "ｲｹﾉﾔ", dictionary) == "[池|ｲｹ][ｹ|ﾉ][谷|ﾔ]"
 }
 
 test "a ケ is the kana if its own piece is read け, and not if that only has a け in it" {
-  dictionary = dictionary_of("負 ま\n戦 いくさ\nヶ の け たけ")
+  dictionary = dictionary_of("負 ま, 戦 いくさ, ヶ の け たけ")
   expect annotate("負ケ戦", "まけいくさ", dictionary) == "[負|ま]ケ[戦|いくさ]"
   expect annotate("負ケ戦", "またけいくさ", dictionary) == "[負|ま][ケ|たけ][戦|いくさ]"
 }
@@ -268,7 +225,7 @@ test "a ケ may stand for ヶ next to hiragana, but not next to katakana" {
 test "a ッ that's read つ doesn't take a っ from elsewhere in the reading" {
   phrase = "三ッ沢小学校"
   reading = "みつざわしょうがっこう"
-  expect annotate(phrase, reading, dictionary_of("三 み\n沢 さわ\n小 しょう\n学 がく\n校 こう"))
+  expect annotate(phrase, reading, dictionary_of("三 み, 沢 さわ, 小 しょう, 学 がく, 校 こう"))
     == "[三|み]ッ[沢|ざわ][小|しょう][学|がっ][校|こう]"
   expect annotate(phrase, reading) fails :ambiguous(Stretch { text: phrase, reading })
   expect annotate(phrase, reading, if_ambiguous: :share) == "[{phrase}|{reading}]"
@@ -299,7 +256,7 @@ test "no other kana matches a second sound" {
 }
 
 test "a mark that's in the dictionary keeps its sound off the kanji beside it" {
-  dictionary = dictionary_of("○ まる\n〜 から\n月 がつ")
+  dictionary = dictionary_of("○ まる, 〜 から, 月 がつ")
   expect annotate("○月", "まるがつ", dictionary) == "[○|まる][月|がつ]"
   expect annotate("○月", "まるがつ", dictionary, KnownKanji("○")) == "○[月|がつ]"
   expect annotate("3月〜5月", "3がつから5がつ", dictionary) == "3[月|がつ][〜|から]5[月|がつ]"
@@ -314,7 +271,7 @@ test "a kanji with no known readings doesn't take what a mark leaves" {
 test "a mark needs a sound just if it has a reading in the dictionary" {
   expect annotate("ね〜", "ね") == "ね〜"
   expect annotate("ね〜", "ね", dictionary_of("〜")) == "ね〜"
-  expect annotate("ね〜", "ね", dictionary_of(each("〜 から", "〜 から\n〜"))) fails :mismatch
+  expect annotate("ね〜", "ね", dictionary_of(each("〜 から", "〜 から, 〜"))) fails :mismatch
   expect annotate("ね〜", "ねから") fails :mismatch
 
   var dictionary = Dictionary()
@@ -322,7 +279,7 @@ test "a mark needs a sound just if it has a reading in the dictionary" {
 }
 
 test "a mark that's read aloud is a sign to the letter after it" {
-  dictionary = dictionary_of("○ まる\n星 ほし\n月 げつ")
+  dictionary = dictionary_of("○ まる, 星 ほし, 月 げつ")
   expect annotate("○星", "まるぼし", dictionary) == "[○|まる][星|ぼし]"
   expect annotate("○ッ星", "まるつぼし", dictionary) == "[○|まる]ッ[星|ぼし]"
   expect annotate("○ケ月", "まるかげつ", dictionary) == "[○|まる][ケ|か][月|げつ]"
@@ -331,7 +288,7 @@ test "a mark that's read aloud is a sign to the letter after it" {
 test "a mark that the reading repeats is punctuation, listed or not" {
   expect annotate("3月〜5月", "3がつ〜5がつ", dictionary_of("〜 から")) == "3[月|がつ]〜5[月|がつ]"
 
-  dictionary = dictionary_of("星 ほし\n空 そら\n" + each("○ まる", "○"))
+  dictionary = dictionary_of("星 ほし, 空 そら, " + each("○ まる", "○"))
   expect annotate("○星空", "○ぼしぞら", dictionary) == "○[星空|ぼしぞら]"
   expect annotate("○ッ星", "○つぼし", dictionary) fails :mismatch
   expect annotate("○ケ月", "○かげつ", dictionary) fails :mismatch

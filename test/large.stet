@@ -181,10 +181,12 @@ fn check_vocabulary() {
   }
 
   Console.print("loading 200,000 words took {Clock.monotonic() - started}")
-  for entry in "昨日:きのう 日本:にほん 日本語:にほんご 語:ご 学校:がっこう 霞ヶ関:かすみがせき".words() {
-    (word, reading) = entry.cut(':')
-    dictionary.add(word, [reading else ""])
-  }
+  dictionary.add("昨日", ["きのう"])
+  dictionary.add("日本", ["にほん"])
+  dictionary.add("日本語", ["にほんご"])
+  dictionary.add("語", ["ご"])
+  dictionary.add("学校", ["がっこう"])
+  dictionary.add("霞ヶ関", ["かすみがせき"])
 
   school = "[日本|にほん][語|ご][学校|がっこう]"
   check(

@@ -81,7 +81,7 @@ fn joined(pieces: [Piece]) -> Piece {
 }
 
 // Leaves out the letters that a list of kanji wouldn't have.
-fn dictionary_of(pieces: [Piece]) -> Dictionary {
+fn dictionary_from_pieces(pieces: [Piece]) -> Dictionary {
   var dictionary = Dictionary()
   for piece in pieces {
     if is_phonetic(piece) or "ケｹヶヵ々".contains(piece.text) { continue }
@@ -108,7 +108,8 @@ test "no sound is put over the wrong letter, however little the dictionary has" 
   var rng = random.new(seed)
   for _ in 0..20 {
     pieces = random_phrase(edit rng)
-    dictionary = dictionary_of(pieces.filter(piece => is_spoken_mark(piece) or rng.below(2) == 0))
+    dictionary =
+      dictionary_from_pieces(pieces.filter(piece => is_spoken_mark(piece) or rng.below(2) == 0))
     expect cuts_only_between(pieces, dictionary)
   }
 }
@@ -126,7 +127,8 @@ test "nor is it if whole words are listed, and their order doesn't matter" (seed
   var rng = random.new(seed)
   for _ in 0..20 {
     pieces = random_phrase(edit rng)
-    letters = dictionary_of(pieces.filter(piece => is_spoken_mark(piece) or rng.below(2) == 0))
+    letters =
+      dictionary_from_pieces(pieces.filter(piece => is_spoken_mark(piece) or rng.below(2) == 0))
     entries = words.lines().filter(_ => rng.below(2) == 0).map(word => joined(pieces_of(word)))
     dictionary = with_words(letters, entries)
     expect cuts_only_between(pieces, dictionary)
@@ -152,7 +154,8 @@ test "each letter gets its own sound if the dictionary has them all" (seed: u32)
       "[{piece.text}|{piece.reading}]"
     })
 
-    expect furigana.annotate(whole.text, whole.reading, dictionary_of(pieces)) == expected.join("")
+    expect furigana.annotate(whole.text, whole.reading, dictionary_from_pieces(pieces))
+      == expected.join("")
   }
 }
 

@@ -1,16 +1,6 @@
 // Examples of readings that leave out where a sentence, a quotation or a line ends.
-import furigana { Dictionary, Stretch, annotate }
-
-// Each entry is followed by a colon and its reading.
-fn listing(entries: Str) -> Dictionary {
-  var dictionary = Dictionary()
-  for entry in entries.words() {
-    (word, reading) = entry.cut(':')
-    dictionary.add(word, [reading else ""])
-  }
-
-  dictionary
-}
+import furigana { Stretch, annotate }
+import ./helpers { dictionary_of }
 
 test "two sentences share an annotation only on request" {
   expect annotate("昨日。明日。", "きのうあした") fails :ambiguous(Stretch {
@@ -24,18 +14,21 @@ test "two sentences share an annotation only on request" {
 
 test "a known reading on either side says where the reading divides" {
   mark = each("。 ｡ ！ ! ？ ? 「 ｢ 」 ｣ 『 』 」、「 …。".words().list())
-  expect annotate("昨日{mark}明日。", "きのうあした", listing(each("昨日:きのう", "明日:あした")))
-    == "[昨日|きのう]{mark}[明日|あした]。"
+  expect annotate(
+    "昨日{mark}明日。",
+    "きのうあした",
+    dictionary_of(each("昨日 きのう", "明日 あした")),
+  ) == "[昨日|きのう]{mark}[明日|あした]。"
 }
 
 test "so it does at a line break" {
   gap = each("\n", "\r\n", "\r", "\n\n", "\u{b}", "\u{c}", "\u{85}", "\u{2028}", "\u{2029}")
-  expect annotate("昨日{gap}学校", "きのうがっこう", listing("学校:がっこう"))
+  expect annotate("昨日{gap}学校", "きのうがっこう", dictionary_of("学校 がっこう"))
     == "[昨日|きのう]{gap}[学校|がっこう]"
 }
 
 test "each side is divided or shared on its own" {
-  expect annotate("「学校」「先生」", "がっこうせんせい", listing("学:がく 校:こう"))
+  expect annotate("「学校」「先生」", "がっこうせんせい", dictionary_of("学 がく, 校 こう"))
     == "「[学|がっ][校|こう]」「[先生|せんせい]」"
 }
 
@@ -45,12 +38,14 @@ test "each side needs a kana, and starts with a small one or ん only if it has 
 }
 
 test "a sound may still change across a mark that's left out" {
-  expect annotate("「学」「校」", "がっこう", listing("学:がく")) == "「[学|がっ]」「[校|こう]」"
-  expect annotate("手\n紙", "てがみ", listing("紙:かみ")) == "[手|て]\n[紙|がみ]"
+  expect annotate("「学」「校」", "がっこう", dictionary_of("学 がく"))
+    == "「[学|がっ]」「[校|こう]」"
+  expect annotate("手\n紙", "てがみ", dictionary_of("紙 かみ")) == "[手|て]\n[紙|がみ]"
 }
 
 test "a listed mark is a sign, and doesn't end a run" {
-  expect annotate("山？川", "やまはてなかわ", listing("?:はてな")) == "[山？川|やまはてなかわ]"
+  expect annotate("山？川", "やまはてなかわ", dictionary_of("? はてな"))
+    == "[山？川|やまはてなかわ]"
 }
 
 test "nor do other punctuation and spaces" {
@@ -60,7 +55,7 @@ test "nor do other punctuation and spaces" {
 }
 
 test "a long list is divided by the same preferences, even if a listed word is read another way" {
-  dictionary = listing("昨日:きのう")
+  dictionary = dictionary_of("昨日 きのう")
   (phrase, reading) = ("昨日\n明日\n".repeat(40), "きのうあした".repeat(40))
   annotated = "[昨日|きのう]\n[明日|あした]\n".repeat(40)
   expect annotate(phrase, reading, dictionary) == annotated

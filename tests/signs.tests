@@ -1,5 +1,6 @@
 // Examples of raised, lowered, circled and squared characters, as a user of the package sees them.
-import furigana { Dictionary, KnownKanji, annotate }
+import furigana { KnownKanji, annotate }
+import ./helpers { dictionary_of }
 
 test "a reading may repeat a plain digit, and still read a raised or circled one aloud" {
   expect annotate("20m²の部屋", "20へいほうめーとるのへや")
@@ -16,8 +17,7 @@ test "a reading can't repeat one as the plain character, though it can in anothe
 }
 
 test "a circled kana is a sign, which may be listed" {
-  var dictionary = Dictionary()
-  dictionary.add("朝", ["あさ"])
+  var dictionary = dictionary_of("朝 あさ")
   expect annotate("㋐朝", "あさ", dictionary) == "[㋐朝|あさ]"
   expect annotate("㋐朝", "㋐あさ", dictionary) == "㋐[朝|あさ]"
 
@@ -29,11 +29,7 @@ test "a circled kanji is neither known nor listed with the plain one" {
   expect annotate("㊙", "まるひ", known: KnownKanji("秘")) == "[㊙|まるひ]"
   expect annotate("秘", "ひ", known: KnownKanji("㊙")) == "[秘|ひ]"
   expect annotate("㊙\u{fe0f}", "まるひ", known: KnownKanji("㊙")) == "㊙\u{fe0f}"
-
-  var dictionary = Dictionary()
-  dictionary.add("秘", ["ひ"])
-  dictionary.add("話", ["わ"])
-  expect annotate("㊙話", "ひわ", dictionary) == "[㊙話|ひわ]"
+  expect annotate("㊙話", "ひわ", dictionary_of("秘 ひ, 話 わ")) == "[㊙話|ひわ]"
 }
 
 test "the circle or the square may be a combining mark" {
@@ -54,9 +50,7 @@ test "a keycap is its digit in emoji style" {
 }
 
 test "a bullet that's a sign needs a sound, unless the reading repeats it" {
-  var dictionary = Dictionary()
-  dictionary.add("山", ["やま"])
-  dictionary.add("田", ["た"])
+  dictionary = dictionary_of("山 やま, 田 た")
   known = KnownKanji("山田")
   expect annotate("①山田", "やまだ", dictionary, known) == "[①山田|やまだ]"
   expect annotate("①山田", "①やまだ", dictionary, known) == "①山田"

@@ -1,19 +1,6 @@
 // Examples of readings with spaces, as a user of the package sees them.
-import furigana { Dictionary, KnownKanji, Segment, Stretch, align, annotate }
-
-fn plain(text: Str, reading: Str) -> Segment { Segment { text, reading, needs_annotation: false } }
-fn ruby(text: Str, reading: Str) -> Segment { Segment { text, reading, needs_annotation: true } }
-
-// Each entry is followed by a colon and its reading.
-fn listing(entries: Str) -> Dictionary {
-  var dictionary = Dictionary()
-  for entry in entries.words() {
-    (word, reading) = entry.cut(':')
-    dictionary.add(word, [reading else ""])
-  }
-
-  dictionary
-}
+import furigana { Dictionary, KnownKanji, Stretch, align, annotate }
+import ./helpers { dictionary_of, plain, ruby }
 
 test "a reading may have spaces between its words" {
   gap = each(" ", "\u{3000}", "  ", "\u{3000}\u{3000}", "\u{a0}", "\u{2009} ")
@@ -29,7 +16,7 @@ test "it may have them inside a word, and at either end" {
 }
 
 test "a space between two pieces belongs to neither" {
-  names = listing("山田:やまだ 太郎:たろう")
+  names = dictionary_of("山田 やまだ, 太郎 たろう")
   expect annotate("山田太郎", "ヤマダ\u{3000}タロウ", names) == "[山田|ヤマダ][太郎|タロウ]"
   expect annotate("山田太郎", "ヤマダ\u{3000}タロウ", names, KnownKanji("山田"))
     == "山田[太郎|タロウ]"
@@ -51,16 +38,17 @@ test "a segment keeps a space in its middle, or the segments wouldn't spell the 
 
 test "brackets leave out a space in the middle of an annotation" {
   expect annotate("山田太郎", "やまだ たろう") == "[山田太郎|やまだたろう]"
-  expect annotate("学校", "が っ こ\u{3000}う", listing("学:がく 校:こう")) == "[学|がっ][校|こう]"
+  expect annotate("学校", "が っ こ\u{3000}う", dictionary_of("学 がく, 校 こう"))
+    == "[学|がっ][校|こう]"
   expect annotate("物の怪", "もの の け", if_ambiguous: :share) == "[物の怪|もののけ]"
   expect annotate("画", "ｶ ﾞ") == "[画|ｶﾞ]"
 }
 
 test "a space doesn't stop a sound from changing" {
-  expect annotate("腕時計を買う", "うで どけいを かう", listing("腕:うで 時計:とけい"))
+  expect annotate("腕時計を買う", "うで どけいを かう", dictionary_of("腕 うで, 時計 とけい"))
     == "[腕|うで][時計|どけい]を[買|か]う"
-  expect annotate("学校", "がっ こう", listing("学:がく 校:こう")) == "[学|がっ][校|こう]"
-  expect annotate("反応", "はん のう", listing("反:はん 応:おう")) == "[反|はん][応|のう]"
+  expect annotate("学校", "がっ こう", dictionary_of("学 がく, 校 こう")) == "[学|がっ][校|こう]"
+  expect annotate("反応", "はん のう", dictionary_of("反 はん, 応 おう")) == "[反|はん][応|のう]"
 }
 
 test "a space doesn't part a kana from its voicing mark" {
@@ -74,7 +62,7 @@ test "a space doesn't help to place kana" {
     reading: "きょうははなみ",
   })
 
-  expect annotate("今日は花見", "きょうは はなみ", listing("今日:きょう"))
+  expect annotate("今日は花見", "きょうは はなみ", dictionary_of("今日 きょう"))
     == "[今日|きょう]は[花見|はなみ]"
 }
 

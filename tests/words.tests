@@ -1,16 +1,6 @@
 // Examples of listed words, as a user of the package sees them.
-import furigana { Dictionary, KnownKanji, Segment }
-
-// Entries have commas between them, and each is followed by its readings.
-fn dictionary_of(entries: Str) -> Dictionary {
-  var dictionary = Dictionary()
-  for entry in entries.split(',') {
-    words = entry.words().map(word => "{word}")
-    dictionary.add(words[0], words[1..])
-  }
-
-  dictionary
-}
+import furigana { KnownKanji }
+import ./helpers { dictionary_of, plain, ruby }
 
 fn annotate(phrase: Str, reading: Str, entries: Str, known: Str = "") -> Text {
   furigana.annotate(phrase, reading, dictionary_of(entries), KnownKanji(known))
@@ -20,10 +10,8 @@ test "a listed word is one piece of its run" {
   entries = "昨日 きのう, 友 とも, 達 たち"
   expect annotate("昨日友達に会った", "きのうともだちにあった", entries)
     == "[昨日|きのう][友|とも][達|だち]に[会|あ]った"
-  expect furigana.align("昨日友", "キノウトモ", dictionary_of(entries), KnownKanji("日昨")) == [
-    Segment { text: "昨日", reading: "キノウ", needs_annotation: false },
-    Segment { text: "友", reading: "トモ", needs_annotation: true },
-  ]
+  expect furigana.align("昨日友", "キノウトモ", dictionary_of(entries), KnownKanji("日昨"))
+    == [plain("昨日", "キノウ"), ruby("友", "トモ")]
 }
 
 test "a word keeps its annotation while any of it is new, and its neighbors needn't" {
