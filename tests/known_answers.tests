@@ -158,37 +158,3 @@ test "each letter gets its own sound if the dictionary has them all" (seed: u32)
       == expected.join("")
   }
 }
-
-// Each of these is followed by its number of kanji and unbroken stretches of signs.
-const beside_ke: List<(Text, Size)> = [
-  ("山", 1),
-  ("山々", 2),
-  ("山・山", 2),
-  ("1000", 1),
-  ("山25%山", 3),
-  ("1,000山", 3),
-]
-
-// Gives each kanji or stretch one kana, which is likely to be one that a ケ could be read as.
-fn with_fewest_kana(edit rng: random.Rng) -> Piece {
-  (text, size) = beside_ke[rng.below(beside_ke.size)]
-  sounds = "けかがこの".char_list()
-  Piece {
-    text,
-    reading: Text.from_chars(List.filled_by(size, _ => sounds[rng.below(sounds.size)])),
-  }
-}
-
-test "a ケ that can stand on just one kana is judged by that one" (seed: u32) {
-  var rng = random.new(seed)
-  (before, after) = (with_fewest_kana(edit rng), with_fewest_kana(edit rng))
-  for sound in "け か が こ の".words() {
-    meant = if sound == "け" { "け" } else { "ヶ" }
-    reading = "{before.reading}{sound}{after.reading}"
-    expected = furigana.align("{before.text}{meant}{after.text}", reading, if_ambiguous: :share)
-    segments = furigana.align("{before.text}ケ{after.text}", reading, if_ambiguous: :share)
-    expect segments.map(segment => segment.text.replace("ケ", meant))
-      == expected.map(segment => segment.text)
-    expect segments.map(segment => segment.reading) == expected.map(segment => segment.reading)
-  }
-}

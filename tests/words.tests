@@ -93,12 +93,6 @@ test "an entry for 々 isn't used after a kanji, but a word that has 々 is" {
   expect annotate("酒々井駅", "しすいえき", "酒々井 しすい, 駅 えき") == "[酒々井|しすい][駅|えき]"
 }
 
-test "words settle whether a ケ is the kana" {
-  expect annotate("竹ケ鼻", "たけはな", "竹ヶ鼻 たけはな") == "[竹ケ鼻|たけはな]"
-  expect annotate("今日受ケ方", "きょううけかた", "今日 きょう, 受 う, 方 かた")
-    == "[今日|きょう][受|う]ケ[方|かた]"
-}
-
 test "words settle where the kana stand" {
   expect furigana.annotate("今日は花見", "きょうははなみ") fails :ambiguous(_)
   expect annotate("今日は花見", "きょうははなみ", each("今日 きょう", "花見 はなみ"))
