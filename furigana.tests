@@ -7,7 +7,7 @@ test align {
   "お弁当", "おべんとう" => [plain("お", "お"), ruby("弁当", "べんとう")]
 }
 
-test "both sides keep the script that they were given in" {
+test "the phrase and the reading each keep the script that they were given in" {
   expect align("消しゴム", "けしごむ") == [ruby("消", "け"), plain("しゴム", "しごむ")]
   expect align("食べる", "タベル") == [ruby("食", "タ"), plain("べる", "ベル")]
 }
@@ -29,7 +29,7 @@ test "kana that fit in several places are refused, and the stretch is named" {
   })
 }
 
-test "each error explains itself" {
+test "each AlignError explains itself" {
   expect "{AlignError.mismatch}" == "the reading doesn't fit the phrase"
   expect "{AlignError.stray_character("g")}" == `the reading has "g", where kana were expected`
   expect "{AlignError.ambiguous(Stretch { text: "物の怪", reading: "もののけ" })}"

@@ -47,7 +47,7 @@ test "a reading starts with a small kana or ん only if it has to" {
   expect parts("あたし家", "あたしんち") == "んち"
 }
 
-test "that goes for each kana that finishes the sound before it" {
+test "a run avoids starting with any kana that finishes the sound before it" {
   first = each("ぁぃぅぇぉゃゅょゎっんー".char_list())
   expect parts("物の怪", "ものの{first}") == "も の{first}"
 }
@@ -59,13 +59,13 @@ test "a known reading on either side settles where an anchor stands" {
   expect parts("物の怪", "もののけ", dictionary) == "もの け"
 }
 
-test "known readings that support both places leave the doubt" {
+test "known readings that support two places for an anchor leave it in doubt" {
   var dictionary = Dictionary()
   dictionary.add("物", ["も", "もの"])
   expect parts("物の怪", "もののけ", dictionary) == "もののけ?"
 }
 
-test "the place that more runs support wins" {
+test "an anchor stands where known readings account for the most runs" {
   var dictionary = Dictionary()
   dictionary.add("物", ["も", "もの"])
   dictionary.add("怪", ["け"])

@@ -12,7 +12,7 @@ test "readings add up, in either script, and each is kept once" {
   expect sounds_of(dictionary, "校") == ""
 }
 
-test "a word's readings add up too, apart from those of its kanji" {
+test "a word's readings add up, apart from those of its kanji" {
   var dictionary = Dictionary()
   dictionary.add("昨日", ["キノウ"])
   dictionary.add("昨", ["さく"])
@@ -94,7 +94,7 @@ test "a reading has to fit its entry in one way, with no help from other entries
   expect dictionary == before
 }
 
-test "each error explains itself" {
+test "each EntryError explains itself" {
   expect "{EntryError.not_one_kanji("これ")}"
     == `"これ" has no kanji or sign, and isn't a single mark`
   expect "{EntryError.has_punctuation("山・田")}"

@@ -49,7 +49,7 @@ test "a ケ inside a run isn't judged by the sounds of the kanji around it" {
   expect annotate("仕掛ケ花火", "しかけはなび") == "[仕掛|しか]ケ[花火|はなび]"
 }
 
-test "a kanji or a stretch of signs may have just one kana, so the rest could be the ケ's" {
+test "the guess for a ケ leaves just one kana for each kanji or stretch of signs" {
   expect annotate("1000ケ受付", "せんこうけつけ") == "[1000ケ受付|せんこうけつけ]"
 
   // This guess is wrong, which is why the README says to write ヶ here.

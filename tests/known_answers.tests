@@ -123,7 +123,9 @@ fn with_words(take dictionary: Dictionary, entries: [Piece]) -> Dictionary {
   dictionary
 }
 
-test "nor is it if whole words are listed, and their order doesn't matter" (seed: u32) {
+test "listing whole words puts no sound over the wrong letter, and their order doesn't matter" (
+  seed: u32,
+) {
   var rng = random.new(seed)
   for _ in 0..20 {
     pieces = random_phrase(edit rng)

@@ -138,7 +138,7 @@ test "a mark of ownership is treated like any punctuation, wherever it stands" {
   }
 }
 
-test "another symbol that's made of letters still needs a sound" {
+test "a symbol that's made of letters needs a sound, unless it's a mark of ownership" {
   symbol = each("℃", "№", "℡", "㎏", "㍿")
   expect annotate("の{symbol}", "の") fails :mismatch
 }

@@ -99,7 +99,9 @@ fn without_spaces(segments: [Segment]) -> List<Segment> {
   bare.filter(segment => not (segment.text.is_empty() and segment.reading.is_empty()))
 }
 
-test "spaces change nothing else, and the segments still spell them" (seed: u32) {
+test "a reading's spaces change no annotation and no refusal, and the segments spell them" (
+  seed: u32,
+) {
   var rng = random.new(seed)
   choices = pieces.filter(piece => piece.0 != " ")
   (dictionary, known) = (a_few_entries(), KnownKanji("葛"))

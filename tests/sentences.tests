@@ -12,7 +12,7 @@ test "two sentences share an annotation only on request" {
     == "[昨日。明日|きのうあした]。"
 }
 
-test "a known reading on either side says where the reading divides" {
+test "a known reading on either side of a sentence end or a quotation mark says where the reading divides" {
   mark = each("。 ｡ ！ ! ？ ? 「 ｢ 」 ｣ 『 』 」、「 …。".words().list())
   expect annotate(
     "昨日{mark}明日。",
@@ -21,18 +21,18 @@ test "a known reading on either side says where the reading divides" {
   ) == "[昨日|きのう]{mark}[明日|あした]。"
 }
 
-test "so it does at a line break" {
+test "a known reading beside a line break says where the reading divides" {
   gap = each("\n", "\r\n", "\r", "\n\n", "\u{b}", "\u{c}", "\u{85}", "\u{2028}", "\u{2029}")
   expect annotate("昨日{gap}学校", "きのうがっこう", dictionary_of("学校 がっこう"))
     == "[昨日|きのう]{gap}[学校|がっこう]"
 }
 
-test "each side is divided or shared on its own" {
+test "each side of a break is divided or shared on its own" {
   expect annotate("「学校」「先生」", "がっこうせんせい", dictionary_of("学 がく, 校 こう"))
     == "「[学|がっ][校|こう]」「[先生|せんせい]」"
 }
 
-test "each side needs a kana, and starts with a small one or ん only if it has to" {
+test "each side of a break needs a kana, and starts with a small one or ん only if it has to" {
   expect annotate("本。木", "ほんき") == "[本|ほん]。[木|き]"
   expect annotate("本。木", "き") fails :mismatch
 }
@@ -48,13 +48,13 @@ test "a listed mark is a sign, and doesn't end a run" {
     == "[山？川|やまはてなかわ]"
 }
 
-test "nor do other punctuation and spaces" {
+test "spaces and punctuation other than breaks don't end a run if the reading leaves them out" {
   mark = each("、", "・", "．", "…", "（", "‼", " ", "\t")
   expect annotate("今日{mark}学校へ行く。", "きょうがっこうへいく")
     == "[今日{mark}学校|きょうがっこう]へ[行|い]く。"
 }
 
-test "a long list is divided by the same preferences, even if a listed word is read another way" {
+test "a long list is divided as a short one is, even if a listed word is read another way" {
   dictionary = dictionary_of("昨日 きのう")
   (phrase, reading) = ("昨日\n明日\n".repeat(40), "きのうあした".repeat(40))
   annotated = "[昨日|きのう]\n[明日|あした]\n".repeat(40)

@@ -10,7 +10,7 @@ test "a reading may repeat a plain digit, and still read a raised or circled one
   expect annotate("①1人で行く", "①ひとりでいく") == "①[1人|ひとり]で[行|い]く"
 }
 
-test "a reading can't repeat one as the plain character, though it can in another width" {
+test "a reading can repeat a digit in another width, but not ① as 1 or Ⅹ as X" {
   expect annotate("①山", "1やま") fails :stray_character("1")
   expect annotate("Ⅹ章", "Xしょう") fails :stray_character("X")
   expect annotate("２０人", "20にん") == "２０[人|にん]"
@@ -32,7 +32,7 @@ test "a circled kanji is neither known nor listed with the plain one" {
   expect annotate("㊙話", "ひわ", dictionary_of("秘 ひ, 話 わ")) == "[㊙話|ひわ]"
 }
 
-test "the circle or the square may be a combining mark" {
+test "a combining circle or square makes a letter a sign of its own" {
   frame = each("\u{20dd}", "\u{20de}")
   expect annotate("ア{frame}朝", "あさ") == "[ア{frame}朝|あさ]"
   expect annotate("１{frame}2{frame}1人", "1{frame}にひとり") == "１{frame}[2{frame}1人|にひとり]"

@@ -10,7 +10,7 @@ test "a reading may have spaces between its words" {
   expect annotate("3月に行く", "3{gap}がつに{gap}いく") == "3[月|がつ]に[行|い]く"
 }
 
-test "it may have them inside a word, and at either end" {
+test "a reading may have spaces inside a word, and at either end" {
   expect annotate("食べる", each("た べ る", " たべる", "たべる ", " たべる ")) == "[食|た]べる"
   expect annotate("", " ") == ""
 }
@@ -86,7 +86,7 @@ test "an indent isn't a space of the phrase's own, and stays in the output" {
     == [plain("\u{3000}", " "), ruby("山", "やま"), plain("へ", " へ")]
 }
 
-test "nor are the spaces at either end of any line" {
+test "the spaces at either end of any line aren't the phrase's own" {
   gap = each("\n", "\r\n", "\u{2028}")
   reading = "やまへ いく{each("", gap + gap)}かわで あそぶ"
   expect annotate("  山へ行く {gap} {gap}\u{3000}川で遊ぶ\u{a0}", reading)
@@ -107,7 +107,7 @@ test "a phrase with a space inside a line still has to have its indent repeated 
   expect annotate(" 山田 太郎", "やまだ たろう") fails :mismatch
 }
 
-test "other white space is still stray, and doesn't count as the phrase's space" {
+test "a tab, a line break or a zero-width space doesn't count as a space, in a reading or a phrase" {
   blank = each("\t", "\n", "\r\n", "\u{200b}", "\u{1680}")
   expect annotate("食べる", "た{blank}べる") fails :stray_character(blank)
   expect annotate("山{blank}川", "やま {blank} かわ") == "[山|やま]{blank}[川|かわ]"

@@ -23,7 +23,7 @@ test "each ッ after a kanji or a sign may be read つ or っ" {
   expect align("3{tsu}", "3{sound}") == [plain("3{tsu}", "3{sound}")]
 }
 
-test "no other kana matches a second sound" {
+test "no kana but a ッ after a kanji or a sign matches a second sound" {
   expect annotate("マッチ", "まつち") fails :mismatch
   expect annotate("待った", "まつた") fails :mismatch
   expect annotate("ッ", "つ") fails :mismatch

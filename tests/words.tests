@@ -52,7 +52,7 @@ test "a word gives way to smaller entries that account for it" {
     == "[日本|にほん][語|ご][学|がっ][校|こう]"
 }
 
-test "it gives way only for the sounds that they account for" {
+test "a word gives way to smaller entries only for the sounds that they account for" {
   entries = "今日 きょう こんにち, 今 こん, 日 にち, 中 じゅう, 的 てき"
   expect annotate("今日中", "きょうじゅう", entries) == "[今日|きょう][中|じゅう]"
   expect annotate("今日的", "こんにちてき", entries) == "[今|こん][日|にち][的|てき]"
@@ -62,7 +62,7 @@ test "it gives way only for the sounds that they account for" {
     == "[地区|ちっ][会|かい]"
 }
 
-test "it gives way even if they account for it in several ways" {
+test "a word gives way even if smaller entries account for it in several ways" {
   expect annotate("小牛肉", "こうしにく", "小牛 こうし, 肉 にく, 小 こ こう, 牛 うし し")
     == "[小牛肉|こうしにく]"
 }
