@@ -1,29 +1,26 @@
 # furigana
-A Stet package that combines a Japanese phrase with its reading, and puts each part of the reading over the characters that it belongs to.
+Japanese texts for learners print small phonetic letters, called *kana*, above *kanji*, the characters whose sounds can't be seen from their shapes. This Stet package works out those annotations. You give it a phrase and its whole reading in kana, and it puts each part of the reading over the characters that it belongs to.
 
-Add it to your program with `stet add PATH/TO/THIS/FOLDER local/furigana`, and then:
+## Getting started
+Add it to your program with `stet add PATH/TO/THIS/FOLDER local/furigana`. Then put this in src/main.stet, and `stet run` prints what the comments show.
 
 ```stet
 import local/furigana { Dictionary, KnownKanji }
 
 fn main() {
-  // The kana that are already written anchor the reading.
+  // The kana that are already written show where the reading divides.
   Console.print(furigana.annotate("食べ物", "たべもの"))  // [食|た]べ[物|もの]
   Console.print(furigana.annotate("学校", "がっこう"))  // [学校|がっこう]
 
-  // If the phrase has no spaces inside its lines, its reading may have them anywhere.
-  spaced = furigana.annotate("私は学校へ行きます。", "わたしは がっこうへ いきます。")
-  Console.print(spaced)  // [私|わたし]は[学校|がっこう]へ[行|い]きます。
-
-  // Known readings divide a run of kanji, even where their sounds change.
+  // A dictionary divides it among neighboring kanji, even where their sounds change.
   var dictionary = Dictionary()
   dictionary.add("学", ["ガク", "まな"])
   dictionary.add("校", ["コウ"])
   Console.print(furigana.annotate("学校", "がっこう", dictionary))  // [学|がっ][校|こう]
 
-  // A word that can't be read kanji by kanji is listed whole.
+  // A word that can't be read kanji by kanji is listed whole. A reading may have spaces.
   dictionary.add("昨日", ["きのう"])
-  sentence = furigana.annotate("昨日学校へ", "きのうがっこうへ", dictionary)
+  sentence = furigana.annotate("昨日学校へ", "きのう がっこうへ", dictionary)
   Console.print(sentence)  // [昨日|きのう][学|がっ][校|こう]へ
 
   // The learner gets no help with the kanji that they know.
@@ -36,56 +33,22 @@ demo/main.stet is a longer example, which also handles errors.
 
 | Call | What it does |
 |-|-|
-| `annotate(phrase, reading, dictionary, known, if_ambiguous)` | Returns the phrase with each annotation as `[text\|reading]`. The last three are optional. |
+| `annotate(phrase, reading, dictionary, known, if_ambiguous)` | Returns the phrase with each annotation as `[text\|reading]`, and a backslash before any bracket, bar or backslash of its own. The last three arguments are optional. |
 | `align(…)` | Takes the same arguments, and returns a list of `Segment { text, reading, needs_annotation }`, from which you can write HTML or any other format. |
 | `strip(annotated)` | Returns the phrase. It fails with `Malformed` if the brackets or escapes are broken. |
-| `Dictionary()`, `add(kanji, readings)` | Holds readings for words, and for single kanji, signs, symbols and punctuation marks, in plain hiragana or katakana. |
+| `Dictionary()`, `add(kanji, readings)` | Holds the readings that you list, in plain hiragana or katakana. |
 | `KnownKanji(text)` | Holds the characters that the learner knows. |
 
-If the phrase has a bracket, a bar or a backslash of its own, `annotate` puts a backslash before it.
-
-## Entries
-A word is two or more kanji or signs, such as 昨日, 霞ヶ関 or 20日. Readings add up, and the order of entries doesn't matter.
-
-An entry may have kana too. It's fitted to each reading as that phrase would be with no dictionary, and each of its runs is listed with its part. So 手伝う (てつだう) lists 手伝 as てつだ, which also applies in 手伝った, and 食べ物 (たべもの) lists 食 and 物.
-
-`add` fails with an `EntryError`, and then adds nothing:
-
-| Error | When |
-|-|-|
-| `:not_one_kanji(entry)` | The entry has no kanji or sign at all, and isn't a single mark. It may be empty, a space, or all kana. |
-| `:has_punctuation(entry)` | The entry has white space or a mark, listed or not, beside its kanji or signs, as in 山・田. |
-| `:not_kana(reading)` | A reading is empty, or has something other than kana. |
-| `:does_not_fit(reading)` | A reading can't be this entry's, as with 食べる and のむ. |
-| `:fits_several_ways(reading)` | The entry's kana fit a reading in several places, as with 物の怪 and もののけ. List its runs on their own instead. |
-
-## Spaces in a reading
-If the phrase has no space of its own, its reading may have any number of them, anywhere. They may be ordinary, full-width or another width, but not tabs or line breaks. The phrase is annotated, or refused, as it would be without them. So they don't help to place kana or to divide a run, and they don't stop a sound from changing.
-
-Spaces at the start or end of the phrase, or of one of its lines, aren't its own. So an indent makes no difference, and stays in the output. But if the phrase has a space inside a line, the reading repeats all of its spaces, indents included, or none, and has no others. An entry's reading can't have any.
-
-Brackets never have these spaces. But `align`'s segments still spell the reading exactly, so a space between two annotations is a plain segment with no text, and **one in the middle of an annotation stays in that segment's reading.** With no dictionary, 山田太郎 read `やまだ たろう` is one segment with that reading, and `annotate` gives `[山田太郎|やまだたろう]`.
-
 ## How a reading is divided
-Spell the phrase's own kana as it does, so the particle は is は and not わ. Otherwise the call fails, or worse, finds that kana in some kanji's reading and puts the sounds around it in the wrong place. A ッ or ｯ directly after a kanji or a sign may be read つ or っ, as in `[四|よ]ッ[谷|や]` (よつや) and `[江戸|えど]ッ[子|こ]` (えどっこ).
+A *run* is a stretch of the phrase that needs a reading, which usually means kanji that stand together. In 食べ物, the runs are 食 and 物.
 
-A full-size ケ may stand for ヶ, as in 霞ケ関, and has whatever readings you list for ヶ. Where known readings don't divide its run, it's judged by the kana that it could stand on, once each kanji and each unbroken stretch of signs on either side has been left one. It's the kana if those have a け and no か, が or こ.
+1. **The phrase's own kana are found in the reading,** and each run gets the sounds that lie between them. If the kana fit in several places, the place that the dictionary supports best is chosen. If there's a tie, that stretch is *ambiguous*, and the call fails.
+2. **Each run is divided into pieces** if the dictionary accounts for all of it in exactly one way. Otherwise it gets one shared annotation, as in `[今日|きょう]`.
+3. **An annotation is left out** if the learner knows everything under it.
 
-That's a guess, so **write ヶ, in phrases and in entries, where it's silent or read の.** Otherwise 池ケ谷 (いけのや) gives `[池|い]ケ[谷|のや]`, and as an entry it lists 池 as い. Write ヶ before katakana too, as in 8ヶマッチ, since a ケ there is always the kana.
+A piece is one character or a listed word. A word's characters have to stand side by side, with no punctuation or space between them. It isn't a piece where smaller entries account for the same characters and sounds, so listing 学校 beside 学 and 校 still gives `[学|がっ][校|こう]`.
 
-The reading may repeat a punctuation mark or a digit wherever the phrase has it, or nowhere. Width makes no difference to that. But a character such as ², ₂, ①, ㋐, ㊙ or Ⅹ is a sign of its own, and isn't the plain one in a reading, in the dictionary or to a learner.
-
-A *break* is a line break, or one of 。！？「」『』, in either width, that you haven't listed. It ends a run even if the reading leaves it out, and its place in the reading is then found as a kana's is. So 昨日。明日。 read きのうあした is ambiguous with no dictionary, and gives `[昨日|きのう]。[明日|あした]。` with either word listed. Other punctuation and spaces that are left out don't end a run, as in `[今日、学校|きょうがっこう]`.
-
-Symbols such as ○, −, 〜 and ™ count as punctuation until you give them a reading in the dictionary. A listed mark is a sign, just as % is: unless the reading repeats it, it's part of a run and needs a sound, and a learner may know it. With ○ as まる, ○月 gives `[○月|まるがつ]`, and with 月 as がつ too it gives `[○|まる][月|がつ]`.
-
-So a listed mark can't be silent, and an unlisted one can't be spoken. Once 〜 is listed, ね〜 can't be read as ね. If you read an unlisted mark aloud, its sound goes to the kanji next to it, or the call fails if there's none. Marks that only look alike, such as 〜 (U+301C) and ～ (U+FF5E), each need an entry.
-
-A run of kanji is divided if the dictionary accounts for it in exactly one way. Otherwise it gets one shared annotation, as in `[今日|きょう]`, which stays until the learner knows all of its kanji.
-
-A listed word can be a piece of a division, and its annotation stays in the same way. Its characters have to stand side by side, with no punctuation or space between them. It isn't a piece where smaller entries account for the same characters and sounds, so listing 学校 beside 学 and 校 still gives `[学|がっ][校|こう]`.
-
-The dictionary needn't list these changes, at either end of a kanji or a word:
+Sounds change inside compounds. The dictionary needn't list these changes, at either end of a kanji or a word:
 
 | Change | Examples |
 |-|-|
@@ -95,23 +58,64 @@ The dictionary needn't list these changes, at either end of a kanji or a word:
 
 The じゅう may end a word's reading, as in 20回 (にじっかい), but has to be all of a single character's. The dictionary does have to list other forms, such as あま for 雨.
 
+## Other characters
+### Digits, symbols and punctuation
+A *sign* is a digit, a letter of another script or a symbol that's read aloud, such as %. It's treated like a kanji, so it's part of a run, as in `[3月|さんがつ]`. You can list its readings, and a learner may know it. A character such as ², ₂, ①, ㋐, ㊙ or Ⅹ is a sign of its own, and isn't the plain one in a reading, in the dictionary or to a learner.
+
+A *mark* is punctuation or any other symbol, such as ○, −, 〜 or ™. It's silent unless you list a reading for it, which makes it a sign. With ○ as まる, ○月 gives `[○月|まるがつ]`, and with 月 as がつ too it gives `[○|まる][月|がつ]`.
+
+The reading may repeat a sign or a mark, in either width, wherever the phrase has it, or nowhere. What it repeats is placed as kana are, and gets no annotation, as in `3[月|がつ]`.
+
+A *break* is a line break, or one of 。！？「」『』, in either width, that you haven't listed. It ends a run even if the reading leaves it out, and its place in the reading is then found as a kana's is. So 昨日。明日。 read きのうあした is ambiguous with no dictionary, and gives `[昨日|きのう]。[明日|あした]。` with either word listed. Other marks and spaces that are left out don't end a run, as in `[今日、学校|きょうがっこう]`.
+
+### Spaces
+A space may be ordinary, full-width or another width, but a tab or a line break isn't one. If the phrase has a space inside a line, the reading repeats all of the phrase's spaces, indents included, or none, and has no others.
+
+Otherwise the reading may have any number of spaces, anywhere, and they're called *extra*. The phrase is annotated, or refused, as it would be without them, so they don't help to place kana or to divide a run, and they don't stop a sound from changing. Spaces at the start or end of the phrase's lines then make no difference either, and stay in the output.
+
+Brackets never have extra spaces. But `align`'s segments still spell the reading exactly, so a space between two annotations is a plain segment with no text, and **one in the middle of an annotation stays in that segment's reading.** With no dictionary, 山田太郎 read `やまだ たろう` is one segment with that reading, and `annotate` gives `[山田太郎|やまだたろう]`.
+
+### ッ, ヶ and ケ
+A ッ or ｯ directly after a kanji or a sign may be read つ or っ, as in `[四|よ]ッ[谷|や]` (よつや) and `[江戸|えど]ッ[子|こ]` (えどっこ).
+
+The small ヵ and ヶ count as kanji, and every dictionary has か, が and こ for them. A full-size ケ may be the kana, as in 負ケ戦, or stand for ヶ, as in 霞ケ関, with whatever readings you list for ヶ. If the dictionary divides its run, that decides which it is. Otherwise it's guessed from the kana that it could stand on, once each kanji and each unbroken stretch of signs on either side has been left one. It's the kana if those have a け and no か, が or こ.
+
+## Dictionary entries
+An entry is one kanji, sign or mark, or else a *word* of two or more kanji or signs, such as 昨日, 霞ヶ関 or 20日. Readings add up, and the order of entries doesn't matter.
+
+An entry may have kana too. It's fitted to each reading as that phrase would be with no dictionary, and each of its runs is listed with its part. So 手伝う (てつだう) lists 手伝 as てつだ, which also applies in 手伝った, and 食べ物 (たべもの) lists 食 and 物.
+
+## Errors
 `annotate` and `align` fail with an `AlignError`:
 
 | Error | When |
 |-|-|
 | `:mismatch` | The reading can't be this phrase's, as with 食べる and のむ. |
 | `:stray_character(text)` | The reading has a kanji, or something else that isn't kana or a space and isn't in the phrase. |
-| `:ambiguous(stretch)` | The phrase's kana, or a break that the reading leaves out, fit in several places, as the の of 物の怪 does in もののけ. A known reading for 物 or 怪 settles that. Or pass `if_ambiguous: :share` to get `[物の怪\|もののけ]`. |
+| `:ambiguous(stretch)` | A stretch is ambiguous, as 物の怪 is when it's read もののけ. A listed reading for 物 or 怪 settles that. Or pass `if_ambiguous: :share` to get `[物の怪\|もののけ]`. |
+
+`add` fails with an `EntryError`, and then adds nothing:
+
+| Error | When |
+|-|-|
+| `:not_one_kanji(entry)` | The entry has no kanji or sign at all, and isn't a single mark. It may be empty, a space, or all kana. |
+| `:has_punctuation(entry)` | The entry has white space or a mark, listed or not, beside its kanji or signs, as in 山・田. |
+| `:not_kana(reading)` | A reading is empty, or has something other than kana, even a space. |
+| `:does_not_fit(reading)` | A reading can't be this entry's, as with 食べる and のむ. |
+| `:fits_several_ways(reading)` | The entry's kana fit a reading in several places, as with 物の怪 and もののけ. List its runs on their own instead. |
 
 ## Limits
 These can give a wrong reading with no warning:
-- **A ケ that's silent or read の,** or **a particle that's spelled as it sounds,** as described above. 私は花を見た read わたしわはなをみた gives `[私|わたしわ]は[花|な]を[見|み]た`.
-- **Part of a dictionary can be worse than none.** With only 話 as はなし, 話し仕事 gives `[話|はなし]し[仕事|ごと]`.
+- **A particle is spelled as it sounds.** Spell the phrase's own kana as it does, so the particle は is は and not わ. Otherwise the call fails, or finds that kana in some kanji's reading: 私は花を見た read わたしわはなをみた gives `[私|わたしわ]は[花|な]を[見|み]た`.
+- **The dictionary lacks the right reading,** which can be worse than having no dictionary. With only 話 as はなし, 話し仕事 (はなししごと) gives `[話|はなし]し[仕事|ごと]`.
+- **A ケ is silent or read の.** 池ケ谷 (いけのや) gives `[池|い]ケ[谷|のや]`, and as an entry it lists 池 as い. Write ヶ there, in phrases and in entries.
+- **An unlisted mark is read aloud.** Its sound goes to the kanji next to it, or the call fails if there's none. Marks that only look alike, such as 〜 (U+301C) and ～ (U+FF5E), each need an entry.
 
 These refuse a right reading, or annotate more or less than you'd expect:
-- A bullet or an emoji that counts as a sign can't be silent, so have the reading repeat it. Otherwise ①山田 gives `[①山田|やまだ]`, and ①これは本 is refused.
+- A sign can't be silent, even if it's a bullet, an emoji or a listed mark, so have the reading repeat it. Otherwise ①山田 gives `[①山田|やまだ]`, and ①これは本 is refused. Once 〜 is listed, ね〜 can't be read as ね.
 - One mark can't have two uses in a phrase. 今日は，1,000円です is refused if the reading keeps the first comma and not the second.
 - A reading can't repeat 〇 (U+3007), which is a kanji. Write ○ (U+25CB) for a blank.
+- A ケ before katakana is always the kana, so write 8ヶマッチ and not 8ケマッチ.
 - A ケ that's the kana doesn't always help to place others. With no dictionary, 負ケの物語 is ambiguous, though 負けの物語 isn't.
 - After a kanji, 々 always repeats that one kanji. So an entry for 々 doesn't divide 酒々井 (しすい), and a learner who knows 分 gets no help with the 々々 of 部分々々.
 
@@ -124,7 +128,7 @@ Time and memory are about quadratic for text that fits its reading in very many 
 - So can a long list of words with no kana, if the reading leaves out the breaks between them. It's usually as fast as a book if every run that the dictionary covers is read as it's listed. If even one in the phrase isn't, 2,000 words take about 1 s and 800 MB.
 
 ## What's proved
-These hold for every phrase, reading, dictionary and learner, within the three limits below. A *run* is a stretch of kanji or signs that needs a reading. A reading's spaces are *extra* if the phrase has none inside its lines, and they're ignored in fitting and dividing it.
+These hold for every phrase, reading, dictionary and learner, within the three limits below. Where they speak of fitting or dividing a reading, its extra spaces are ignored.
 
 - No call panics or runs forever, though one can run out of memory. No rule relies on a check at run time.
 - The readings of `align`'s segments, in order, spell the supplied reading byte for byte, and their texts spell the phrase.
@@ -159,3 +163,6 @@ The claims on `align` and `annotate` are in furigana.stet and proved.stet, and `
 - Which character or stretch an error names, and the readings that a new dictionary has for ヵ and ヶ.
 
 A model that lists every way of reading a small phrase is compared with `annotate`. Its phrases have kanji, kana, signs, spaces, breaks, listed and unlisted marks, 々, ヵ, ヶ, ケ and ッ, and its readings have extra spaces and every kind of sound change. Its dictionaries have words that overlap, words within words, and entries with kana. Real words are also joined into phrases whose right answers are known. Other tests have examples, and generated text with awkward characters. None has been run against a real dictionary, and the times and memory above are only measured.
+
+## Working on the package
+Start from `align` in furigana.stet, which calls each step in src/ in turn. NOTES.md has the rules that must always hold, and the finer ones that this page leaves out. To check a change, run `stet prove --thorough` and then `stet test --thorough --scripts`. The scripts run the example above and the largest inputs.
