@@ -219,7 +219,11 @@ fn advance(
     invariant all_come_before(reached, links)
 
     for end in division.ends_from(start, written, readings, heard) {
-      reached[end] = better(route, reached.get(end), links)
+      if edit reached.get(end) is some(best) {
+        best = better(route, best, links)
+      } else {
+        reached[end] = route
+      }
     }
   }
 }

@@ -94,7 +94,7 @@ fn Search.advance(self, take reached: Arrivals, at: Size, to: Size, steps: [Arri
   written = @run[at..to]
   readings = readings_of(@dictionary, written)
   arrivals = steps[at]
-  for start, _ in arrivals {
+  for start, arrival in arrivals {
     invariant @are_sound(reached, to, at) and @cover_all_but(_rest, at, reached, to)
 
     from = Cut { written_at: at, heard_at: start }
@@ -117,8 +117,13 @@ fn Search.advance(self, take reached: Arrivals, at: Size, to: Size, steps: [Arri
 
       invariant every heard_at in ends[..done] { @covers(reached.get(heard_at), from) }
 
-      reached[end] =
-        @arrive(from, proof_only(Cut { written_at: to, heard_at: end }), reached.get(end), steps)
+      reached[end] = @arrive(
+        from,
+        arrival,
+        proof_only(Cut { written_at: to, heard_at: end }),
+        reached.get(end),
+        steps,
+      )
     }
   }
 
@@ -156,16 +161,18 @@ pub fn ends_from(
 fn Search.arrive(
   self,
   from: Cut,
+  so_far: Arrival,
   to: ProofOnly<Cut>,
   earlier: Arrival?,
   steps: [Arrivals],
 ) -> Arrival {
   proved require @is_settled_up_to(from.written_at, steps) and @leads_to(from, to)
+  proved require steps[from.written_at].get(from.heard_at) == so_far
   proved require @is_sound(earlier, to, from.written_at)
   claim @is_sound(result, to, from.written_at)
   claim @covers(result, from) and @covers_as_much(result, earlier)
 
-  is_only_way = steps[from.written_at][from.heard_at].is_only_way
+  is_only_way = so_far.is_only_way
     and if earlier is some(rival) {
       rival.is_only_way and @passes(rival.from, from, steps)
     } else {
