@@ -44,7 +44,7 @@ A *run* is a stretch of the phrase that needs a reading, which usually means kan
 
 1. **The phrase's own kana are found in the reading,** and each run gets the sounds that lie between them. If the kana fit in several places, the place that the dictionary supports best is chosen. If there's a tie, that stretch is *ambiguous*, and the call fails.
 2. **Each run is divided into pieces** if the dictionary accounts for all of it in exactly one way. Otherwise it gets one shared annotation, as in `[今日|きょう]`.
-3. **An annotation is left out** if the learner knows everything under it.
+3. **An annotation is left out** if the learner knows all of the kanji under it.
 
 A piece is one character or a listed word. A word's characters have to stand side by side, with no punctuation or space between them. It isn't a piece where smaller entries account for the same characters and sounds, so listing 学校 beside 学 and 校 still gives `[学|がっ][校|こう]`.
 
@@ -60,7 +60,7 @@ The じゅう may end a word's reading, as in 20回 (にじっかい), but has t
 
 ## Other characters
 ### Digits, symbols and punctuation
-A *sign* is a digit, a letter of another script or a symbol that's read aloud, such as %. It's treated like a kanji, so it's part of a run, as in `[3月|さんがつ]`. You can list its readings, and a learner may know it. A character such as ², ₂, ①, ㋐, ㊙ or Ⅹ is a sign of its own, and isn't the plain one in a reading, in the dictionary or to a learner.
+A *sign* is a digit, a letter of another script or a symbol that's read aloud, such as %. It's treated like a kanji, so it's part of a run, as in `[3月|さんがつ]`. You can list its readings, and its annotation stays until the learner knows it. A character such as ², ₂, ①, ㋐, ㊙ or Ⅹ is a sign of its own, and isn't the plain one in a reading, in the dictionary or to a learner.
 
 A *mark* is punctuation or any other symbol, such as ○, −, 〜 or ™. It's silent unless you list a reading for it, which makes it a sign. With ○ as まる, ○月 gives `[○月|まるがつ]`, and with 月 as がつ too it gives `[○|まる][月|がつ]`.
 
